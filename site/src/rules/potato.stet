@@ -1,0 +1,167 @@
+// One potato, and what frost, sun, water and a foot do to it.
+//
+// Water is counted in milligrams. An amount that's "per gram" is for each gram that the potato
+// weighed when it was dug.
+
+pub const patch_count = 12
+
+// A fresh potato is four fifths water.
+pub const fresh_water_per_gram = 800
+
+// A potato can soak up no more than this.
+const sodden_water_per_gram = 960
+
+// No frost loosens the last tenth of the water, so only the sun can take it.
+const bound_water_per_gram = 80
+
+const squeeze_per_gram = 64
+const sun_to_thaw_per_gram = 20
+
+pub type Grams = Int where 20 <= it <= 100
+pub type Patch = Int where 0 <= it < patch_count
+pub type Percent = Int where 0 <= it <= 100
+pub type Milligrams = Int where 0 <= it <= 100 * sodden_water_per_gram
+
+// The sun that falls on a potato in one minute, where a clear sky gives 10.
+pub type Sun = Int where 0 <= it <= 10
+
+// A place on the ground, from the middle of the field. East is +x, and downhill is +y.
+pub data Spot { x: Coordinate, y: Coordinate }
+pub type Coordinate = Int where -1000 <= it <= 1000
+
+// A raw potato is one that has never frozen.
+pub type State = raw | frozen | thawed
+
+pub table Frost | label: Str    | heaviest_frozen: Int | loosens_per_gram: Int {
+  light         | "Light frost" | 60                   | 128
+  hard          | "Hard frost"  | 100                  | 192
+}
+
+pub type Potato {
+  pub readonly grams: Grams,
+  pub readonly patch: Patch,
+  pub readonly spot: Spot,
+  pub readonly water: Milligrams,
+  // The part of the water that's outside the cells, where a foot can get at it.
+  pub readonly loose: Milligrams = 0,
+  pub readonly damage: Percent = 0,
+  pub readonly has_frozen: Bool = false,
+  // The sun that it has had since it last froze.
+  pub readonly sun: Size = 0,
+}
+  claim @loose <= @water <= @grams * sodden_water_per_gram
+
+pub fn Potato.new(grams: Grams, patch: Patch, spot: Spot) -> Potato {
+  claim not result.has_frozen and result.damage == 0 and result.water == grams * 800
+
+  Potato { grams, patch, spot, water: grams * fresh_water_per_gram }
+}
+
+// Whether these are one potato at two times, since nothing changes its size or moves it.
+pub spec fn is_same(a: Potato, b: Potato) -> Bool {
+  a.grams == b.grams and a.patch == b.patch and a.spot == b.spot
+}
+
+pub fn Potato.sun_to_thaw(self) -> Int { @grams * sun_to_thaw_per_gram }
+
+pub fn Potato.state(self) -> State {
+  claim (result == :raw) == not @has_frozen
+  claim (result == :thawed) == (@has_frozen and @sun >= 20 * @grams)
+
+  if not @has_frozen { :raw } else if @sun < @sun_to_thaw() { :frozen } else { :thawed }
+}
+
+// The water that's left, as a percentage of what it held when fresh. It's rounded up, so a potato
+// that's shown at a sack's limit is within it.
+pub fn Potato.water_percent(self) -> Int { (@water * 100).ceil_div(@grams * fresh_water_per_gram) }
+
+// How many more steps will bring out water. Any step after those does damage.
+pub fn Potato.steps_left(self) -> Int {
+  claim result >= 0
+  claim (result > 0) == (@state() == :thawed and @loose > 0)
+
+  if @state() == :thawed { @loose.ceil_div(@grams * squeeze_per_gram) } else { 0 }
+}
+
+// A night's frost bursts some of the cells. Whatever was loose the day before has soaked back in.
+pub fn Potato.freeze(edit self, frost: Frost) {
+  claim is_same(self, old self) and @water == old @water and @damage == old @damage
+  claim if @grams > frost.heaviest_frozen { self == old self } else { @state() == :frozen }
+  claim if @grams <= frost.heaviest_frozen { @sun == 0 }
+
+  if @grams > frost.heaviest_frozen { return }
+  @has_frozen = true
+  @sun = 0
+  @loose = min(@grams * frost.loosens_per_gram, max(@water - @grams * bound_water_per_gram, 0))
+}
+
+// A minute in the sun thaws a frozen potato a little, and dries a thawed one.
+pub fn Potato.bask(edit self, sun: Sun, is_windy: Bool) {
+  claim is_same(self, old self) and @has_frozen == old @has_frozen and @damage == old @damage
+  claim @sun == old @sun + sun
+  claim @water <= old @water
+  claim if sun == 0 { self == old self }
+
+  if @state() == :thawed {
+    @water -= @evaporation(sun, is_windy)
+    @loose = min(@loose, @water)
+  }
+
+  @sun += sun
+}
+
+// Small potatoes dry faster than large ones, and any dries far faster once it's wrung out.
+fn Potato.evaporation(self, sun: Sun, is_windy: Bool) -> Int {
+  claim 0 <= result <= @water
+  claim if sun == 0 { result == 0 }
+
+  pace = (if @loose == 0 { 4 } else { 1 }) * (if is_windy { 2 } else { 1 })
+  min(@water * sun * pace / (1200 * (@grams + 50)), @water)
+}
+
+// Returns how much of the water it took up.
+pub fn Potato.soak(edit self, offered: Size) -> Int {
+  claim is_same(self, old self) and @has_frozen == old @has_frozen and @sun == old @sun
+  claim @damage == old @damage and @water == old @water + result
+  claim result == min(offered, @grams * 960 - old @water)
+
+  taken = min(offered, @grams * sodden_water_per_gram - @water)
+  @water += taken
+  @loose += taken
+  taken
+}
+
+// Puts a foot on it, and returns the water that comes out.
+pub fn Potato.tread(edit self) -> Int {
+  claim is_same(self, old self) and @has_frozen == old @has_frozen and @sun == old @sun
+  claim result >= 0 and @water == old @water - result
+
+  // Water comes only from a potato that has frozen and then thawed.
+  claim (result > 0) == (old @has_frozen and old @state() == :thawed and old @loose > 0)
+
+  // A step never both helps and hurts, and never mends anything.
+  claim if result > 0 { @damage == old @damage } else { @damage > old @damage or @damage == 100 }
+
+  if @steps_left() == 0 {
+    @damage = min(@damage + misstep_damage(@state()), 100)
+    return 0
+  }
+
+  squeezed = min(@loose, @grams * squeeze_per_gram)
+  @loose -= squeezed
+  @water -= squeezed
+  squeezed
+}
+
+// A frozen potato cracks, a raw one bruises, and one that's wrung out is crushed.
+table misstep_damage(state: State) -> Int {
+  :frozen => 12
+  :raw    => 8
+  :thawed => 6
+}
+
+// A potato never thaws before a smaller one that has frozen too, and has had as much sun.
+pub proof fn smaller_thaws_first(small: Potato, large: Potato) {
+  require small.has_frozen and small.grams <= large.grams and small.sun >= large.sun
+  claim if large.state() == :thawed { small.state() == :thawed }
+}
