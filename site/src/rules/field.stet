@@ -1,0 +1,139 @@
+// The spread crop, and what a night, a minute of the day and a step do to all of it.
+import ./daylight { Minute, is_raining, sun_at }
+import ./layout { downhill }
+import ./potato { Frost, Patch, Potato, is_same }
+import ./weather { Sky }
+
+const rain_per_gram = 1
+
+// One part in this many of a step's water soaks into the patch below. The ground takes the rest.
+const runoff_divisor = 3
+
+pub type Field { pub readonly potatoes: List<Potato> }
+
+// What came of one step.
+pub data Footfall {
+  // The milligrams that came out, and how many of those the patch below took up.
+  squeezed: Int,
+  soaked: Int,
+  // The number of potatoes that it harmed.
+  harmed: Int,
+}
+
+pub fn Field.new(take potatoes: List<Potato>) -> Field { Field { potatoes } }
+
+// Whether no potato has been added, lost or swapped for another.
+pub spec fn is_same_crop(a: [Potato], b: [Potato]) -> Bool {
+  a.size == b.size and every i in 0..a.size { is_same(a[i], b[i]) }
+}
+
+spec fn Field.water(self) -> Int { @potatoes.sum(potato => potato.water) }
+
+pub fn Field.patch(self, patch: Patch) -> List<Potato> {
+  @potatoes.filter(potato => potato.patch == patch)
+}
+
+pub fn Field.freeze(edit self, frost: Frost) {
+  claim is_same_crop(@potatoes, old @potatoes)
+  claim every i, was in old @potatoes {
+    if was.grams <= frost.heaviest_frozen {
+      @potatoes[i].state() == :frozen and @potatoes[i].sun == 0
+    } else {
+      @potatoes[i] == was
+    }
+  }
+
+  for edit potato in @potatoes { potato.freeze(frost) }
+}
+
+pub fn Field.pass_minute(edit self, minute: Minute, sky: Sky) {
+  claim is_same_crop(@potatoes, old @potatoes)
+
+  // Each potato gets just the sun that falls where it lies, and the day neither freezes nor harms
+  // it.
+  claim every i, was in old @potatoes {
+    @potatoes[i].sun == was.sun + sun_at(was.spot, minute, sky)
+      and @potatoes[i].has_frozen == was.has_frozen
+      and @potatoes[i].damage == was.damage
+  }
+
+  for edit potato in @potatoes {
+    potato.bask(sun_at(potato.spot, minute, sky), sky == :wind)
+    if is_raining(sky, minute) { _ = potato.soak(potato.grams * rain_per_gram) }
+  }
+}
+
+pub fn Field.tread(edit self, patch: Patch) -> Footfall {
+  claim is_same_crop(@potatoes, old @potatoes)
+
+  // A potato loses water just if it's underfoot, has frozen and thawed, and has some that's loose.
+  claim every i, was in old @potatoes {
+    (@potatoes[i].water < was.water)
+      == (was.patch == patch and was.has_frozen and was.state() == :thawed and was.loose > 0)
+  }
+
+  // Only the patch below gets wetter, only the one underfoot is harmed, and nothing freezes or
+  // thaws.
+  claim every i, was in old @potatoes {
+    (@potatoes[i].water <= was.water or downhill(patch) == was.patch)
+      and (@potatoes[i].damage == was.damage or was.patch == patch)
+      and @potatoes[i].has_frozen == was.has_frozen
+      and @potatoes[i].sun == was.sun
+  }
+
+  // No water comes from nowhere.
+  claim @water() == old @water() - result.squeezed + result.soaked
+  claim 0 <= result.soaked <= result.squeezed
+
+  harmed = @potatoes.count(potato => potato.patch == patch and potato.steps_left() == 0)
+  squeezed = @squeeze(patch)
+  soaked = if downhill(patch) is some(lower) { @wet(lower, squeezed / runoff_divisor) } else { 0 }
+  Footfall { squeezed, soaked, harmed }
+}
+
+fn Field.squeeze(edit self, patch: Patch) -> Int {
+  claim result >= 0 and @water() == old @water() - result
+  claim is_same_crop(@potatoes, old @potatoes)
+  claim every i, was in old @potatoes {
+    now = @potatoes[i]
+    (now.water < was.water) == (was.patch == patch and was.state() == :thawed and was.loose > 0)
+      and now.water <= was.water
+      and (now.damage == was.damage or was.patch == patch)
+      and (now.has_frozen, now.sun) == (was.has_frozen, was.sun)
+  }
+
+  var squeezed = 0
+  for edit potato in @potatoes {
+    invariant @water() == old @water() - squeezed
+
+    if potato.patch == patch { squeezed += potato.tread() }
+  }
+
+  squeezed
+}
+
+// Shares water among a patch's potatoes by their sizes, and returns how much they took up.
+fn Field.wet(edit self, patch: Patch, runoff: Size) -> Int {
+  claim 0 <= result <= runoff and @water() == old @water() + result
+  claim is_same_crop(@potatoes, old @potatoes)
+  claim every i, was in old @potatoes {
+    now = @potatoes[i]
+    (now.water == was.water or (was.patch == patch and now.water > was.water))
+      and (now.damage, now.has_frozen, now.sun) == (was.damage, was.has_frozen, was.sun)
+  }
+
+  grams = @patch(patch).sum(potato => potato.grams)
+  if grams == 0 { return 0 }
+
+  per_gram = runoff / grams
+  var soaked = 0
+  for edit potato in @potatoes {
+    invariant @water() == old @water() + soaked
+
+    if potato.patch == patch {
+      soaked += potato.soak(min(per_gram * potato.grams, runoff - soaked))
+    }
+  }
+
+  soaked
+}

@@ -1,0 +1,58 @@
+// How the crop is spread. It lies in a ring of patches, numbered clockwise from the top of the
+// slope.
+import math { tau }
+import random
+import ./potato { Grams, Patch, Potato, Spot, patch_count }
+
+pub const inner_radius = 500.0
+pub const outer_radius = 1000.0
+
+// Each of a patch's rows, as its distance from the middle of the field and its number of potatoes.
+const rows = [(575.0, 3), (692.0, 3), (809.0, 4), (926.0, 5)]
+
+// Potatoes of a kind are spread together, so that a patch thaws within about an hour.
+table Kind | lightest: Grams | heaviest: Grams {
+  small    | 22              | 38
+  medium   | 42              | 60
+  large    | 68              | 92
+}
+
+// The patch that this one's water runs onto. From the lowest two, it runs off the field.
+pub fn downhill(patch: Patch) -> Patch? {
+  claim if result is some(lower) { (lower - patch).abs() == 1 }
+
+  match patch {
+    0..=4 => patch + 1
+    5 | 6 => none
+    else => patch - 1
+  }
+}
+
+// The angle of a patch's middle, clockwise from the top.
+pub fn angle_of(patch: Patch) -> F64 { (F64(patch) + 0.5) * tau / F64(patch_count) }
+
+pub fn spread(edit rng: random.Rng) -> List<Potato> {
+  claim every potato in result { not potato.has_frozen }
+
+  var kinds = List.filled_by(patch_count, patch => Kind.all[patch % Kind.all.size])
+  rng.shuffle(edit kinds)
+
+  var potatoes = List<Potato>()
+  for patch, kind in kinds {
+    for (radius, count) in rows {
+      for place in 0..count {
+        across = (F64(place) + 0.5) / F64(count) - 0.5
+        spot = scatter(angle_of(patch) + across * 0.45, radius, edit rng)
+        potatoes.push(Potato(rng.between(kind.lightest, kind.heaviest), patch, spot))
+      }
+    }
+  }
+
+  potatoes
+}
+
+fn scatter(angle: F64, radius: F64, edit rng: random.Rng) -> Spot {
+  x = radius * angle.sin() + 20.0 * (rng.float() - 0.5)
+  y = -radius * angle.cos() + 36.0 * (rng.float() - 0.5)
+  Spot { x: x.to_int_clamped(-1000, 1000), y: y.to_int_clamped(-1000, 1000) }
+}
