@@ -76,7 +76,7 @@ pub fn Field.tread(edit self, patch: Patch) -> Footfall {
   // thaws.
   claim every i, was in old @potatoes {
     (@potatoes[i].water <= was.water or downhill(patch) == was.patch)
-      and (@potatoes[i].damage == was.damage or was.patch == patch)
+      and (@potatoes[i].damage == was.damage or (was.patch == patch and was.steps_left() == 0))
       and @potatoes[i].has_frozen == was.has_frozen
       and @potatoes[i].sun == was.sun
   }
@@ -98,7 +98,7 @@ fn Field.squeeze(edit self, patch: Patch) -> Int {
     now = @potatoes[i]
     (now.water < was.water) == (was.patch == patch and was.state() == :thawed and was.loose > 0)
       and now.water <= was.water
-      and (now.damage == was.damage or was.patch == patch)
+      and (now.damage == was.damage or (was.patch == patch and was.steps_left() == 0))
       and (now.has_frozen, now.sun) == (was.has_frozen, was.sun)
   }
 
