@@ -1,0 +1,154 @@
+// A whole game: five nights and days, and then the sorting.
+import random
+import ./condition { Condition, condition_of }
+import ./daylight { Minute, day_length }
+import ./field { Field, Footfall, is_same_crop }
+import ./harvest { Harvest }
+import ./layout
+import ./potato { Patch }
+import ./walker { Walker }
+import ./weather { Weather, day_count }
+
+const ms_per_minute = 60
+
+// The day passes this many times faster while the walker rests.
+const resting_speed = 8
+
+// The same number always gives the same field and the same weather.
+pub type Number = Int where 1 <= it <= 9999
+
+pub type Elapsed = Int where 0 <= it <= 1000
+pub type Day = Int where 0 <= it < day_count
+
+// A night comes before its day, and lasts until the player is ready.
+pub type Stage = night | day | sorting(Harvest)
+
+pub data Tally { squeezed: Int = 0, missteps: Int = 0 }
+
+// What a press did.
+pub type Press = nothing | trod(patch: Patch, footfall: Footfall) | gathered(patch: Patch)
+
+pub type Season {
+  pub readonly number: Number,
+  pub readonly forecast: List<Weather>,
+  pub readonly field: Field,
+  pub readonly walker: Walker = Walker(),
+  pub readonly stage: Stage = :night,
+  pub readonly day: Day = 0,
+  pub readonly minute: Minute = 0,
+  pub readonly is_resting: Bool = false,
+  // There's one for each day.
+  pub readonly tallies: List<Tally> = List.filled(day_count, Tally {}),
+  // The time that has passed since the last whole minute.
+  spare_ms: Int = 0,
+}
+  claim @forecast.size == day_count and @tallies.size == day_count
+  // What's sorted is the field, just as the last day left it.
+  claim if @stage is :sorting(harvest) { harvest.crop == @field.potatoes }
+
+pub fn Season.new(number: Number) -> Season {
+  var rng = random.new(number)
+  forecast = weather.forecast(edit rng)
+  var crop = Field(layout.spread(edit rng))
+  crop.freeze(forecast[0].frost)
+  Season { number, forecast, field: crop }
+}
+
+pub fn Season.weather(self) -> Weather { @forecast[@day] }
+
+pub fn Season.underfoot(self) -> Condition { condition_of(@field, @walker.patch()) }
+
+pub fn Season.is_over(self) -> Bool { @stage is :sorting(harvest) and harvest.is_finished() }
+
+pub fn Season.is_under_way(self) -> Bool { @stage != :night and not @is_over() }
+
+pub fn Season.begin_day(edit self) {
+  claim @field == old @field
+
+  if @stage == :night { @stage = :day }
+}
+
+pub fn Season.turn(edit self) {
+  claim @field == old @field
+
+  if @is_under_way() { @walker.turn() }
+}
+
+pub fn Season.toggle_rest(edit self) {
+  claim @field == old @field
+
+  if @stage == :day { @is_resting = not @is_resting }
+}
+
+pub fn Season.advance(edit self, ms: Elapsed) {
+  claim is_same_crop(@field.potatoes, old @field.potatoes)
+
+  // Only a step does damage.
+  claim every i, was in old @field.potatoes { @field.potatoes[i].damage == was.damage }
+
+  if not @is_under_way() { return }
+  if not @is_resting { @walker.walk(ms) }
+  if @stage != :day { return }
+
+  @spare_ms += if @is_resting { ms * resting_speed } else { ms }
+  while @spare_ms >= ms_per_minute and @minute < day_length {
+    @field.pass_minute(@minute, @weather().sky)
+    @minute += 1
+    @spare_ms -= ms_per_minute
+  }
+
+  if @minute == day_length { @end_day() }
+}
+
+fn Season.end_day(edit self) {
+  @is_resting = false
+  @spare_ms = 0
+  if @day == day_count - 1 {
+    @stage = :sorting(Harvest(@field.potatoes))
+    return
+  }
+
+  @stage = :night
+  @day += 1
+  @minute = 0
+  @walker = Walker()
+  @field.freeze(@weather().frost)
+}
+
+// By day, a press treads the patch underfoot. In the sorting, it gathers that patch.
+pub fn Season.press(edit self) -> Press {
+  claim is_same_crop(@field.potatoes, old @field.potatoes)
+  claim (result is :trod(_, _)) == (old @stage == :day)
+  claim every i, was in old @field.potatoes {
+    (@field.potatoes[i].water < was.water)
+      == (old @stage == :day
+        and was.patch == old @walker.patch()
+        and was.has_frozen
+        and was.state() == :thawed
+        and was.loose > 0)
+  }
+
+  patch = @walker.patch()
+  if @stage == :day { return :trod(patch, @tread(patch)) }
+  if not @gather(patch) { return :nothing }
+  @walker.stamp()
+  :gathered(patch)
+}
+
+fn Season.tread(edit self, patch: Patch) -> Footfall {
+  proved require @stage == :day
+
+  footfall = @field.tread(patch)
+  @is_resting = false
+  @walker.stamp()
+  @tallies[@day].squeezed += footfall.squeezed
+  if footfall.harmed > 0 { @tallies[@day].missteps += 1 }
+  footfall
+}
+
+// Returns false if there was nothing there to gather.
+pub fn Season.gather(edit self, patch: Patch) -> Bool {
+  claim @field == old @field
+
+  if edit @stage is :sorting(harvest) { harvest.gather(patch) } else { false }
+}

@@ -1,0 +1,103 @@
+import ./harvest { Grade }
+
+type Player = idle | careful | late | heavy_footed | stamping
+
+// Plays a season, deciding four times a second whether to press.
+fn play(number: Number, player: Player) -> Harvest {
+  var season = Season(number), was_soft = false
+  loop {
+    if season.stage is :sorting(harvest) and harvest.is_finished() { return harvest }
+    season.begin_day()
+    is_soft = season.underfoot() is :soft(_)
+    presses = match player {
+      :idle => false
+      :careful => is_soft
+      :late => is_soft and season.minute > 480
+      :heavy_footed => is_soft or was_soft
+      :stamping => season.walker.pause == 0 and season.minute % 3 == 0
+    }
+
+    if presses or season.stage != :day { _ = season.press() }
+    was_soft = is_soft
+    season.advance(250)
+  }
+}
+
+fn run_for(edit season: Season, seconds: Int) {
+  for _ in 0..seconds { season.advance(1000) }
+}
+
+test "care and good timing are what pay" {
+  number = each(1, 2, 3)
+  careful = play(number, :careful)
+  expect careful.score() >= 70 and careful.crop.all(potato => potato.damage == 0)
+  expect play(number, :late).score() < careful.score() - 20
+  expect play(number, :heavy_footed).score() < careful.score() - 20
+  expect play(number, :idle).sack(:damp).size == 180
+  expect play(number, :stamping).sack(:broken).size > 150
+}
+
+test "nothing happens at night until the day is begun" {
+  var season = Season(1)
+  run_for(edit season, 5)
+  season.turn()
+  season.toggle_rest()
+  expect season.press() == :nothing and not season.gather(0)
+  expect season == Season(1)
+}
+
+test "a day lasts 43.2 seconds, and the next frost follows it" {
+  var season = Season(1)
+  season.begin_day()
+  run_for(edit season, 43)
+  season.advance(199)
+  expect (season.stage, season.day, season.minute) == (:day, 0, 719)
+  expect season.field.potatoes.count(it => it.state() == :thawed) == 120
+  season.advance(1)
+  expect (season.stage, season.day, season.minute) == (:night, 1, 0)
+  expect season.field.potatoes.all(it => it.state() == :frozen)
+}
+
+test "the frame rate makes no difference" {
+  var slow = Season(7), fast = Season(7)
+  slow.begin_day()
+  fast.begin_day()
+  run_for(edit slow, 20)
+  for _ in 0..2500 { fast.advance(8) }
+  expect slow == fast
+}
+
+test "resting holds the walker and hurries the sun, until she steps" {
+  var season = Season(1)
+  season.begin_day()
+  season.toggle_rest()
+  run_for(edit season, 3)
+  expect (season.minute, season.walker) == (400, Walker())
+  expect season.press() is :trod(11, _) and not season.is_resting
+}
+
+type Move = wait(Elapsed) | press | turn | rest | begin
+
+test "however it's played, all 180 potatoes end in the sacks" (number: Number, moves: List<Move>) {
+  var season = Season(number)
+  for move in moves {
+    match move {
+      :wait(ms) => season.advance(ms)
+      :press => _ = season.press()
+      :turn => season.turn()
+      :rest => season.toggle_rest()
+      :begin => season.begin_day()
+    }
+  }
+
+  while not season.is_over() {
+    season.begin_day()
+    _ = season.press()
+    season.toggle_rest()
+    season.advance(1000)
+    if season.stage != :day { season.advance(200) }
+  }
+
+  :sorting(harvest) = season.stage else panic("the season is over")
+  expect Grade.all.sum(grade => harvest.sack(grade).size) == 180
+}
