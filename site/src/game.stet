@@ -1,0 +1,31 @@
+// The game in progress, and all that the player can do to it.
+import ./rules/season { Season }
+
+// A hidden tab gets no frames, so a long gap between two counts as this.
+const longest_frame_ms = 250.0
+
+const nightfall_seconds = 1.6
+
+pub var season = Season(1)
+
+// This rises to 1 after sunset, and falls to 0 after sunrise.
+pub var night = 1.0
+
+pub var seconds = 0.0
+
+// The rules count whole milliseconds, so this keeps the fraction for the next frame.
+var spare_ms = 0.0
+
+pub fn pass_time(frame_ms: F64) {
+  ms = frame_ms.clamp(0.0, longest_frame_ms)
+  @seconds += ms / 1000.0
+  fading = ms / 1000.0 / nightfall_seconds
+  @night = (@night + (if @season.stage == :night { fading } else { -fading })).clamp(0.0, 1.0)
+
+  @spare_ms += ms
+  whole_ms = @spare_ms.floor()
+  @spare_ms -= whole_ms
+  @season.advance(whole_ms.to_int_clamped(0, 1000))
+}
+
+pub fn begin_day() { @season.begin_day() }

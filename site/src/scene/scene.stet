@@ -1,0 +1,45 @@
+// Draws one frame, from the back to the front.
+import browser
+import ../rules/season { Season }
+import ./camera { Camera }
+import ./land
+import ./light { Light }
+import ./paint { Pen }
+import ./sky
+
+pub fn draw(canvas: HTMLCanvasElement, pen: Pen, season: Season, night: F64, seconds: F64) {
+  camera = aim(canvas, pen) else return
+  hour = Light {
+    minute: season.minute,
+    sky: season.weather().sky,
+    is_night: season.stage == :night,
+    night,
+    seconds,
+  }
+
+  sky.draw(pen, camera, hour)
+  land.draw(pen, camera, hour)
+  light.draw_shadows(pen, camera, hour)
+  light.tint(pen, camera, hour)
+}
+
+// Matches the canvas to its size on the screen, and sets the pen to draw in the field's units.
+fn aim(canvas: HTMLCanvasElement, pen: Pen) -> Camera? {
+  (width, height) = (F64(canvas.client_width), F64(canvas.client_height))
+  if width < 1.0 or height < 1.0 { return none }
+
+  density = min(window.device_pixel_ratio, 2.0)
+  columns = (width * density).to_int_clamped(1, 8192)
+  rows = (height * density).to_int_clamped(1, 8192)
+  if (canvas.width, canvas.height) != (columns, rows) {
+    canvas.width = columns
+    canvas.height = rows
+  }
+
+  camera = Camera(width, height)
+  scale = camera.scale * density
+  pen.set_transform(scale, 0, 0, scale, camera.right * scale, -camera.top * scale)
+  pen.line_cap = :round
+  pen.line_join = :round
+  camera
+}
