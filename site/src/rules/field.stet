@@ -7,7 +7,7 @@ import ./weather { Sky }
 const rain_per_gram = 1
 
 // One part in this many of a step's water soaks into the patch below. The ground takes the rest.
-const runoff_divisor = 3
+const runoff_divisor = 4
 
 pub type Field { pub readonly potatoes: List<Potato> }
 

@@ -25,12 +25,12 @@ test "a step squeezes the thawed, and harms the frozen and the raw beside them" 
   expect field.potatoes.map(it => it.damage) == [0, 12, 8]
 }
 
-test "a third of a step's water soaks into the patch below, and none into the one above" {
+test "a quarter of a step's water soaks into the patch below, and none into the one above" {
   crop = [lying(30, 9, -700), lying(20, 8, -700), lying(60, 8, -700), lying(60, 10, -700)]
   var field = morning(crop, :hard, 146)
   before = field.potatoes.map(it => it.water)
-  expect field.tread(9) == Footfall { squeezed: 1920, soaked: 640, harmed: 0 }
-  expect [0, 1, 2, 3].map(i => field.potatoes[i].water - before[i]) == [-1920, 160, 480, 0]
+  expect field.tread(9) == Footfall { squeezed: 1920, soaked: 480, harmed: 0 }
+  expect [0, 1, 2, 3].map(i => field.potatoes[i].water - before[i]) == [-1920, 120, 360, 0]
 }
 
 test "a shower wets every potato" {

@@ -34,8 +34,9 @@ pub fn angle_of(patch: Patch) -> F64 { (F64(patch) + 0.5) * tau / F64(patch_coun
 pub fn spread(edit rng: random.Rng) -> List<Potato> {
   claim every potato in result { not potato.has_frozen }
 
-  var kinds = List.filled_by(patch_count, patch => Kind.all[patch % Kind.all.size])
-  rng.shuffle(edit kinds)
+  // Each quarter of the ring has one patch of each kind, so no season is much harder than another.
+  var kinds = List<Kind>()
+  for _ in 0..4 { kinds.append(rng.sample(Kind.all, 3)) }
 
   var potatoes = List<Potato>()
   for patch, kind in kinds {
