@@ -4,7 +4,7 @@ import ./camera { Camera }
 import ./light { Light }
 import ./paint { Pen, Point, noise, oval, polygon, stroke }
 
-pub fn draw(pen: Pen, camera: Camera, hour: Light) {
+pub fn draw(pen: Pen, camera: Camera, light: Light) {
   draw_foothills(pen, camera, 95.0, 1.0, "#8d7d62")
   draw_foothills(pen, camera, 48.0, 4.0, "#a38f5c")
 
@@ -16,11 +16,13 @@ pub fn draw(pen: Pen, camera: Camera, hour: Light) {
 
   oval(pen, (0.0, 0.0), 1050.0, 1050.0 * camera.foreshortening, "#8a6a3c")
   oval(pen, (0.0, 0.0), 455.0, 455.0 * camera.foreshortening, "#ad9253")
-  draw_grass(pen, camera, hour)
-  light.draw_rime(pen, camera, hour)
-  draw_hut(pen, (-900.0, camera.horizon + 130.0))
-  draw_llama(pen, (840.0, camera.horizon + 110.0), "#f6eedd", hour.seconds)
-  draw_llama(pen, (1050.0, camera.horizon + 175.0), "#7a4e33", hour.seconds + 4.0)
+  draw_grass(pen, camera, light)
+}
+
+pub fn draw_farm(pen: Pen, camera: Camera, light: Light) {
+  draw_hut(pen, (-1030.0, camera.horizon + 175.0))
+  draw_llama(pen, (930.0, camera.horizon + 180.0), "#f6eedd", light.seconds)
+  draw_llama(pen, (1120.0, camera.horizon + 240.0), "#7a4e33", light.seconds + 4.0)
 }
 
 fn draw_foothills(pen: Pen, camera: Camera, height: F64, phase: F64, color: Str) {

@@ -6,6 +6,9 @@ import ./camera { Camera }
 import ./color { hex }
 import ./paint { Pen, Point, oval, polygon, ramp }
 
+// Whatever is out of the sun is multiplied by this.
+const shade = hex(0x93a3d6)
+
 pub data Light {
   minute: Minute,
   sky: Sky,
@@ -27,10 +30,19 @@ pub fn Light.storm(self) -> F64 {
 
 pub fn draw_shadows(pen: Pen, camera: Camera, light: Light) {
   strength = ramp(light.day(), 0.0, 0.2) * (1.0 - light.storm())
-  shade = hex(0x27306b).css(0.36 * strength)
-  polygon(pen, beyond(camera, 1.0, y => daylight.morning_edge(light.minute, y)), shade)
-  polygon(pen, beyond(camera, -1.0, y => daylight.evening_edge(light.minute, y)), shade)
+  pen.global_composite_operation = :multiply
+  polygon(
+    pen,
+    beyond(camera, 1.0, y => daylight.morning_edge(light.minute, y)),
+    shade.css(strength),
+  )
+  polygon(
+    pen,
+    beyond(camera, -1.0, y => daylight.evening_edge(light.minute, y)),
+    shade.css(strength),
+  )
   if light.sky == :clouds { draw_cloud_shadows(pen, camera, light.minute, strength) }
+  pen.global_composite_operation = :source_over
 }
 
 // The ground stays white until a little after the morning sun has reached it.
@@ -42,7 +54,7 @@ pub fn draw_rime(pen: Pen, camera: Camera, light: Light) {
   head_start = max(90 - light.minute, 0).pow(2) / 5
   for lag in [70, 150, 230] {
     white = beyond(camera, 1.0, y => daylight.morning_edge(light.minute, y) - lag - head_start)
-    polygon(pen, white, hex(0xe6f3ff).css(0.2 * amount))
+    polygon(pen, white, hex(0xd5ecff).css(0.24 * amount))
   }
 }
 
@@ -61,20 +73,23 @@ fn beyond(camera: Camera, side: F64, edge: fn(Int) -> Int) -> List<Point> {
 fn draw_cloud_shadows(pen: Pen, camera: Camera, minute: Minute, strength: F64) {
   for (x, y) in daylight.cloud_shadows(minute) {
     // A cloud fades before it comes round again, in case the canvas is wide enough to show that.
-    shade = hex(0x27306b).css(0.07 * strength * ramp(F64(x.abs()), 2800.0, 2200.0))
+    color = shade.css(0.2 * strength * ramp(F64(x.abs()), 2800.0, 2200.0))
     for softness in [-45, -15, 15, 45] {
       radius = F64(cloud_radius + softness)
-      oval(pen, camera.ground(F64(x), F64(y)), radius, radius * camera.foreshortening, shade)
+      oval(pen, camera.ground(F64(x), F64(y)), radius, radius * camera.foreshortening, color)
     }
   }
 }
 
 // Colors all that has been drawn so far by the hour and the weather.
 pub fn tint(pen: Pen, camera: Camera, light: Light) {
-  twilight = 1.0 - ramp(light.day(), 0.0, 0.2)
-  wash(pen, camera, hex(0xff8a4a).css(0.14 * (1.0 - light.day()) * (1.0 - light.night)))
-  wash(pen, camera, hex(0x27306b).css(0.36 * max(twilight, light.storm())))
-  wash(pen, camera, hex(0x0c1747).css(0.3 * light.night))
+  color = hex(0xffd2a8)
+    .toward(hex(0xffffff), light.day())
+    .toward(shade, max(ramp(light.day(), 0.2, 0.0), light.storm()))
+    .toward(hex(0x4f66b0), light.night)
+  pen.global_composite_operation = :multiply
+  wash(pen, camera, color.css())
+  pen.global_composite_operation = :source_over
   if light.sky == :haze { wash(pen, camera, hex(0xece2d2).css(0.2 * light.day())) }
 }
 

@@ -2,6 +2,9 @@
 import browser
 import ../rules/season { Season }
 import ./camera { Camera }
+import ./badges
+import ./crop
+import ./figure
 import ./land
 import ./light { Light }
 import ./paint { Pen }
@@ -19,8 +22,29 @@ pub fn draw(canvas: HTMLCanvasElement, pen: Pen, season: Season, night: F64, sec
 
   sky.draw(pen, camera, hour)
   land.draw(pen, camera, hour)
+  crop.draw_beds(pen, camera)
+  light.draw_rime(pen, camera, hour)
+  land.draw_farm(pen, camera, hour)
   light.draw_shadows(pen, camera, hour)
   light.tint(pen, camera, hour)
+  sky.draw_moon(pen, camera, hour)
+
+  if season.is_under_way() { mark_underfoot(pen, camera, season) }
+  crop.draw_potatoes(pen, camera, season.field.potatoes, hour)
+  figure.draw(pen, camera, season.walker, pose_in(season))
+  underfoot = if season.stage == :day { some(season.walker.patch()) } else { none }
+  badges.draw(pen, camera, season.field, underfoot)
+}
+
+fn mark_underfoot(pen: Pen, camera: Camera, season: Season) {
+  crop.trace_bed(pen, camera, season.walker.patch())
+  pen.fill_style = "rgb(255 255 255 / 0.3)"
+  pen.fill()
+  paint.stroke(pen, 12.0, "white")
+}
+
+fn pose_in(season: Season) -> figure.Pose {
+  if season.is_resting { :sitting } else if season.is_under_way() { :walking } else { :standing }
 }
 
 // Matches the canvas to its size on the screen, and sets the pen to draw in the field's units.

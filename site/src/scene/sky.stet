@@ -9,12 +9,12 @@ import ./paint { Pen, Point, disc, noise, oval, polygon, ramp }
 
 pub fn draw(pen: Pen, camera: Camera, light: Light) {
   gradient = pen.create_linear_gradient(0, camera.top, 0, camera.horizon)
-  gradient.add_color_stop(0, air(light, hex(0x2a72cf), hex(0x41509c), hex(0x02040f)).css())
-  gradient.add_color_stop(0.8, air(light, hex(0xbfe3f7), hex(0xffb877), hex(0x223a78)).css())
+  gradient.add_color_stop(0, air(light, hex(0x2a72cf), hex(0x41509c), hex(0x10163a)).css())
+  gradient.add_color_stop(0.8, air(light, hex(0xbfe3f7), hex(0xffb877), hex(0x5a86d0)).css())
   pen.fill_style = gradient
   pen.fill_rect(-camera.right, camera.top, 2.0 * camera.right, camera.sky_height() + 2.0)
 
-  if light.night > 0.0 { draw_night(pen, camera, light) }
+  if light.night > 0.0 { draw_stars(pen, camera, light) }
   draw_sun(pen, camera, light)
   draw_clouds(pen, camera, light)
   for peak in peaks { draw_peak(pen, camera, peak, light) }
@@ -35,14 +35,17 @@ fn aloft(camera: Camera, across: F64, up: F64) -> Point {
   (across * camera.right, camera.horizon - up * camera.sky_height())
 }
 
-fn draw_night(pen: Pen, camera: Camera, light: Light) {
+fn draw_stars(pen: Pen, camera: Camera, light: Light) {
   for star in 0..150 {
     twinkle = 0.7 + 0.3 * (light.seconds * (1.0 + 2.0 * noise(star, 3)) + F64(star)).sin()
     place = aloft(camera, 2.0 * noise(star, 1) - 1.0, noise(star, 2))
-    radius = (0.6 + 1.5 * noise(star, 4).powi(3)) / camera.scale
+    radius = (0.8 + 1.5 * noise(star, 4).powi(3)) / camera.scale
     disc(pen, place, radius, hex(0xffffff).css(light.night * twinkle))
   }
+}
 
+// This is drawn after the picture is tinted, so that it stays bright.
+pub fn draw_moon(pen: Pen, camera: Camera, light: Light) {
   (x, y) = aloft(camera, -0.2, 0.72)
   glow(pen, (x, y), 260.0, hex(0xdfe9ff), 0.45 * light.night)
   disc(pen, (x, y), 58.0, hex(0xfffdf0).css(light.night))

@@ -1,0 +1,74 @@
+// The badge beside each patch, which says whether to tread it.
+import browser
+import math { pi, tau }
+import ../rules/condition { Condition, condition_of }
+import ../rules/field { Field }
+import ../rules/layout { angle_of }
+import ../rules/potato { Patch, patch_count }
+import ./camera { Camera }
+import ./paint { Pen, Point, disc, label, line, stroke }
+
+const ink = "#1d1712"
+
+pub fn place_of(camera: Camera, patch: Patch) -> Point {
+  (x, y) = camera.around(angle_of(patch), 1020.0)
+  (x + 70.0 * angle_of(patch).sin(), y - 70.0 * angle_of(patch).cos())
+}
+
+pub fn draw(pen: Pen, camera: Camera, field: Field, underfoot: Patch?) {
+  for patch in 0..patch_count {
+    (x, y) = place_of(camera, patch)
+    size = camera.legible(46.0, 12.0) * (if underfoot == patch { 1.25 } else { 1.0 }) / 20.0
+    pen.save()
+    pen.translate(x, y)
+    pen.scale(size, size)
+    draw_badge(pen, condition_of(field, patch))
+    pen.restore()
+  }
+}
+
+// The colors are those of the legend, in style.css.
+pub table color_of(condition: Condition) -> Str {
+  :raw       => "#b5502f"
+  :frozen(_) => "#24508f"
+  :soft(_)   => "#ffd23f"
+  :wrung     => "#40362f"
+}
+
+// A badge has a radius of 20.
+fn draw_badge(pen: Pen, condition: Condition) {
+  if condition is :soft(_) { disc(pen, (0.0, 0.0), 23.0, ink) }
+  disc(pen, (0.0, 0.0), 20.0, color_of(condition))
+  match condition {
+    :raw => {
+      line(pen, [(-6.0, -6.0), (6.0, 6.0)], 3.5, "white")
+      line(pen, [(6.0, -6.0), (-6.0, 6.0)], 3.5, "white")
+    }
+    :frozen(progress) => {
+      draw_snowflake(pen)
+      if progress > 0 { draw_progress(pen, progress) }
+    }
+    :soft(steps) => label(pen, "{steps}", (0.0, 1.5), 27.0, ink)
+    :wrung => line(pen, [(-8.0, 0.5), (-2.5, 6.0), (8.0, -6.0)], 3.5, "#d9cdb8")
+  }
+}
+
+fn draw_snowflake(pen: Pen) {
+  pen.begin_path()
+  for _ in 0..6 {
+    pen.move_to(0, 0)
+    pen.line_to(0, -12)
+    pen.move_to(-3.2, -10)
+    pen.line_to(0, -7)
+    pen.line_to(3.2, -10)
+    pen.rotate(tau / 6.0)
+  }
+
+  stroke(pen, 1.7, "#e6f3ff")
+}
+
+fn draw_progress(pen: Pen, percent: Int) {
+  pen.begin_path()
+  pen.arc(0, 0, 19.0, -pi / 2.0, -pi / 2.0 + tau * F64(percent) / 100.0)
+  stroke(pen, 4.5, color_of(:soft(1)))
+}
