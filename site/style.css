@@ -1,15 +1,156 @@
 @import "stet/look";
 
-@palette { color: #f0b440; gray: warm }
+@palette { color: #ffd23f; gray: warm }
+
+:root {
+  --font-heading: "Iowan Old Style", "Palatino Linotype", Palatino, Georgia, serif;
+  --font-size: 15px;
+  --earth: #1d1712;
+  --raised: #2e251d;
+  --cream: #f7ecd7;
+  --gold: #ffd23f;
+  --ice: #a9d9ff;
+}
+
+/* The frame */
 
 main {
   display: grid;
-  grid-template-columns: minmax(0, 1fr) 23rem;
+  grid-template: "stage header" auto "stage panel" minmax(0, 1fr) / minmax(0, 1fr) 24rem;
   height: 100dvh;
+  background: var(--earth);
+  color: var(--cream);
+  outline: none;
 }
 
+main > header {
+  grid-area: header;
+  display: grid;
+  gap: 0.8rem;
+  padding: 0 1.4rem;
+}
+
+/* A woven band, like the edge of a carrying cloth. */
+main > header::before {
+  content: "";
+  height: 22px;
+  margin: 0 -1.4rem;
+  background:
+    linear-gradient(#d81e5b 3px, #16a08a 3px 5px, transparent 5px 17px, #16a08a 17px 19px, #d81e5b 19px),
+    conic-gradient(from 45deg, #ff8c2b 25%, #5b2a86 0 50%, #ffd23f 0 75%, #5b2a86 0) 0 5px / 12px 12px;
+}
+
+h1 { font-size: 1.6rem; letter-spacing: 0; }
+h2 { font-size: 1.3rem; }
+
+.stage { grid-area: stage; position: relative; background: #0b1230; }
+
 canvas {
+  position: absolute;
   width: 100%;
   height: 100%;
-  min-height: 0;
+  touch-action: manipulation;
+  user-select: none;
+  -webkit-tap-highlight-color: transparent;
+}
+
+.paused {
+  position: absolute;
+  inset: 0;
+  display: grid;
+  place-items: center;
+  background: rgb(15 12 20 / 0.55);
+  font: 600 3rem var(--font-heading);
+}
+
+aside {
+  grid-area: panel;
+  display: flex;
+  flex-direction: column;
+  gap: 1.1rem;
+  padding: 1.1rem 1.4rem 0.8rem;
+  overflow-y: auto;
+}
+
+aside .stack { --gap: 0.7rem; }
+aside button { touch-action: manipulation; user-select: none; }
+button.big { width: 100%; min-height: 3.2rem; font-size: 1.15rem; font-weight: 700; }
+button kbd { padding: 0 0.35em; border: 1px solid; background: none; color: inherit; font-size: 0.7rem; opacity: 0.65; }
+
+/* The weather */
+
+.forecast { display: grid; grid-template-columns: repeat(5, 1fr); gap: 0.35rem; padding: 0; list-style: none; }
+
+.forecast li {
+  position: relative;
+  display: grid;
+  justify-items: center;
+  gap: 0.2rem;
+  margin: 0;
+  padding: 0.35rem 0 0.45rem;
+  border-radius: 0.5rem;
+  background: var(--raised);
+  font-size: 0.78rem;
+}
+
+.forecast li > svg { width: 1.4rem; height: 1.4rem; color: var(--gold); }
+.forecast [aria-current] { box-shadow: inset 0 0 0 2px var(--gold); }
+.forecast .past { opacity: 0.5; }
+.forecast .frost { display: flex; color: var(--ice); }
+
+.outlook, .legend { display: grid; gap: 0.5rem; padding: 0; list-style: none; font-size: 0.9rem; }
+.outlook li, .legend li { display: flex; align-items: center; gap: 0.7rem; margin: 0; }
+.outlook svg { flex: none; width: 1.6rem; height: 1.6rem; color: var(--gold); }
+.outlook li:first-child svg { color: var(--ice); }
+
+/* The day's work */
+
+.heading { display: flex; align-items: baseline; justify-content: space-between; }
+.clock { font-size: 1.2rem; font-variant-numeric: tabular-nums; }
+.underfoot { padding: 0.55rem; border-radius: 0.5rem; background: var(--raised); text-align: center; }
+.underfoot.soft { color: var(--gold); font-weight: 700; }
+.controls { display: flex; gap: 0.4rem; }
+.controls button { flex: 1 1 auto; gap: 0.35rem; padding-inline: 0.4rem; }
+.controls [aria-pressed="true"] { background: var(--cream); color: var(--earth); }
+
+.totals { display: grid; grid-template-columns: 1fr 1fr; gap: 1.2rem; }
+.totals > div { display: grid; grid-template-columns: 1fr auto; gap: 0.25rem; }
+.totals dd { margin: 0; font-weight: 700; font-variant-numeric: tabular-nums; }
+.bar { grid-column: span 2; height: 0.4rem; overflow: hidden; border-radius: 1rem; background: #40362f; }
+.bar div { height: 100%; }
+.bar.water div { background: #6fd3f5; }
+.bar.damage div { background: #ff7a59; }
+
+/* The colors are those of the badges, in src/scene/badges.stet. */
+.mark { display: grid; flex: none; place-items: center; width: 1.6rem; height: 1.6rem; border-radius: 50%; font-weight: 700; }
+.mark.soft { background: var(--gold); color: var(--earth); }
+.mark.frozen { background: #24508f; }
+.mark.raw { background: #b5502f; }
+.mark.wrung { background: #40362f; }
+
+@media (hover: none) {
+  button kbd { display: none; }
+}
+
+/* A screen that's held upright has the field above its controls. */
+@media (max-width: 60rem) and (orientation: portrait) {
+  main {
+    grid-template: "header" auto "stage" min(105vw, 50dvh) "panel" 1fr / minmax(0, 1fr);
+    height: auto;
+    min-height: 100dvh;
+  }
+
+  main > header { gap: 0.4rem; padding-bottom: 0.6rem; }
+  h1 { font-size: 1.25rem; }
+  .forecast li { gap: 0; padding: 0.15rem 0 0.3rem; }
+  aside { padding-top: 0.7rem; }
+}
+
+/* A phone on its side has no room for the heading above the controls. */
+@media (max-height: 30rem) and (orientation: landscape) {
+  main { grid-template-columns: minmax(0, 1fr) 20rem; }
+  h1 { font-size: 1.15rem; }
+  main > header { gap: 0.4rem; }
+  .forecast { display: none; }
+  aside { padding-top: 0.4rem; }
 }

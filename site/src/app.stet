@@ -1,5 +1,9 @@
 import browser
 import ./game
+import ./keys
+import ./panel/day { Day, Legend, Totals }
+import ./panel/forecast { Forecast }
+import ./panel/night { Night }
 import ./scene/scene
 
 fn animate(canvas: HTMLCanvasElement) {
@@ -14,11 +18,24 @@ fn animate(canvas: HTMLCanvasElement) {
 }
 
 view Page() {
-  <main class="dark">
-    <canvas role="img" aria-label="The field" on.mount={await animate(element)}></canvas>
-    <aside>
+  <main class="dark" on.keydown={keys.key_down(event)} on.keyup={keys.key_up(event)}>
+    <header>
       <h1>"Frost, Sun and Footsteps"</h1>
-      <button class="primary" on.click={game.begin_day()}>"Begin day 1"</button>
+      <Forecast/>
+    </header>
+    <div class="stage">
+      <canvas
+        role="img"
+        aria-label="A ring of twelve patches of potatoes, on a slope below the mountains"
+        on.mount={await animate(element)}
+        on.pointerdown={if event.button == 0 { game.press() }}
+      ></canvas>
+      if game.is_paused { <p class="paused">"Paused"</p> }
+    </div>
+    <aside>
+      if game.season.stage == :night { <Night/> } else { <Day/> }
+      <Totals/>
+      <Legend/>
     </aside>
   </main>
 }

@@ -1,11 +1,117 @@
-import test_tabs { css, open_tab, wait }
+import test_tabs { css, wait }
+import ./helpers {
+  badge, clock, open_game, reach_a_soft_patch, rest_until_morning, totals, underfoot,
+}
 
-test "the sky is dark until the day is begun" with test_tabs {
-  tab = open_tab("/")
-  tab.set_frame_rate(4)
-  wait(1s)
+with test_tabs
+
+test "the sky is dark until the day is begun" {
+  tab = open_game()
   expect tab.color_at(css("canvas"), 200.0, 3.0).b < 90
   tab.click("Begin day 1")
   wait(10s)
   expect tab.color_at(css("canvas"), 200.0, 3.0).b > 190
+}
+
+test "the forecast lists each night and day, and marks today" {
+  tab = open_game()
+  expect tab.texts(css(".forecast .sr-only")) == [
+    "Light frost, then clear sky",
+    "Hard frost, then drifting clouds",
+    "Hard frost, then midday shower",
+    "Hard frost, then haze",
+    "Light frost, then dry wind",
+  ]
+  expect tab.count(css(".forecast .frost svg")) == 8
+  tab.click("Begin day 1")
+  rest_until_morning(tab)
+  expect tab.texts(css(".forecast [aria-current] > span:first-child")) == ["Day 2"]
+}
+
+test "the badges show the thaw crossing from the west, and the large potatoes left raw" {
+  tab = open_game()
+  expect [1, 2, 7, 10].map(patch => badge(tab, patch)) == ["frozen", "raw", "frozen", "raw"]
+  tab.click("Begin day 1")
+  wait(12s)
+  expect [1, 2, 7, 10].map(patch => badge(tab, patch)) == ["frozen", "raw", "soft", "raw"]
+  wait(12s)
+  expect [1, 2, 7, 10].map(patch => badge(tab, patch)) == ["soft", "raw", "soft", "raw"]
+}
+
+test "a soft patch is wrung out in as many steps as it says, and the evening reports them" {
+  tab = reach_a_soft_patch()
+  expect underfoot(tab) == "Soft! 2 steps to go."
+  tab.press("space")
+  expect underfoot(tab) == "Soft! 1 step to go."
+  tab.click(css("canvas"))
+  expect underfoot(tab) == "Wrung out. Let it dry."
+  wait(250ms)
+  expect badge(tab, 7) == "wrung" and totals(tab)[1] == "0%"
+  rest_until_morning(tab)
+  expect tab.texts(css(".report")) == ["You trod out 55 ml, with no missteps."]
+}
+
+test "steps on a frozen patch bring out nothing, and do damage" {
+  tab = open_game()
+  tab.click("Begin day 1")
+  expect underfoot(tab) == "Still frozen. Wait for the sun."
+
+  // Each step does 12 to one patch in twelve, however it's made.
+  tab.click(css("button.big"))
+  expect totals(tab) == ["100%", "1%"]
+  tab.press("enter")
+  expect totals(tab) == ["100%", "2%"]
+  tab.press("space")
+  expect totals(tab) == ["100%", "3%"]
+  rest_until_morning(tab)
+  expect tab.texts(css(".report")) == ["You trod out 0 ml, with 3 missteps."]
+}
+
+test "holding Space down takes one step" {
+  tab = reach_a_soft_patch()
+  tab.key_down("space")
+  for _ in 0..3 { tab.key_repeat("space") }
+  tab.key_up("space")
+  expect underfoot(tab) == "Soft! 1 step to go."
+}
+
+test "Turn takes her back, and Space still steps after it's clicked" {
+  tab = reach_a_soft_patch()
+  wait(750ms)
+  expect underfoot(tab) == "Never frozen. Walk on."
+  tab.click(css("button", text: "TurnT"))
+  wait(750ms)
+  tab.press("space")
+  expect underfoot(tab) == "Soft! 1 step to go."
+}
+
+test "a pause stops the sun and the feet" {
+  tab = reach_a_soft_patch()
+  tab.press("p")
+  tab.press("r")
+  wait(5s)
+  expect clock(tab) == "9:20" and underfoot(tab) == "Soft! 2 steps to go."
+  tab.press("space")
+  expect underfoot(tab) == "Soft! 2 steps to go."
+  wait(3s)
+  expect clock(tab) == "10:10"
+}
+
+test "leaving the page pauses the day" {
+  tab = reach_a_soft_patch()
+  expect not tab.is_visible("Paused")
+  tab.hide()
+  tab.show()
+  expect tab.is_visible("Paused")
+}
+
+test "presses that run on past sunset don't start the next day" {
+  tab = open_game()
+  tab.press("space")
+  wait(43_500ms)
+  for _ in 0..3 { tab.press("space") }
+  expect tab.is_disabled("Begin day 2") and totals(tab)[1] == "0%"
+  wait(2s)
+  tab.press("space")
+  expect tab.texts(css("h2")) == ["Day 2"]
 }

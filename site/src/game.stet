@@ -12,6 +12,12 @@ pub var season = Season(1)
 pub var night = 1.0
 
 pub var seconds = 0.0
+pub var is_paused = false
+
+// Someone who's still pressing at sunset mustn't start the next day by accident.
+pub live can_begin_day = @season.stage == :night and @night == 1.0
+
+pub live is_playing = @season.is_under_way() and not @is_paused
 
 // The rules count whole milliseconds, so this keeps the fraction for the next frame.
 var spare_ms = 0.0
@@ -22,10 +28,38 @@ pub fn pass_time(frame_ms: F64) {
   fading = ms / 1000.0 / nightfall_seconds
   @night = (@night + (if @season.stage == :night { fading } else { -fading })).clamp(0.0, 1.0)
 
+  if @is_paused { return }
   @spare_ms += ms
   whole_ms = @spare_ms.floor()
   @spare_ms -= whole_ms
   @season.advance(whole_ms.to_int_clamped(0, 1000))
 }
 
-pub fn begin_day() { @season.begin_day() }
+pub fn begin_day() {
+  if @can_begin_day { @season.begin_day() }
+}
+
+pub fn press() {
+  if @is_playing { _ = @season.press() }
+}
+
+pub fn turn() {
+  if @is_playing { @season.turn() }
+}
+
+pub fn toggle_rest() {
+  if @is_playing { @season.toggle_rest() }
+}
+
+pub fn pause() { @is_paused = @season.is_under_way() }
+
+pub fn toggle_pause() {
+  if @is_paused { @is_paused = false } else { pause() }
+}
+
+task pause_when_away {
+  loop {
+    await Window.wait_for(["blur"])
+    pause()
+  }
+}

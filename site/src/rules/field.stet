@@ -1,7 +1,7 @@
 // The spread crop, and what a night, a minute of the day and a step do to all of it.
 import ./daylight { Minute, is_raining, sun_at }
 import ./layout { downhill }
-import ./potato { Frost, Patch, Potato, is_same }
+import ./potato { Frost, Patch, Potato, fresh_water_per_gram, is_same }
 import ./weather { Sky }
 
 const rain_per_gram = 1
@@ -31,6 +31,17 @@ spec fn Field.water(self) -> Int { @potatoes.sum(potato => potato.water) }
 
 pub fn Field.patch(self, patch: Patch) -> List<Potato> {
   @potatoes.filter(potato => potato.patch == patch)
+}
+
+// The whole crop's water, as a percentage of what it held when fresh. It's rounded up.
+pub fn Field.water_percent(self) -> Int {
+  fresh = @potatoes.sum(potato => potato.grams * fresh_water_per_gram)
+  (100 * @potatoes.sum(potato => potato.water)).ceil_div(max(fresh, 1))
+}
+
+// The average of the potatoes' damage. It's rounded up, so it's 0 only if none is harmed.
+pub fn Field.damage_percent(self) -> Int {
+  @potatoes.sum(potato => potato.damage).ceil_div(max(@potatoes.size, 1))
 }
 
 pub fn Field.freeze(edit self, frost: Frost) {

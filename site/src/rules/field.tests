@@ -23,6 +23,9 @@ test "a step squeezes the thawed, and harms the frozen and the raw beside them" 
   var field = morning([lying(30, 6, -700), lying(60, 6, -700), lying(80, 6, -700)], :light, 146)
   expect field.tread(6) == Footfall { squeezed: 30 * 64, soaked: 0, harmed: 2 }
   expect field.potatoes.map(it => it.damage) == [0, 12, 8]
+
+  // Of 136 grams of water, 1.92 have gone.
+  expect (field.water_percent(), field.damage_percent()) == (99, 7)
 }
 
 test "a quarter of a step's water soaks into the patch below, and none into the one above" {

@@ -1,0 +1,58 @@
+// What the page tests share. They play season 1, whose first day is clear after a light frost.
+import test_tabs { BrowserTab, TestColor, css, open_tab, wait }
+import ./rules/potato { Patch }
+import ./scene/badges
+import ./scene/camera { Camera }
+import ./scene/paint { Point }
+
+pub fn open_game(address: Str = "/") -> BrowserTab {
+  tab = open_tab(address)
+  tab.resize(1200, 760)
+  tab.set_frame_rate(4)
+  wait(1s)
+  tab
+}
+
+// Twelve seconds into the day it's 9:20, and she's in the middle of patch 7. That has 427 grams of
+// small potatoes, which have thawed, so each step brings out 27.3 ml.
+pub fn reach_a_soft_patch() -> BrowserTab {
+  tab = open_game()
+  tab.click("Begin day 1")
+  wait(12s)
+  tab
+}
+
+pub fn rest_until_morning(tab: BrowserTab) {
+  tab.press("r")
+  wait(8s)
+}
+
+pub fn underfoot(tab: BrowserTab) -> Text { tab.texts(css(".underfoot")).join("|") }
+
+pub fn clock(tab: BrowserTab) -> Text { tab.texts(css(".clock")).join("|") }
+
+// The water that's left, and the damage.
+pub fn totals(tab: BrowserTab) -> List<Text> { tab.texts(css(".totals dd:not(.bar)")) }
+
+pub fn camera_of(tab: BrowserTab) -> Camera {
+  box = tab.bounding_box(css("canvas"))
+  Camera(box.width, box.height)
+}
+
+pub fn color_at(tab: BrowserTab, point: Point) -> TestColor {
+  (x, y) = camera_of(tab).pixel(point)
+  tab.color_at(css("canvas"), x, y)
+}
+
+// Reads a badge from the canvas, by its color beside the symbol.
+pub fn badge(tab: BrowserTab, patch: Patch) -> Text {
+  (x, y) = badges.place_of(camera_of(tab), patch)
+  color = color_at(tab, (x - 32.0, y))
+  match (color.r, color.g, color.b) {
+    (0xb5, 0x50, 0x2f) => "raw"
+    (0x24, 0x50, 0x8f) => "frozen"
+    (0xff, 0xd2, 0x3f) => "soft"
+    (0x40, 0x36, 0x2f) => "wrung"
+    else => "{color}"
+  }
+}

@@ -1,0 +1,35 @@
+import icons { Icon }
+import ../game
+import ../rules/weather { Sky }
+
+pub view Forecast() {
+  live today = if game.season.stage is :sorting(_) { none } else { some(game.season.day) }
+
+  <ol class="forecast" aria-label="Forecast">
+    for day, weather in game.season.forecast key day {
+      <li
+        aria-current={if @today == day { some("step") } else { none }}
+        class.past={day < (@today else 5)}
+        title="{weather.frost.label}, then {weather.sky.label.lower_ascii()}"
+      >
+        <span>"Day {day + 1}"</span>
+        <SkyIcon sky={weather.sky}/>
+        <span class="frost">
+          <Icon name={icons.snowflake}/>
+          if weather.frost == :hard { <Icon name={icons.snowflake}/> }
+        </span>
+        <span class="sr-only">"{weather.frost.label}, then {weather.sky.label.lower_ascii()}"</span>
+      </li>
+    }
+  </ol>
+}
+
+pub view SkyIcon(sky: Sky) {
+  match sky {
+    :clear => <Icon name={icons.sun}/>
+    :clouds => <Icon name={icons.cloud_sun}/>
+    :haze => <Icon name={icons.haze}/>
+    :wind => <Icon name={icons.wind}/>
+    :shower => <Icon name={icons.cloud_sun_rain}/>
+  }
+}

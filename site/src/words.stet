@@ -1,0 +1,44 @@
+// What the page says about the weather, the patches and the day's work.
+import ./rules/condition { Condition }
+import ./rules/potato { Frost }
+import ./rules/season { Tally }
+import ./rules/weather { Sky }
+
+pub table about_frost(frost: Frost) -> Str {
+  :light => "The cold doesn't reach the large potatoes tonight."
+  :hard  => "Every potato freezes right through tonight."
+}
+
+pub table about_sky(sky: Sky) -> Str {
+  :clear  => "The sun will thaw the field from left to right."
+  :clouds => "Patches will thaw slowly while a cloud is over them."
+  :haze   => "The sun will be weak, so the thaw will come late."
+  :wind   => "Whatever you wring out early will dry twice as fast."
+  :shower => "Rain at 12:30 will wet everything again."
+}
+
+pub fn advice(condition: Condition) -> Text {
+  match condition {
+    :raw => "Never frozen. Walk on."
+    :frozen(_) => "Still frozen. Wait for the sun."
+    :soft(steps) => "Soft! {steps.with_noun("step", "steps")} to go."
+    :wrung => "Wrung out. Let it dry."
+  }
+}
+
+pub fn milliliters(milligrams: Int) -> Text { "{((milligrams + 500) / 1000).with_commas()} ml" }
+
+pub fn report(tally: Tally) -> Text {
+  harm = if tally.missteps == 0 {
+    "no missteps"
+  } else {
+    tally.missteps.with_noun("misstep", "missteps")
+  }
+
+  "You trod out {milliliters(tally.squeezed)}, with {harm}."
+}
+
+expect report(Tally { squeezed: 1_234_500, missteps: 1 })
+  == "You trod out 1,235 ml, with 1 misstep."
+
+expect report(Tally {}) == "You trod out 0 ml, with no missteps."
