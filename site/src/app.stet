@@ -10,7 +10,7 @@ fn animate(canvas: HTMLCanvasElement) {
   pen = canvas.get_context("2d") else return
   var last_frame = await Window.next_frame()
   loop {
-    scene.draw(canvas, pen, game.season, game.night, game.seconds)
+    scene.draw(canvas, pen, game.season, game.night, game.seconds, game.steps)
     now = await Window.next_frame()
     game.pass_time(now - last_frame)
     last_frame = now

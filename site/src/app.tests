@@ -1,7 +1,9 @@
 import test_tabs { css, wait }
 import ./helpers {
-  badge, clock, open_game, reach_a_soft_patch, rest_until_morning, totals, underfoot,
+  badge, camera_of, clock, color_at, open_game, reach_a_soft_patch, rest_until_morning, totals,
+  underfoot,
 }
+import ./rules/layout { angle_of }
 
 with test_tabs
 
@@ -114,4 +116,18 @@ test "presses that run on past sunset don't start the next day" {
   wait(2s)
   tab.press("space")
   expect tab.texts(css("h2")) == ["Day 2"]
+}
+
+test "a step's water is seen to wet the patch below, and not the one above" {
+  tab = reach_a_soft_patch()
+  camera = camera_of(tab)
+  (below, above) = (camera.around(angle_of(6), 990.0), camera.around(angle_of(8), 990.0))
+  tab.press("p")
+  (dry_below, dry_above) = (color_at(tab, below), color_at(tab, above))
+  tab.press("p")
+  tab.press("space")
+  tab.press("p")
+  wait(750ms)
+  expect color_at(tab, below).r < dry_below.r - 30
+  expect color_at(tab, above) == dry_above
 }

@@ -1,5 +1,6 @@
 // The game in progress, and all that the player can do to it.
 import ./rules/season { Season }
+import ./scene/effects { Step }
 
 // A hidden tab gets no frames, so a long gap between two counts as this.
 const longest_frame_ms = 250.0
@@ -14,6 +15,9 @@ pub var night = 1.0
 pub var seconds = 0.0
 pub var is_paused = false
 
+// The steps that are recent enough to be seen.
+pub var steps = List<Step>()
+
 // Someone who's still pressing at sunset mustn't start the next day by accident.
 pub live can_begin_day = @season.stage == :night and @night == 1.0
 
@@ -25,6 +29,7 @@ var spare_ms = 0.0
 pub fn pass_time(frame_ms: F64) {
   ms = frame_ms.clamp(0.0, longest_frame_ms)
   @seconds += ms / 1000.0
+  @steps.retain(step => @seconds - step.at < effects.lifetime)
   fading = ms / 1000.0 / nightfall_seconds
   @night = (@night + (if @season.stage == :night { fading } else { -fading })).clamp(0.0, 1.0)
 
@@ -40,7 +45,11 @@ pub fn begin_day() {
 }
 
 pub fn press() {
-  if @is_playing { _ = @season.press() }
+  if not @is_playing { return }
+  was = @season.underfoot()
+  if @season.press() is :trod(patch, footfall) {
+    @steps.push(Step { patch, was, footfall, angle: @season.walker.angle(), at: @seconds })
+  }
 }
 
 pub fn turn() {

@@ -1,5 +1,6 @@
 // What the page says about the weather, the patches and the day's work.
 import ./rules/condition { Condition }
+import ./rules/field { Footfall }
 import ./rules/potato { Frost }
 import ./rules/season { Tally }
 import ./rules/weather { Sky }
@@ -26,6 +27,17 @@ pub fn advice(condition: Condition) -> Text {
   }
 }
 
+// The word that floats up from a step.
+pub fn outcome(was: Condition, footfall: Footfall) -> Text {
+  match was {
+    :raw => "Bruised!"
+    :frozen(_) => "Cracked!"
+    :soft(1) => "Wrung out!"
+    :soft(_) => milliliters(footfall.squeezed)
+    :wrung => "Crushed!"
+  }
+}
+
 pub fn milliliters(milligrams: Int) -> Text { "{((milligrams + 500) / 1000).with_commas()} ml" }
 
 pub fn report(tally: Tally) -> Text {
@@ -42,3 +54,5 @@ expect report(Tally { squeezed: 1_234_500, missteps: 1 })
   == "You trod out 1,235 ml, with 1 misstep."
 
 expect report(Tally {}) == "You trod out 0 ml, with no missteps."
+expect outcome(:soft(2), Footfall { squeezed: 27_328, soaked: 6832, harmed: 0 }) == "27 ml"
+expect outcome(:frozen(90), Footfall { squeezed: 27_328, soaked: 0, harmed: 1 }) == "Cracked!"

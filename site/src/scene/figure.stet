@@ -5,7 +5,7 @@ import ../rules/walker { Walker, ms_per_step }
 import ./camera { Camera }
 import ./paint { Pen, disc, line, oval, polygon, ramp }
 
-const path_radius = 760.0
+pub const path_radius = 760.0
 const skin = "#b9764a"
 const hair = "#1d1416"
 

@@ -4,13 +4,23 @@ import ../rules/season { Season }
 import ./camera { Camera }
 import ./badges
 import ./crop
+import ./dial
+import ./effects
 import ./figure
 import ./land
 import ./light { Light }
 import ./paint { Pen }
 import ./sky
+import ./weather
 
-pub fn draw(canvas: HTMLCanvasElement, pen: Pen, season: Season, night: F64, seconds: F64) {
+pub fn draw(
+  canvas: HTMLCanvasElement,
+  pen: Pen,
+  season: Season,
+  night: F64,
+  seconds: F64,
+  steps: [effects.Step],
+) {
   camera = aim(canvas, pen) else return
   hour = Light {
     minute: season.minute,
@@ -30,10 +40,15 @@ pub fn draw(canvas: HTMLCanvasElement, pen: Pen, season: Season, night: F64, sec
   sky.draw_moon(pen, camera, hour)
 
   if season.is_under_way() { mark_underfoot(pen, camera, season) }
+  dial.draw(pen, camera, season)
+  for step in steps { effects.draw_runoff(pen, camera, step, seconds) }
   crop.draw_potatoes(pen, camera, season.field.potatoes, hour)
   figure.draw(pen, camera, season.walker, pose_in(season))
+  for step in steps { effects.draw_splash(pen, camera, step, seconds) }
+  weather.draw(pen, camera, hour)
   underfoot = if season.stage == :day { some(season.walker.patch()) } else { none }
   badges.draw(pen, camera, season.field, underfoot)
+  if steps.last() is some(step) { effects.draw_word(pen, camera, step, seconds) }
 }
 
 fn mark_underfoot(pen: Pen, camera: Camera, season: Season) {

@@ -1,0 +1,57 @@
+// The middle of the ring, which shows the time and the way that water runs.
+import browser
+import math { pi, tau }
+import ../rules/daylight { day_length }
+import ../rules/layout { angle_of, downhill }
+import ../rules/potato { patch_count }
+import ../rules/season { Season }
+import ./camera { Camera }
+import ./paint { Pen, disc, label, line, stroke }
+
+const radius = 300.0
+const cream = "#fff6e4"
+const halo = "rgb(29 23 18 / 0.55)"
+
+pub fn draw(pen: Pen, camera: Camera, season: Season) {
+  draw_arrows(pen, camera)
+
+  // The dial's sun keeps pace with the real one, from the east over to the west.
+  tall = radius * camera.foreshortening
+  angle = -pi * F64(season.minute) / F64(day_length)
+  pen.begin_path()
+  pen.ellipse(0, 0, radius, tall, 0, 0, -pi, true)
+  stroke(pen, 12.0, halo)
+  pen.begin_path()
+  pen.ellipse(0, 0, radius, tall, 0, angle, -pi, true)
+  stroke(pen, 12.0, "#ffd23f")
+  disc(pen, (radius * angle.cos(), tall * angle.sin()), 25.0, halo)
+  disc(pen, (radius * angle.cos(), tall * angle.sin()), 20.0, "#ffd23f")
+
+  time = if season.stage == :night {
+    "Night {season.day + 1}"
+  } else {
+    daylight.clock(season.minute)
+  }
+
+  label(pen, time, (0.0, -8.0), camera.legible(84.0, 17.0), cream, halo: halo)
+  note = if season.stage == :night {
+    season.weather().frost.label
+  } else if season.is_resting {
+    "Resting"
+  } else {
+    season.weather().sky.label
+  }
+
+  label(pen, note, (0.0, 92.0), camera.legible(44.0, 11.0), cream, halo: halo)
+}
+
+// There's an arrow between each patch and the one below it.
+fn draw_arrows(pen: Pen, camera: Camera) {
+  for patch in 0..patch_count {
+    lower = downhill(patch) else continue
+    border = (angle_of(patch) + angle_of(lower)) / 2.0
+    tail = border - F64(lower - patch) * tau / 90.0
+    points = [camera.around(tail, 385.0), camera.around(border, 412.0), camera.around(tail, 439.0)]
+    line(pen, points, 9.0, "#9fe3ff")
+  }
+}
