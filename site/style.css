@@ -41,7 +41,7 @@ main > header::before {
 }
 
 h1 { font-size: 1.6rem; letter-spacing: 0; }
-h2 { font-size: 1.3rem; }
+h2 { font: 700 1.35rem var(--font-heading); letter-spacing: 0; }
 
 .stage { grid-area: stage; position: relative; background: #0b1230; }
 
@@ -127,6 +127,20 @@ button kbd { padding: 0 0.35em; border: 1px solid; background: none; color: inhe
 .mark.frozen { background: #24508f; }
 .mark.raw { background: #b5502f; }
 .mark.wrung { background: #40362f; }
+
+/* The harvest */
+
+h2:focus { outline: none; }
+.score strong { color: var(--gold); font: 700 3rem/1 var(--font-heading); }
+.sacks { margin-inline: 0; --row-background: var(--earth); }
+.sacks :is(th, td) { padding: 0.4rem 0.3rem; }
+.sacks small { display: block; color: var(--muted-foreground); }
+
+/* The colors are those of the sacks, in src/scene/sacks.stet. */
+.grade.fine { color: var(--gold); }
+.grade.good { color: #3cc9a7; }
+.grade.damp { color: #6fd3f5; }
+.grade.broken { color: #ff7a59; }
 
 @media (hover: none) {
   button kbd { display: none; }

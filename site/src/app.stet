@@ -4,13 +4,14 @@ import ./keys
 import ./panel/day { Day, Legend, Totals }
 import ./panel/forecast { Forecast }
 import ./panel/night { Night }
+import ./panel/sorting { Sorting }
 import ./scene/scene
 
 fn animate(canvas: HTMLCanvasElement) {
   pen = canvas.get_context("2d") else return
   var last_frame = await Window.next_frame()
   loop {
-    scene.draw(canvas, pen, game.season, game.night, game.seconds, game.steps)
+    scene.draw(canvas, pen, game.season, game.animation)
     now = await Window.next_frame()
     game.pass_time(now - last_frame)
     last_frame = now
@@ -33,9 +34,13 @@ view Page() {
       if game.is_paused { <p class="paused">"Paused"</p> }
     </div>
     <aside>
-      if game.season.stage == :night { <Night/> } else { <Day/> }
-      <Totals/>
-      <Legend/>
+      if game.season.stage is :sorting(harvest) {
+        <Sorting harvest={harvest}/>
+      } else {
+        if game.season.stage == :night { <Night/> } else { <Day/> }
+        <Totals/>
+        <Legend/>
+      }
     </aside>
   </main>
 }

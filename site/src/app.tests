@@ -121,7 +121,10 @@ test "presses that run on past sunset don't start the next day" {
 test "a step's water is seen to wet the patch below, and not the one above" {
   tab = reach_a_soft_patch()
   camera = camera_of(tab)
-  (below, above) = (camera.around(angle_of(6), 990.0), camera.around(angle_of(8), 990.0))
+
+  // There's bare straw in the corner of each bed.
+  below = camera.around(angle_of(6) - 0.232, 990.0)
+  above = camera.around(angle_of(8) - 0.232, 990.0)
   tab.press("p")
   (dry_below, dry_above) = (color_at(tab, below), color_at(tab, above))
   tab.press("p")

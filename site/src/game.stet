@@ -1,39 +1,37 @@
 // The game in progress, and all that the player can do to it.
-import ./rules/season { Season }
+import ./rules/potato { patch_count }
+import ./rules/season { Number, Season }
 import ./scene/effects { Step }
+import ./scene/sacks { Gathering }
+import ./scene/scene { Animation }
 
 // A hidden tab gets no frames, so a long gap between two counts as this.
 const longest_frame_ms = 250.0
 
-const nightfall_seconds = 1.6
-
 pub var season = Season(1)
-
-// This rises to 1 after sunset, and falls to 0 after sunrise.
-pub var night = 1.0
-
-pub var seconds = 0.0
+pub var animation = Animation {}
 pub var is_paused = false
-
-// The steps that are recent enough to be seen.
-pub var steps = List<Step>()
-
-// Someone who's still pressing at sunset mustn't start the next day by accident.
-pub live can_begin_day = @season.stage == :night and @night == 1.0
-
-pub live is_playing = @season.is_under_way() and not @is_paused
 
 // The rules count whole milliseconds, so this keeps the fraction for the next frame.
 var spare_ms = 0.0
 
+// Someone who's still pressing at sunset mustn't start the next day by accident.
+pub live can_begin_day = @season.stage == :night and @animation.night == 1.0
+
+pub live is_playing = @season.is_under_way() and not @is_paused
+pub live next_number: Number = Number.of(@season.number + 1) else 1
+
+pub fn start(number: Number) {
+  @season = Season(number)
+  @animation = Animation {}
+  @is_paused = false
+}
+
 pub fn pass_time(frame_ms: F64) {
   ms = frame_ms.clamp(0.0, longest_frame_ms)
-  @seconds += ms / 1000.0
-  @steps.retain(step => @seconds - step.at < effects.lifetime)
-  fading = ms / 1000.0 / nightfall_seconds
-  @night = (@night + (if @season.stage == :night { fading } else { -fading })).clamp(0.0, 1.0)
+  @animation.advance(ms / 1000.0, @season.stage)
+  if not @is_playing { return }
 
-  if @is_paused { return }
   @spare_ms += ms
   whole_ms = @spare_ms.floor()
   @spare_ms -= whole_ms
@@ -47,8 +45,23 @@ pub fn begin_day() {
 pub fn press() {
   if not @is_playing { return }
   was = @season.underfoot()
-  if @season.press() is :trod(patch, footfall) {
-    @steps.push(Step { patch, was, footfall, angle: @season.walker.angle(), at: @seconds })
+  at = @animation.seconds
+  match @season.press() {
+    :trod(patch, footfall) => {
+      @animation.steps.push(Step { patch, was, footfall, angle: @season.walker.angle(), at })
+    }
+    :gathered(patch) => @animation.gatherings.push(Gathering { patch, at })
+    :nothing => return
+  }
+}
+
+// The patches are all sorted at once, but are seen to go one after another.
+pub fn gather_the_rest() {
+  var at = @animation.seconds
+  for patch in 0..patch_count {
+    if not @season.gather(patch) { continue }
+    @animation.gatherings.push(Gathering { patch, at })
+    at += 0.15
   }
 }
 

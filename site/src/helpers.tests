@@ -56,3 +56,10 @@ pub fn badge(tab: BrowserTab, patch: Patch) -> Text {
     else => "{color}"
   }
 }
+
+pub fn rest_until_the_sorting(tab: BrowserTab) {
+  for day in 1..=5 {
+    tab.click("Begin day {day}")
+    rest_until_morning(tab)
+  }
+}

@@ -1,6 +1,7 @@
 // What the page says about the weather, the patches and the day's work.
 import ./rules/condition { Condition }
 import ./rules/field { Footfall }
+import ./rules/harvest { Grade, fine_damage, fine_water, good_water, whole_damage }
 import ./rules/potato { Frost }
 import ./rules/season { Tally }
 import ./rules/weather { Sky }
@@ -48,6 +49,23 @@ pub fn report(tally: Tally) -> Text {
   }
 
   "You trod out {milliliters(tally.squeezed)}, with {harm}."
+}
+
+pub fn limits(grade: Grade) -> Text {
+  match grade {
+    :fine => "water ≤ {fine_water}%, damage ≤ {fine_damage}%"
+    :good => "water ≤ {good_water}%, damage ≤ {whole_damage}%"
+    :damp => "water over {good_water}%"
+    :broken => "damage over {whole_damage}%"
+  }
+}
+
+pub table verdict(score: Int) -> Str {
+  90..=100 => "It will keep for ten years"
+  75..=89  => "Chuño to be proud of"
+  50..=74  => "Enough to see out the winter"
+  25..=49  => "A thin year for soup"
+  else     => "The llamas will eat well"
 }
 
 expect report(Tally { squeezed: 1_234_500, missteps: 1 })

@@ -3,20 +3,20 @@ import ./potato { Patch, Percent, Potato, patch_count }
 
 pub const fine_water = 15
 pub const fine_damage = 12
-pub const everyday_water = 40
+pub const good_water = 40
 pub const whole_damage = 50
 
 pub table Grade | label: Str | worth: Percent {
   fine          | "Fine"     | 100
-  everyday      | "Everyday" | 60
+  good          | "Good"     | 60
   damp          | "Damp"     | 10
   broken        | "Broken"   | 0
 }
 
 fn grade_for(water_percent: Int, damage: Percent) -> Grade {
   if damage > whole_damage { return :broken }
-  if water_percent > everyday_water { return :damp }
-  if water_percent <= fine_water and damage <= fine_damage { :fine } else { :everyday }
+  if water_percent > good_water { return :damp }
+  if water_percent <= fine_water and damage <= fine_damage { :fine } else { :good }
 }
 
 pub fn grade_of(potato: Potato) -> Grade {
@@ -25,7 +25,7 @@ pub fn grade_of(potato: Potato) -> Grade {
   spec is_fine = 100 * potato.water <= 15 * fresh and potato.damage <= 12
   spec is_dry = 100 * potato.water <= 40 * fresh
   claim (result == :fine) == is_fine
-  claim (result == :everyday) == (not is_fine and is_dry and potato.damage <= 50)
+  claim (result == :good) == (not is_fine and is_dry and potato.damage <= 50)
   claim (result == :damp) == (not is_dry and potato.damage <= 50)
   claim (result == :broken) == (potato.damage > 50)
 
@@ -80,7 +80,7 @@ pub proof fn every_potato_is_counted_once(harvest: Harvest) {
   claim harvest.crop.size
     == harvest.on_the_ground().size
       + harvest.sack(:fine).size
-      + harvest.sack(:everyday).size
+      + harvest.sack(:good).size
       + harvest.sack(:damp).size
       + harvest.sack(:broken).size
 }

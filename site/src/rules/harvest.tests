@@ -16,8 +16,8 @@ fn worked(patch: Patch, frosts: Int, missteps: Int) -> Potato {
 fn sizes(harvest: Harvest) -> List<Int> { Grade.all.map(grade => Int(harvest.sack(grade).size)) }
 
 test "a potato at a sack's limit goes in it" {
-  expect [grade_for(15, 12), grade_for(16, 12), grade_for(15, 13)] == [:fine, :everyday, :everyday]
-  expect [grade_for(40, 50), grade_for(41, 50), grade_for(0, 51)] == [:everyday, :damp, :broken]
+  expect [grade_for(15, 12), grade_for(16, 12), grade_for(15, 13)] == [:fine, :good, :good]
+  expect [grade_for(40, 50), grade_for(41, 50), grade_for(0, 51)] == [:good, :damp, :broken]
   expect grade_for(120, 100) == :broken
 }
 

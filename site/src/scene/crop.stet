@@ -126,5 +126,5 @@ fn draw_markings(pen: Pen, potato: Potato, skin: Color) {
 fn draw_cracks(pen: Pen, damage: Int) {
   if damage == 0 { return }
   split = [(0.75, -0.35), (0.35, -0.05), (0.1, -0.3), (-0.2, 0.15), (-0.45, -0.1), (-0.8, 0.25)]
-  line(pen, split[..min(2 + damage / 13, split.size)], 0.09 + 0.003 * F64(damage), "#ffeeb8")
+  line(pen, split[..min(2 + damage / 13, split.size)], 0.08 + 0.001 * F64(damage), "#f5dda0")
 }

@@ -3,17 +3,21 @@ import browser
 import math { pi }
 import ../rules/walker { Walker, ms_per_step }
 import ./camera { Camera }
-import ./paint { Pen, disc, line, oval, polygon, ramp }
+import ./paint { Pen, Point, disc, line, oval, polygon, ramp }
 
 pub const path_radius = 760.0
 const skin = "#b9764a"
 const hair = "#1d1416"
 
-pub type Pose = standing | walking | sitting
+pub type Pose = standing | walking | sitting | admiring
 
-pub fn draw(pen: Pen, camera: Camera, walker: Walker, pose: Pose) {
-  (x, y) = camera.around(walker.angle(), path_radius)
-  faces_east = (walker.angle().cos() > 0.0) == walker.is_clockwise
+pub fn place_of(camera: Camera, walker: Walker) -> Point {
+  camera.around(walker.angle(), path_radius)
+}
+
+pub fn draw(pen: Pen, place: Point, walker: Walker, pose: Pose) {
+  (x, y) = place
+  faces_east = pose == :admiring or (walker.angle().cos() > 0.0) == walker.is_clockwise
   stride = if pose == :walking and walker.pause == 0 { (walker.angle() * 24.0).sin() } else { 0.0 }
 
   // She sinks onto her foot as a step lands, and then lifts it for the next.

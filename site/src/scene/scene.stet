@@ -1,54 +1,106 @@
 // Draws one frame, from the back to the front.
 import browser
-import ../rules/season { Season }
-import ./camera { Camera }
+import ../rules/harvest { Harvest }
+import ../rules/season { Season, Stage }
 import ./badges
+import ./camera { Camera }
 import ./crop
 import ./dial
-import ./effects
+import ./effects { Step }
 import ./figure
 import ./land
 import ./light { Light }
 import ./paint { Pen }
+import ./sacks { Gathering }
 import ./sky
 import ./weather
 
-pub fn draw(
-  canvas: HTMLCanvasElement,
-  pen: Pen,
-  season: Season,
-  night: F64,
-  seconds: F64,
-  steps: [effects.Step],
-) {
+// What the picture needs to know that the rules don't.
+pub data Animation {
+  seconds: F64 = 0.0,
+  sorting_seconds: F64 = 0.0,
+  // This rises to 1 after sunset, and falls to 0 after sunrise.
+  night: F64 = 1.0,
+  // The steps that are recent enough to be seen.
+  steps: List<Step> = [],
+  gatherings: List<Gathering> = [],
+}
+
+const nightfall_seconds = 1.6
+
+pub fn Animation.advance(edit self, seconds: F64, stage: Stage) {
+  @seconds += seconds
+  if stage is :sorting(_) { @sorting_seconds += seconds }
+  darkening = if stage == :night { seconds } else { -seconds }
+  @night = (@night + darkening / nightfall_seconds).clamp(0.0, 1.0)
+  now = @seconds
+  @steps.retain(step => now - step.at < effects.lifetime)
+}
+
+pub fn draw(canvas: HTMLCanvasElement, pen: Pen, season: Season, animation: Animation) {
   camera = aim(canvas, pen) else return
-  hour = Light {
-    minute: season.minute,
-    sky: season.weather().sky,
-    is_night: season.stage == :night,
-    night,
-    seconds,
+  hour = light_of(season, animation)
+  draw_landscape(pen, camera, hour, has_rime: season.stage is not :sorting(_))
+  if season.is_under_way() { mark_underfoot(pen, camera, season) }
+  if season.stage is :sorting(harvest) {
+    crop.draw_potatoes(pen, camera, harvest.on_the_ground(), hour)
+    draw_sorting(pen, camera, season, harvest, animation)
+  } else {
+    draw_treading(pen, camera, season, hour, animation.steps)
+  }
+}
+
+fn light_of(season: Season, animation: Animation) -> Light {
+  (night, seconds) = (animation.night, animation.seconds)
+  if season.stage is :sorting(_) {
+    // The sorting is done on the next morning, which is hurried along to noon.
+    minute = (140.0 * animation.sorting_seconds).to_int_clamped(0, 360)
+    return Light { minute, sky: :clear, is_night: false, night, seconds }
   }
 
+  is_night = season.stage == :night
+  Light { minute: season.minute, sky: season.weather().sky, is_night, night, seconds }
+}
+
+fn draw_landscape(pen: Pen, camera: Camera, hour: Light, has_rime: Bool) {
   sky.draw(pen, camera, hour)
   land.draw(pen, camera, hour)
   crop.draw_beds(pen, camera)
-  light.draw_rime(pen, camera, hour)
+  if has_rime { light.draw_rime(pen, camera, hour) }
   land.draw_farm(pen, camera, hour)
   light.draw_shadows(pen, camera, hour)
   light.tint(pen, camera, hour)
   sky.draw_moon(pen, camera, hour)
+}
 
-  if season.is_under_way() { mark_underfoot(pen, camera, season) }
+fn draw_treading(pen: Pen, camera: Camera, season: Season, hour: Light, steps: [Step]) {
   dial.draw(pen, camera, season)
-  for step in steps { effects.draw_runoff(pen, camera, step, seconds) }
+  for step in steps { effects.draw_runoff(pen, camera, step, hour.seconds) }
   crop.draw_potatoes(pen, camera, season.field.potatoes, hour)
-  figure.draw(pen, camera, season.walker, pose_in(season))
-  for step in steps { effects.draw_splash(pen, camera, step, seconds) }
+  figure.draw(pen, figure.place_of(camera, season.walker), season.walker, pose_in(season))
+  for step in steps { effects.draw_splash(pen, camera, step, hour.seconds) }
   weather.draw(pen, camera, hour)
   underfoot = if season.stage == :day { some(season.walker.patch()) } else { none }
   badges.draw(pen, camera, season.field, underfoot)
-  if steps.last() is some(step) { effects.draw_word(pen, camera, step, seconds) }
+  if steps.last() is some(step) { effects.draw_word(pen, camera, step, hour.seconds) }
+}
+
+fn draw_sorting(pen: Pen, camera: Camera, season: Season, harvest: Harvest, animation: Animation) {
+  // In the finale she fades from where she stopped, and comes to stand beside the sacks.
+  finale = sacks.finale(harvest, animation.gatherings, animation.seconds)
+  place = if finale < 0.5 { figure.place_of(camera, season.walker) } else { (-930.0, 190.0) }
+  is_in_front = place.1 > 0.0
+
+  if is_in_front {
+    sacks.draw(pen, camera, harvest, animation.gatherings, animation.seconds)
+  }
+
+  pen.global_alpha = (1.0 - 2.0 * finale).abs()
+  figure.draw(pen, place, season.walker, if finale < 0.5 { pose_in(season) } else { :admiring })
+  pen.global_alpha = 1
+  if not is_in_front {
+    sacks.draw(pen, camera, harvest, animation.gatherings, animation.seconds)
+  }
 }
 
 fn mark_underfoot(pen: Pen, camera: Camera, season: Season) {
