@@ -142,6 +142,15 @@ h2:focus { outline: none; }
 .grade.damp { color: #6fd3f5; }
 .grade.broken { color: #ff7a59; }
 
+/* The settings and the help */
+
+aside footer { display: grid; gap: 0.3rem; margin-top: auto; padding-top: 0.6rem; border-top: 1px solid #40362f; }
+aside footer .row { --gap: 0; justify-content: space-between; margin-inline: -0.5rem; }
+aside footer [aria-pressed="true"] { color: var(--gold); }
+.season { color: var(--muted-foreground); font-size: 0.85rem; }
+dialog { background: var(--earth); color: var(--cream); }
+dialog.help { width: 36rem; }
+
 @media (hover: none) {
   button kbd { display: none; }
 }

@@ -2,6 +2,7 @@ import browser
 import ./game
 import ./keys
 import ./panel/day { Day, Legend, Totals }
+import ./panel/footer { Footer }
 import ./panel/forecast { Forecast }
 import ./panel/night { Night }
 import ./panel/sorting { Sorting }
@@ -41,6 +42,7 @@ view Page() {
         <Totals/>
         <Legend/>
       }
+      <Footer/>
     </aside>
   </main>
 }

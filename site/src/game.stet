@@ -1,6 +1,7 @@
 // The game in progress, and all that the player can do to it.
-import ./rules/potato { patch_count }
+import ./rules/potato { Patch, patch_count }
 import ./rules/season { Number, Season }
+import ./saved
 import ./scene/effects { Step }
 import ./scene/sacks { Gathering }
 import ./scene/scene { Animation }
@@ -8,7 +9,9 @@ import ./scene/scene { Animation }
 // A hidden tab gets no frames, so a long gap between two counts as this.
 const longest_frame_ms = 250.0
 
-pub var season = Season(1)
+const gentle_pace = 0.625
+
+pub var season = Season(saved.season)
 pub var animation = Animation {}
 pub var is_paused = false
 
@@ -19,12 +22,14 @@ var spare_ms = 0.0
 pub live can_begin_day = @season.stage == :night and @animation.night == 1.0
 
 pub live is_playing = @season.is_under_way() and not @is_paused
+pub live has_work_to_lose = @season.is_under_way() or (@season.stage == :night and @season.day > 0)
 pub live next_number: Number = Number.of(@season.number + 1) else 1
 
 pub fn start(number: Number) {
   @season = Season(number)
   @animation = Animation {}
   @is_paused = false
+  saved.set_season(number)
 }
 
 pub fn pass_time(frame_ms: F64) {
@@ -32,7 +37,7 @@ pub fn pass_time(frame_ms: F64) {
   @animation.advance(ms / 1000.0, @season.stage)
   if not @is_playing { return }
 
-  @spare_ms += ms
+  @spare_ms += if saved.is_gentle { ms * gentle_pace } else { ms }
   whole_ms = @spare_ms.floor()
   @spare_ms -= whole_ms
   @season.advance(whole_ms.to_int_clamped(0, 1000))
@@ -50,7 +55,7 @@ pub fn press() {
     :trod(patch, footfall) => {
       @animation.steps.push(Step { patch, was, footfall, angle: @season.walker.angle(), at })
     }
-    :gathered(patch) => @animation.gatherings.push(Gathering { patch, at })
+    :gathered(patch) => note_gathering(patch, at)
     :nothing => return
   }
 }
@@ -60,8 +65,15 @@ pub fn gather_the_rest() {
   var at = @animation.seconds
   for patch in 0..patch_count {
     if not @season.gather(patch) { continue }
-    @animation.gatherings.push(Gathering { patch, at })
+    note_gathering(patch, at)
     at += 0.15
+  }
+}
+
+fn note_gathering(patch: Patch, at: F64) {
+  @animation.gatherings.push(Gathering { patch, at })
+  if @season.stage is :sorting(harvest) and harvest.is_finished() {
+    saved.record(@season.number, harvest.score())
   }
 }
 

@@ -84,6 +84,9 @@ test "a patch is gathered only once, and one more press doesn't skip the result"
   expect counts(tab) == ["0", "0", "180", "0"]
   expect tab.texts(css(".score")) == ["10 out of 100"]
 
+  expect tab.texts(css(".season")) == ["Season 1 · best 10"]
   tab.click("Next season")
   expect tab.is_focused("Begin day 1") and helpers.totals(tab) == ["100%", "0%"]
+  tab.reload()
+  expect tab.texts(css(".season")) == ["Season 2"]
 }
