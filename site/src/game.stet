@@ -5,11 +5,12 @@ import ./saved
 import ./scene/effects { Step }
 import ./scene/sacks { Gathering }
 import ./scene/scene { Animation }
+import ./sound
 
 // A hidden tab gets no frames, so a long gap between two counts as this.
 const longest_frame_ms = 250.0
 
-const gentle_pace = 0.625
+const slow_pace = 0.625
 
 pub var season = Season(saved.season)
 pub var animation = Animation {}
@@ -37,14 +38,18 @@ pub fn pass_time(frame_ms: F64) {
   @animation.advance(ms / 1000.0, @season.stage)
   if not @is_playing { return }
 
-  @spare_ms += if saved.is_gentle { ms * gentle_pace } else { ms }
+  @spare_ms += if saved.is_slow { ms * slow_pace } else { ms }
   whole_ms = @spare_ms.floor()
   @spare_ms -= whole_ms
+  was_day = @season.stage == :day
   @season.advance(whole_ms.to_int_clamped(0, 1000))
+  if was_day and @season.stage != :day { sound.sunset() }
 }
 
 pub fn begin_day() {
-  if @can_begin_day { @season.begin_day() }
+  if not @can_begin_day { return }
+  @season.begin_day()
+  sound.sunrise()
 }
 
 pub fn press() {
@@ -54,6 +59,7 @@ pub fn press() {
   match @season.press() {
     :trod(patch, footfall) => {
       @animation.steps.push(Step { patch, was, footfall, angle: @season.walker.angle(), at })
+      sound.step(patch, was)
     }
     :gathered(patch) => note_gathering(patch, at)
     :nothing => return
@@ -72,8 +78,10 @@ pub fn gather_the_rest() {
 
 fn note_gathering(patch: Patch, at: F64) {
   @animation.gatherings.push(Gathering { patch, at })
+  sound.gather(at - @animation.seconds)
   if @season.stage is :sorting(harvest) and harvest.is_finished() {
     saved.record(@season.number, harvest.score())
+    sound.harvest_home(at - @animation.seconds)
   }
 }
 

@@ -7,7 +7,8 @@ pub data Saved {
   season: Number = 1,
   // The best score in each season that has been finished.
   best: Map<Int, Int> = Map(),
-  is_gentle: Bool = false,
+  is_slow: Bool = false,
+  has_sound: Bool = true,
 }
 
 Saved is Json
@@ -15,7 +16,8 @@ Saved is Json
 live slot = storage.slot("frost-sun-footsteps", Saved {})
 
 pub live season = @slot.value.season
-pub live is_gentle = @slot.value.is_gentle
+pub live is_slow = @slot.value.is_slow
+pub live has_sound = @slot.value.has_sound
 
 pub fn best_in(number: Number) -> Int? { @slot.value.best.get(number) }
 
@@ -25,4 +27,6 @@ pub fn record(number: Number, score: Int) {
   @slot.change(it => it.best[number] = max(score, it.best.get(number) else 0))
 }
 
-pub fn toggle_gentle() { @slot.change(it => it.is_gentle = not it.is_gentle) }
+pub fn toggle_sound() { @slot.change(it => it.has_sound = not it.has_sound) }
+
+pub fn toggle_slow() { @slot.change(it => it.is_slow = not it.is_slow) }

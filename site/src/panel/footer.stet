@@ -24,7 +24,10 @@ pub view Footer() {
       >
         <Icon name={icons.circle_help}/>"Help"
       </button>
-      <button class="ghost small" aria-pressed={saved.is_gentle} on.click={saved.toggle_gentle()}>
+      <button class="ghost small" aria-pressed={saved.has_sound} on.click={saved.toggle_sound()}>
+        <Icon name={if saved.has_sound { icons.volume_2 } else { icons.volume_x }}/>"Sound"
+      </button>
+      <button class="ghost small" aria-pressed={saved.is_slow} on.click={saved.toggle_slow()}>
         <Icon name={icons.snail}/>"Slow"
       </button>
       <button class="ghost small" on.click={await start_over()}>

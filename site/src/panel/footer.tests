@@ -57,3 +57,11 @@ test "the game still opens if what was saved can't be read" {
   tab.reload()
   expect tab.texts(css(".season")) == ["Season 1"]
 }
+
+test "turning the sound off is remembered" {
+  tab = open_game()
+  expect tab.attribute("Sound", "aria-pressed") == "true"
+  tab.click("Sound")
+  tab.reload()
+  expect tab.attribute("Sound", "aria-pressed") == "false"
+}
