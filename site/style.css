@@ -26,7 +26,7 @@ main {
 main > header {
   grid-area: header;
   display: grid;
-  gap: 0.8rem;
+  gap: 0.5rem;
   padding: 0 1.4rem;
 }
 
@@ -67,8 +67,8 @@ aside {
   grid-area: panel;
   display: flex;
   flex-direction: column;
-  gap: 1.1rem;
-  padding: 1.1rem 1.4rem 0.8rem;
+  gap: 0.9rem;
+  padding: 0.9rem 1.4rem 0.5rem;
   overflow-y: auto;
 }
 
@@ -144,7 +144,7 @@ h2:focus { outline: none; }
 
 /* The settings and the help */
 
-aside footer { display: grid; gap: 0.3rem; margin-top: auto; padding-top: 0.6rem; border-top: 1px solid #40362f; }
+aside footer { display: grid; gap: 0.1rem; margin-top: auto; padding-top: 0.6rem; border-top: 1px solid #40362f; }
 aside footer .row { --gap: 0; justify-content: space-between; margin-inline: -0.5rem; }
 aside footer [aria-pressed="true"] { color: var(--gold); }
 .season { color: var(--muted-foreground); font-size: 0.85rem; }
@@ -155,25 +155,24 @@ dialog.help { width: 36rem; }
   button kbd { display: none; }
 }
 
-/* A screen that's held upright has the field above its controls. */
-@media (max-width: 60rem) and (orientation: portrait) {
-  main {
-    grid-template: "header" auto "stage" min(105vw, 50dvh) "panel" 1fr / minmax(0, 1fr);
-    height: auto;
-    min-height: 100dvh;
-  }
-
-  main > header { gap: 0.4rem; padding-bottom: 0.6rem; }
-  h1 { font-size: 1.25rem; }
-  .forecast li { gap: 0; padding: 0.15rem 0 0.3rem; }
-  aside { padding-top: 0.7rem; }
+/* A screen that's held upright has the field above its controls, which scroll beneath it. */
+@media (orientation: portrait) {
+  main { grid-template: "header" auto "stage" min(105vw, 50dvh) "panel" minmax(0, 1fr) / minmax(0, 1fr); }
+  main > header { padding-bottom: 0.6rem; }
 }
 
-/* A phone on its side has no room for the heading above the controls. */
 @media (max-height: 30rem) and (orientation: landscape) {
   main { grid-template-columns: minmax(0, 1fr) 20rem; }
-  h1 { font-size: 1.15rem; }
-  main > header { gap: 0.4rem; }
   .forecast { display: none; }
-  aside { padding-top: 0.4rem; }
+}
+
+/* On a phone, the buttons come first so that they're always in view. */
+@media (max-width: 40rem), (max-height: 30rem) {
+  main > header { gap: 0.3rem; }
+  h1 { font-size: 1.2rem; }
+  .forecast li { gap: 0; padding: 0.15rem 0 0.3rem; }
+  aside { padding-top: 0.7rem; }
+  .begin { order: -2; }
+  .how { order: -1; }
+  .heading, button kbd { display: none; }
 }

@@ -39,7 +39,7 @@ view Page() {
         <Sorting harvest={harvest}/>
       } else {
         if game.season.stage == :night { <Night/> } else { <Day/> }
-        <Totals/>
+        if game.has_work_to_lose { <Totals/> }
         <Legend/>
       }
       <Footer/>

@@ -1,4 +1,4 @@
-import test_tabs { css, wait }
+import test_tabs { css, role, wait }
 import ./helpers {
   badge, camera_of, clock, color_at, open_game, reach_a_soft_patch, rest_until_morning, totals,
   underfoot,
@@ -133,4 +133,37 @@ test "a step's water is seen to wet the patch below, and not the one above" {
   wait(750ms)
   expect color_at(tab, below).r < dry_below.r - 30
   expect color_at(tab, above) == dry_above
+}
+
+test "a click on the field at night does nothing, and Space still begins the day" {
+  tab = open_game()
+  tab.click(css("canvas"))
+  expect tab.is_visible("Begin day 1")
+  tab.press("space")
+  expect totals(tab) == ["100%", "0%"]
+}
+
+test "on a phone, the field and its buttons are in view together, and a tap is one step" {
+  (width, height) = each((360, 640), (740, 360))
+  tab = open_game()
+  tab.resize(width, height)
+  for label in ["Begin day 1", "Step"] {
+    for target in [css("canvas"), css("button.big")] {
+      box = tab.bounding_box(target)
+      expect box.y >= 0.0 and box.y + box.height <= F64(height)
+    }
+
+    expect not tab.overflows_horizontally(css("html"))
+      and not tab.overflows_horizontally(css("aside"))
+    tab.tap(role(:button, label))
+  }
+
+  expect totals(tab) == ["100%", "1%"]
+  tab.tap(css("canvas"))
+  expect totals(tab) == ["100%", "2%"]
+}
+
+test "clicking at random breaks nothing" {
+  set_time_limit(120s)
+  open_game().run_random_steps(60)
 }

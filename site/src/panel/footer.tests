@@ -25,8 +25,9 @@ test "Restart asks before it throws work away" {
   expect totals(tab) == ["100%", "1%"] and tab.is_visible("Paused")
   tab.click("Restart")
   tab.click("Start again")
-  expect totals(tab) == ["100%", "0%"] and not tab.is_visible("Paused")
-  expect tab.is_focused("Begin day 1")
+  expect tab.is_focused("Begin day 1") and not tab.is_visible("Paused")
+  tab.press("space")
+  expect totals(tab) == ["100%", "0%"]
 }
 
 test "Slow slows the day, and is remembered" {

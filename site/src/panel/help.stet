@@ -9,7 +9,7 @@ pub view Help(on.close) {
       <h2 tabindex="-1" autofocus>"How to make chuño"</h2>
       <p>
         "Frost bursts a potato's cells. Once it thaws, a step squeezes out the water that they held. "
-        "Whatever you haven't trodden out by nightfall soaks back in."
+        "Whatever you haven't trodden out before it freezes again soaks back in."
       </p>
       <ul>
         <li>

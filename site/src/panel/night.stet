@@ -10,12 +10,12 @@ pub view Night() {
 
   <section class="stack">
     if @day == 0 {
-      <p class="lead">
+      <p>
         "High in the Andes, potatoes are frozen by night, trodden by day and dried in the sun. "
         "That makes " <em>"chuño"</em> ", which keeps for years. You have five days."
       </p>
-      <p>
-        "You walk by yourself. " <strong>"Tap the field or press Space"</strong>
+      <p class="how">
+        "You'll circle the crop all day. " <strong>"Tap the field or press Space"</strong>
         " to tread the patch underfoot, once its badge turns yellow."
       </p>
     } else {
@@ -33,7 +33,7 @@ pub view Night() {
       </li>
     </ul>
     <button
-      class="primary big"
+      class="primary big begin"
       disabled={not game.can_begin_day}
       autofocus={game.can_begin_day}
       on.click={game.begin_day()}

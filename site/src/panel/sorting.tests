@@ -86,7 +86,9 @@ test "a patch is gathered only once, and one more press doesn't skip the result"
 
   expect tab.texts(css(".season")) == ["Season 1 · best 10"]
   tab.click("Next season")
-  expect tab.is_focused("Begin day 1") and helpers.totals(tab) == ["100%", "0%"]
+  expect tab.is_focused("Begin day 1")
+  tab.press("space")
+  expect helpers.totals(tab) == ["100%", "0%"]
   tab.reload()
   expect tab.texts(css(".season")) == ["Season 2"]
 }

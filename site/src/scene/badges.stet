@@ -37,7 +37,7 @@ pub table color_of(condition: Condition) -> Str {
 
 // A badge has a radius of 20.
 fn draw_badge(pen: Pen, condition: Condition) {
-  if condition is :soft(_) { disc(pen, (0.0, 0.0), 23.0, ink) }
+  disc(pen, (0.0, 0.0), 22.0, ink)
   disc(pen, (0.0, 0.0), 20.0, color_of(condition))
   match condition {
     :raw => {

@@ -53,8 +53,8 @@ pub fn draw(canvas: HTMLCanvasElement, pen: Pen, season: Season, animation: Anim
 fn light_of(season: Season, animation: Animation) -> Light {
   (night, seconds) = (animation.night, animation.seconds)
   if season.stage is :sorting(_) {
-    // The sorting is done on the next morning, which is hurried along to noon.
-    minute = (140.0 * animation.sorting_seconds).to_int_clamped(0, 360)
+    // The sorting is done on the next morning, which is hurried along until the shadows have gone.
+    minute = (170.0 * animation.sorting_seconds).to_int_clamped(0, 440)
     return Light { minute, sky: :clear, is_night: false, night, seconds }
   }
 
