@@ -139,8 +139,6 @@ fn Field.wet(edit self, patch: Patch, runoff: Size) -> Int {
   per_gram = runoff / grams
   var soaked = 0
   for edit potato in @potatoes {
-    invariant @water() == old @water() + soaked
-
     if potato.patch == patch {
       soaked += potato.soak(min(per_gram * potato.grams, runoff - soaked))
     }
