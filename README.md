@@ -62,7 +62,7 @@ These hold for every field, and for every call of the rules that returns.
   that a season comes to an end.
 - The score, and that careful play beats late or heavy treading.
 - All that the page shows and does. Its tests play whole seasons with keys, a mouse and a finger, and
-  read back the figures, the badges, the runoff and the heights of the sacks.
+  read back the figures, the badges, the shadows, the ice, the runoff and the heights of the sacks.
 
 The rest of the picture has only been looked at. Nobody has listened to the sound, and the tests
 check only that it doesn't stop the game.

@@ -4,6 +4,7 @@ import ./helpers {
   underfoot,
 }
 import ./rules/layout { angle_of }
+import ./rules/season { Season }
 
 with test_tabs
 
@@ -166,4 +167,33 @@ test "on a phone, the field and its buttons are in view together, and a tap is o
 test "clicking at random breaks nothing" {
   set_time_limit(120s)
   open_game().run_random_steps(60)
+}
+
+test "treading uphill wets the patch that was just wrung out" {
+  tab = reach_a_soft_patch()
+  for key in ["space", "space", "t"] { tab.press(key) }
+  wait(1250ms)
+  for key in ["space", "space", "t"] { tab.press(key) }
+  expect underfoot(tab) == "Wrung out. Let it dry."
+  wait(1s)
+  expect underfoot(tab) == "Soft! 1 step to go."
+
+  // The two patches gave 153 ml, of which 38 soaked back in, and the crop held 7,643.
+  expect totals(tab) == ["99%", "0%"]
+}
+
+test "the shadow and the ice are drawn on the east in the morning, and the evening shades the west" {
+  tab = reach_a_soft_patch()
+  camera = camera_of(tab)
+  ground = [7, 4].map(patch => camera.around(angle_of(patch) - 0.232, 990.0))
+
+  // These are the first of each patch's fifteen, and the points are on their skins.
+  potatoes = [7, 4].map(patch => camera.spot(Season(1).field.potatoes[15 * patch].spot))
+  skins = potatoes.map(((x, y)) => (x - 17.0, y))
+  expect ground.map(point => color_at(tab, point).r < 170) == [false, true]
+  expect skins.map(point => color_at(tab, point).b > 190) == [false, true]
+
+  wait(26s)
+  expect ground.map(point => color_at(tab, point).r < 170) == [true, false]
+  expect skins.map(point => color_at(tab, point).b > 190) == [false, false]
 }

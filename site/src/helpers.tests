@@ -40,8 +40,9 @@ pub fn camera_of(tab: BrowserTab) -> Camera {
 }
 
 pub fn color_at(tab: BrowserTab, point: Point) -> TestColor {
-  (x, y) = camera_of(tab).pixel(point)
-  tab.color_at(css("canvas"), x, y)
+  camera = camera_of(tab)
+  (x, y) = (point.0 + camera.right, point.1 - camera.top)
+  tab.color_at(css("canvas"), x * camera.scale, y * camera.scale)
 }
 
 // Reads a badge from the canvas, by its color beside the symbol.

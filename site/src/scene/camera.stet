@@ -44,8 +44,3 @@ pub fn Camera.sky_height(self) -> F64 { @horizon - @top }
 pub fn Camera.legible(self, size: F64, least_pixels: F64) -> F64 {
   max(size, least_pixels / @scale)
 }
-
-// The place on the canvas, in pixels from its top left corner.
-pub fn Camera.pixel(self, point: Point) -> Point {
-  ((point.0 + @right) * @scale, (point.1 - @top) * @scale)
-}
