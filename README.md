@@ -72,5 +72,5 @@ check only that it doesn't stop the game.
 In site/src, rules/ has the game itself, with no vars or views. game.stet holds the season in
 progress, scene/ draws it on the canvas, and panel/ has the views beside it.
 
-The page uses Stet's look, icons, dialog, shortcuts and data_table. It leaves out toasts, since the
-word for a step has to appear beside the walker, where the player is looking.
+The page uses Stet's look, icons, dialog, shortcuts, tooltips and data_table. It leaves out toasts,
+since the word for a step has to appear beside the walker, where the player is looking.

@@ -26,6 +26,9 @@ test "the forecast lists each night and day, and marks today" {
     "Light frost, then dry wind",
   ]
   expect tab.count(css(".forecast .frost svg")) == 8
+  tab.hover(css(".forecast li:nth-child(4)"))
+  wait(1s)
+  expect tab.texts(role(:tooltip)) == ["Hard frost, then haze"]
   tab.click("Begin day 1")
   rest_until_morning(tab)
   expect tab.texts(css(".forecast [aria-current] > span:first-child")) == ["Day 2"]

@@ -1,16 +1,18 @@
 import icons { Icon }
+import widgets/tooltips
 import ../game
-import ../rules/weather { Sky }
+import ../rules/weather { Sky, day_count }
 
 pub view Forecast() {
   live today = if game.season.stage is :sorting(_) { none } else { some(game.season.day) }
 
   <ol class="forecast" aria-label="Forecast">
     for day, weather in game.season.forecast key day {
+      outlook = "{weather.frost.label}, then {weather.sky.label.lower_ascii()}"
       <li
         aria-current={if @today == day { some("step") } else { none }}
-        class.past={day < (@today else 5)}
-        title="{weather.frost.label}, then {weather.sky.label.lower_ascii()}"
+        class.past={day < (@today else day_count)}
+        data-tip={outlook}
       >
         <span>"Day {day + 1}"</span>
         <SkyIcon sky={weather.sky}/>
@@ -18,10 +20,11 @@ pub view Forecast() {
           <Icon name={icons.snowflake}/>
           if weather.frost == :hard { <Icon name={icons.snowflake}/> }
         </span>
-        <span class="sr-only">"{weather.frost.label}, then {weather.sky.label.lower_ascii()}"</span>
+        <span class="sr-only">{outlook}</span>
       </li>
     }
   </ol>
+  <tooltips.Tooltips/>
 }
 
 pub view SkyIcon(sky: Sky) {
