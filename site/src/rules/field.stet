@@ -16,7 +16,7 @@ pub data Footfall {
   // The milligrams that came out, and how many of those the patch below took up.
   squeezed: Int,
   soaked: Int,
-  // The number of potatoes that it harmed.
+  // The number of potatoes that it harmed, counting any whose damage was already 100%.
   harmed: Int,
 }
 
@@ -27,7 +27,29 @@ pub spec fn is_same_crop(a: [Potato], b: [Potato]) -> Bool {
   a.size == b.size and every i in 0..a.size { is_same(a[i], b[i]) }
 }
 
-spec fn Field.water(self) -> Int { @potatoes.sum(potato => potato.water) }
+// Whether each potato underfoot that gave no water is more damaged, unless it couldn't be, and no
+// other potato's damage has changed.
+pub spec fn is_harmed_where_nothing_came(before: [Potato], after: [Potato], patch: Patch) -> Bool {
+  before.size == after.size and every i, was in before {
+    if was.patch == patch and after[i].water >= was.water and was.damage < 100 {
+      after[i].damage > was.damage
+    } else {
+      after[i].damage == was.damage
+    }
+  }
+}
+
+// The number of potatoes that a step harmed, going by the crop before it and after it.
+pub spec fn number_harmed(before: [Potato], after: [Potato], patch: Patch) -> Int {
+  range_list(0, min(before.size, after.size)).count(i => {
+    after[i].damage > before[i].damage
+      or (before[i].damage == 100
+        and before[i].patch == patch
+        and after[i].water >= before[i].water)
+  })
+}
+
+pub spec fn Field.water(self) -> Int { @potatoes.sum(potato => potato.water) }
 
 pub fn Field.patch(self, patch: Patch) -> List<Potato> {
   @potatoes.filter(potato => potato.patch == patch)
@@ -92,9 +114,15 @@ pub fn Field.tread(edit self, patch: Patch) -> Footfall {
       and @potatoes[i].sun == was.sun
   }
 
+  // A step that gets nothing from a potato damages it, and says so.
+  claim is_harmed_where_nothing_came(old @potatoes, @potatoes, patch)
+  claim result.harmed == number_harmed(old @potatoes, @potatoes, patch)
+  claim (result.harmed == 0)
+    == every i, was in old @potatoes { was.patch != patch or @potatoes[i].water < was.water }
+
   // No water comes from nowhere.
   claim @water() == old @water() - result.squeezed + result.soaked
-  claim 0 <= result.soaked <= result.squeezed
+  claim 0 <= 4 * result.soaked <= result.squeezed
 
   harmed = @potatoes.count(potato => potato.patch == patch and potato.steps_left() == 0)
   squeezed = @squeeze(patch)
@@ -104,6 +132,7 @@ pub fn Field.tread(edit self, patch: Patch) -> Footfall {
 
 fn Field.squeeze(edit self, patch: Patch) -> Int {
   claim result >= 0 and @water() == old @water() - result
+  claim is_harmed_where_nothing_came(old @potatoes, @potatoes, patch)
   claim is_same_crop(@potatoes, old @potatoes)
   claim every i, was in old @potatoes {
     now = @potatoes[i]

@@ -28,6 +28,16 @@ test "a step squeezes the thawed, and harms the frozen and the raw beside them" 
   expect (field.water_percent(), field.damage_percent()) == (99, 7)
 }
 
+test "a step on a potato that's past harming still counts against it" {
+  var field = Field([lying(80, 6, 0), lying(80, 5, 0)])
+  for _ in 0..12 { _ = field.tread(6) }
+  expect field.potatoes.map(it => it.damage) == [96, 0]
+  for _ in 0..2 {
+    expect field.tread(6).harmed == 1
+    expect field.potatoes.map(it => it.damage) == [100, 0]
+  }
+}
+
 test "a quarter of a step's water soaks into the patch below, and none into the one above" {
   crop = [lying(30, 9, -700), lying(20, 8, -700), lying(60, 8, -700), lying(60, 10, -700)]
   var field = morning(crop, :hard, 146)

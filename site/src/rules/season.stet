@@ -2,7 +2,7 @@
 import random
 import ./condition { Condition, condition_of }
 import ./daylight { Minute, day_length }
-import ./field { Field, Footfall, is_same_crop }
+import ./field { Field, Footfall, is_harmed_where_nothing_came, is_same_crop, number_harmed }
 import ./harvest { Harvest }
 import ./layout
 import ./potato { Patch }
@@ -126,6 +126,24 @@ pub fn Season.press(edit self) -> Press {
         and was.has_frozen
         and was.state() == :thawed
         and was.loose > 0)
+  }
+
+  // A step damages just the potatoes underfoot that give nothing, and the day's tally has what it
+  // really did.
+  claim if result is :trod(patch, footfall) {
+    tally = old @tallies[@day]
+    patch == old @walker.patch()
+      and is_harmed_where_nothing_came(old @field.potatoes, @field.potatoes, patch)
+      and footfall.harmed == number_harmed(old @field.potatoes, @field.potatoes, patch)
+      and @field.water() == old @field.water() - footfall.squeezed + footfall.soaked
+      and @tallies[@day].squeezed == tally.squeezed + footfall.squeezed
+      and @tallies[@day].missteps == tally.missteps + Int(footfall.harmed > 0)
+  } else {
+    @field == old @field
+  }
+
+  claim every day: Day {
+    (result is :trod(_, _) and day == @day) or @tallies[day] == old @tallies[day]
   }
 
   patch = @walker.patch()
