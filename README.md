@@ -38,6 +38,23 @@ It's written in Stet, whose pages are experimental. It has been tried only in Ch
 | Damp | any | at most 50% | 10 |
 | Broken | any | any | 0 |
 
+## The badges
+
+A patch gets the first of these that fits any one of its fifteen potatoes. Loose water is what a
+frost has freed from the cells, or rain or runoff has added, and it's all that a step can get at.
+
+| Badge | It means | A step |
+|-|-|-|
+| Red cross, never frozen | At least one potato has never frozen. | bruises those |
+| Blue snowflake, frozen | At least one is still frozen. The ring shows the thaw of the one that's furthest behind. | cracks those |
+| Dark tick, wrung out | All have thawed, and at least one has no loose water left. | crushes those |
+| Yellow number, soft | All have thawed and have loose water. The number is the steps until the first runs out. | harms none |
+
+A step under a warning still squeezes any potato there that has water to give. So *wrung out* means
+that another step would do harm, and not that the whole patch is dry. Nearly all of it may still
+have loose water, and only a potato that has none dries four times as fast. Rain or runoff can turn
+a wrung patch soft again.
+
 ## What's proved
 
 These hold for every field, and for every call of the rules that returns.

@@ -26,7 +26,7 @@ pub view Help(on.close) {
         </li>
         <li>
           <strong>"Finish early. "</strong>
-          "A patch that's wrung out dries four times as fast in the sun."
+          "A potato dries four times as fast in the sun once all its loose water is trodden out."
         </li>
       </ul>
       <p>

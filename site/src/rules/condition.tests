@@ -16,3 +16,13 @@ test "a patch is soft once its largest potato is, and until its water is out" {
   _ = field.tread(9)
   expect (condition_of(field, 9), condition_of(field, 8)) == (:wrung, :raw)
 }
+
+test "one raw potato outweighs a frozen one, and one frozen potato a thawed one" {
+  spot = Spot { x: -700, y: 0 }
+  var field =
+    Field([Potato(25, 0, spot), Potato(60, 0, spot), Potato(60, 1, spot), Potato(61, 1, spot)])
+  field.freeze(:light)
+  for minute in 0..146 { field.pass_minute(minute, :clear) }
+  expect field.potatoes.map(it => it.state()) == [:thawed, :frozen, :frozen, :raw]
+  expect [0, 1, 2].map(patch => condition_of(field, patch)) == [Condition.frozen(50), :raw, :wrung]
+}

@@ -120,6 +120,11 @@ pub fn Field.tread(edit self, patch: Patch) -> Footfall {
   claim (result.harmed == 0)
     == every i, was in old @potatoes { was.patch != patch or @potatoes[i].water < was.water }
 
+  // It uses up one of each potato's steps.
+  claim every i, was in old @potatoes {
+    was.patch != patch or @potatoes[i].steps_left() == max(was.steps_left() - 1, 0)
+  }
+
   // No water comes from nowhere.
   claim @water() == old @water() - result.squeezed + result.soaked
   claim 0 <= 4 * result.soaked <= result.squeezed
@@ -142,6 +147,10 @@ fn Field.squeeze(edit self, patch: Patch) -> Int {
       and (now.has_frozen, now.sun) == (was.has_frozen, was.sun)
   }
 
+  claim every i, was in old @potatoes {
+    was.patch != patch or @potatoes[i].steps_left() == max(was.steps_left() - 1, 0)
+  }
+
   var squeezed = 0
   for edit potato in @potatoes {
     invariant @water() == old @water() - squeezed
@@ -160,6 +169,7 @@ fn Field.wet(edit self, patch: Patch, runoff: Size) -> Int {
     now = @potatoes[i]
     (now.water == was.water or (was.patch == patch and now.water > was.water))
       and (now.damage, now.has_frozen, now.sun) == (was.damage, was.has_frozen, was.sun)
+      and (was.patch == patch or now == was)
   }
 
   grams = @patch(patch).sum(potato => potato.grams)

@@ -135,6 +135,7 @@ pub fn Potato.soak(edit self, offered: Size) -> Int {
 pub fn Potato.tread(edit self) -> Int {
   claim is_same(self, old self) and @has_frozen == old @has_frozen and @sun == old @sun
   claim result >= 0 and @water == old @water - result
+  claim @steps_left() == max(old @steps_left() - 1, 0)
 
   // Water comes only from a potato that has frozen and then thawed.
   claim (result > 0) == (old @has_frozen and old @state() == :thawed and old @loose > 0)

@@ -146,6 +146,11 @@ pub fn Season.press(edit self) -> Press {
     (result is :trod(_, _) and day == @day) or @tallies[day] == old @tallies[day]
   }
 
+  // Whoever presses only when the panel says that it's soft never does any harm.
+  claim if old @underfoot() is :soft(_) {
+    every i, was in old @field.potatoes { @field.potatoes[i].damage == was.damage }
+  }
+
   patch = @walker.patch()
   if @stage == :day { return :trod(patch, @tread(patch)) }
   if not @gather(patch) { return :nothing }

@@ -37,6 +37,19 @@ test "care and good timing are what pay" {
   expect play(number, :stamping).sack(:broken).size > 150
 }
 
+test "a patch is called wrung out as soon as one of its potatoes is" {
+  var season = Season(3)
+  while (season.day, season.minute) < (3, 325) {
+    season.begin_day()
+    if season.underfoot() is :soft(_) { _ = season.press() }
+    season.advance(250)
+  }
+
+  expect season.minute == 325 and season.press() is :trod(10, _)
+  expect condition_of(season.field, 10) == :wrung
+  expect season.field.patch(10).count(potato => potato.loose > 0) == 14
+}
+
 test "nothing happens at night until the day is begun" {
   var season = Season(1)
   run_for(edit season, 5)
