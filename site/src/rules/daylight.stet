@@ -35,6 +35,9 @@ pub fn cloud_shadows(minute: Minute) -> List<(Int, Int)> {
 }
 
 pub fn is_raining(sky: Sky, minute: Minute) -> Bool {
+  // The forecast promises it for 12:30.
+  claim result == (sky == :shower and 6 * 60 + 30 <= minute < 7 * 60 + 30)
+
   sky == :shower and shower_start <= minute < shower_end
 }
 
@@ -52,9 +55,27 @@ fn is_under_cloud(spot: Spot, minute: Minute) -> Bool {
 pub fn sun_at(spot: Spot, minute: Minute, sky: Sky) -> Sun {
   claim (result == 0) == (is_behind_mountains(spot, minute) or is_raining(sky, minute))
 
+  // Haze lets seven tenths through, a cloud three tenths, and any other sky all of it.
+  claim if result > 0 {
+    result
+      == if sky == :haze {
+        7
+      } else if sky == :clouds and is_under_cloud(spot, minute) {
+        3
+      } else {
+        10
+      }
+  }
+
   // No place on the field is in the mountains' shadow all day.
   claim if 330 <= minute < 390 { result > 0 }
 
   if is_behind_mountains(spot, minute) or is_raining(sky, minute) { return 0 }
   if sky == :clouds and is_under_cloud(spot, minute) { sun_under_cloud } else { sky.sun }
+}
+
+// All the sun that falls on a place from one minute until another.
+pub spec fn sun_between(spot: Spot, from: Minute, until: Minute, sky: Sky) -> Int {
+  if until <= from { return 0 }
+  sun_between(spot, from, until - 1, sky) + sun_at(spot, until - 1, sky)
 }

@@ -42,7 +42,7 @@ pub type Harvest { pub readonly crop: List<Potato>, is_cleared: List<Bool> }
   claim @is_cleared.size == patch_count
 
 pub fn Harvest.new(take crop: List<Potato>) -> Harvest {
-  claim result.crop == crop
+  claim result.crop == crop and every patch: Patch { not result.is_gathered(patch) }
 
   Harvest { crop, is_cleared: List.filled(patch_count, false) }
 }

@@ -1,7 +1,7 @@
 // A whole game: five nights and days, and then the sorting.
 import random
 import ./condition { Condition, condition_of }
-import ./daylight { Minute, day_length }
+import ./daylight { Minute, day_length, sun_between }
 import ./field { Field, Footfall, is_harmed_where_nothing_came, is_same_crop, number_harmed }
 import ./harvest { Harvest }
 import ./layout
@@ -45,8 +45,24 @@ pub type Season {
   claim @forecast.size == day_count and @tallies.size == day_count
   // What's sorted is the field, just as the last day left it.
   claim if @stage is :sorting(harvest) { harvest.crop == @field.potatoes }
+  claim @spare_ms >= 0 and (@spare_ms < ms_per_minute or @minute == day_length)
+  // The clock waits at sunrise through the night, and stops at the last sunset.
+  claim if @stage == :night { @minute == 0 and @spare_ms == 0 }
+  claim if @stage is :sorting(_) { @day == day_count - 1 and @minute == day_length }
+  // Each potato that last night's frost reached has had just the sun that today's sky has given its
+  // place, up to the time on the clock. Those are the sky and the time that the page draws.
+  claim every potato in @field.potatoes {
+    if potato.grams <= @forecast[@day].frost.heaviest_frozen {
+      potato.has_frozen and potato.sun == sun_between(potato.spot, 0, @minute, @forecast[@day].sky)
+    }
+  }
 
 pub fn Season.new(number: Number) -> Season {
+  claim (result.number, result.stage, result.day) == (number, :night, 0)
+  claim every potato in result.field.potatoes {
+    potato.has_frozen == (potato.grams <= result.forecast[0].frost.heaviest_frozen)
+  }
+
   var rng = random.new(number)
   forecast = weather.forecast(edit rng)
   var crop = Field(layout.spread(edit rng))
@@ -63,25 +79,55 @@ pub fn Season.is_over(self) -> Bool { @stage is :sorting(harvest) and harvest.is
 pub fn Season.is_under_way(self) -> Bool { @stage != :night and not @is_over() }
 
 pub fn Season.begin_day(edit self) {
-  claim @field == old @field
+  claim self == Season { ..old self, stage: if old @stage == :night { :day } else { old @stage } }
 
   if @stage == :night { @stage = :day }
 }
 
 pub fn Season.turn(edit self) {
-  claim @field == old @field
+  claim self == Season { ..old self, walker: @walker } and @walker.patch() == old @walker.patch()
 
   if @is_under_way() { @walker.turn() }
 }
 
 pub fn Season.toggle_rest(edit self) {
-  claim @field == old @field
+  claim self == Season { ..old self, is_resting: @is_resting }
 
   if @stage == :day { @is_resting = not @is_resting }
 }
 
+// The game's milliseconds since sunrise.
+spec fn Season.time(self) -> Int { 60 * @minute + @spare_ms }
+
 pub fn Season.advance(edit self, ms: Elapsed) {
+  spec passed = if old @stage != :day { 0 } else if old @is_resting { 8 * ms } else { ms }
+  spec until = min((old @time() + passed) / 60, 720)
+  spec is_sunset = old @stage == :day and until == 720
+  spec sky = old @forecast[@day].sky
+
   claim is_same_crop(@field.potatoes, old @field.potatoes)
+  claim (@number, @forecast, @tallies) == old (@number, @forecast, @tallies)
+
+  // No time is lost between frames, and sunset brings the next night, or else the sorting.
+  claim if not is_sunset {
+    (@stage, @day, @time()) == (old @stage, old @day, old @time() + passed)
+  } else if old @day < 4 {
+    (@stage, @day) == (:night, old @day + 1)
+  } else {
+    @stage is :sorting(harvest) and every patch: Patch { not harvest.is_gathered(patch) }
+  }
+
+  // Each potato gets the sun of each minute that passed, under that day's sky. Only the frost that
+  // was forecast for a new night freezes it.
+  claim every i, was in old @field.potatoes {
+    now = @field.potatoes[i]
+    if @day > old @day and was.grams <= @forecast[@day].frost.heaviest_frozen {
+      now.state() == :frozen and now.sun == 0
+    } else {
+      now.has_frozen == was.has_frozen
+        and now.sun == was.sun + sun_between(was.spot, old @minute, until, sky)
+    }
+  }
 
   // Only a step does damage.
   claim every i, was in old @field.potatoes { @field.potatoes[i].damage == was.damage }
@@ -90,9 +136,15 @@ pub fn Season.advance(edit self, ms: Elapsed) {
   if not @is_resting { @walker.walk(ms) }
   if @stage != :day { return }
 
+  today = @weather()
   @spare_ms += if @is_resting { ms * resting_speed } else { ms }
   while @spare_ms >= ms_per_minute and @minute < day_length {
-    @field.pass_minute(@minute, @weather().sky)
+    invariant every i, was in old @field.potatoes {
+      @field.potatoes[i].has_frozen == was.has_frozen
+        and @field.potatoes[i].sun == was.sun + sun_between(was.spot, old @minute, @minute, sky)
+    }
+
+    @field.pass_minute(@minute, today.sky)
     @minute += 1
     @spare_ms -= ms_per_minute
   }
@@ -101,6 +153,8 @@ pub fn Season.advance(edit self, ms: Elapsed) {
 }
 
 fn Season.end_day(edit self) {
+  proved require @minute == day_length
+
   @is_resting = false
   @spare_ms = 0
   if @day == day_count - 1 {
@@ -112,12 +166,13 @@ fn Season.end_day(edit self) {
   @day += 1
   @minute = 0
   @walker = Walker()
-  @field.freeze(@weather().frost)
+  @field.freeze(@forecast[@day].frost)
 }
 
 // By day, a press treads the patch underfoot. In the sorting, it gathers that patch.
 pub fn Season.press(edit self) -> Press {
   claim is_same_crop(@field.potatoes, old @field.potatoes)
+  claim (@number, @forecast, @day, @time()) == old (@number, @forecast, @day, @time())
   claim (result is :trod(_, _)) == (old @stage == :day)
   claim every i, was in old @field.potatoes {
     (@field.potatoes[i].water < was.water)
