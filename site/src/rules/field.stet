@@ -1,7 +1,9 @@
 // The spread crop, and what a night, a minute of the day and a step do to all of it.
-import ./daylight { Minute, is_raining, sun_at }
+import ./daylight { Minute, is_raining, sun_at, sun_between }
 import ./layout { downhill }
-import ./potato { Frost, Patch, Potato, fresh_water_per_gram, is_same }
+import ./potato {
+  Frost, Grams, Moisture, Patch, Potato, Spot, dried, fresh_water_per_gram, is_same, loosened,
+}
 import ./weather { Sky }
 
 const rain_per_gram = 1
@@ -49,6 +51,40 @@ pub spec fn number_harmed(before: [Potato], after: [Potato], patch: Patch) -> In
   })
 }
 
+// What a minute's weather leaves in a potato. The sun dries it only if it has thawed, and rain adds
+// a milligram of loose water for each gram, until it's sodden.
+spec fn weathered(
+  was: Moisture,
+  grams: Grams,
+  is_thawed: Bool,
+  spot: Spot,
+  minute: Minute,
+  sky: Sky,
+) -> Moisture {
+  if is_raining(sky, minute) {
+    rain = min(grams, 960 * grams - was.water)
+    return Moisture { water: was.water + rain, loose: was.loose + rain }
+  }
+
+  if is_thawed { dried(was, grams, sun_at(spot, minute, sky), sky == :wind) } else { was }
+}
+
+// What's in a potato that has been left alone from one minute until another.
+pub spec fn moisture_after(potato: Potato, from: Minute, until: Minute, sky: Sky) -> Moisture {
+  if until <= from { return potato.moisture() }
+  last = until - 1
+  sun = potato.sun + sun_between(potato.spot, from, last, sky)
+  is_thawed = potato.has_frozen and sun >= 20 * potato.grams
+  weathered(
+    moisture_after(potato, from, last, sky),
+    potato.grams,
+    is_thawed,
+    potato.spot,
+    last,
+    sky,
+  )
+}
+
 pub spec fn Field.water(self) -> Int { @potatoes.sum(potato => potato.water) }
 
 pub fn Field.patch(self, patch: Patch) -> List<Potato> {
@@ -70,7 +106,9 @@ pub fn Field.freeze(edit self, frost: Frost) {
   claim is_same_crop(@potatoes, old @potatoes)
   claim every i, was in old @potatoes {
     if was.grams <= frost.heaviest_frozen {
-      @potatoes[i].state() == :frozen and @potatoes[i].sun == 0
+      @potatoes[i].state() == :frozen
+        and @potatoes[i].sun == 0
+        and @potatoes[i].moisture() == Moisture { water: was.water, loose: loosened(was, frost) }
     } else {
       @potatoes[i] == was
     }
@@ -88,6 +126,11 @@ pub fn Field.pass_minute(edit self, minute: Minute, sky: Sky) {
     @potatoes[i].sun == was.sun + sun_at(was.spot, minute, sky)
       and @potatoes[i].has_frozen == was.has_frozen
       and @potatoes[i].damage == was.damage
+  }
+
+  claim every i, was in old @potatoes {
+    @potatoes[i].moisture()
+      == weathered(was.moisture(), was.grams, was.state() == :thawed, was.spot, minute, sky)
   }
 
   for edit potato in @potatoes {

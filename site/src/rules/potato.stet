@@ -62,6 +62,24 @@ pub spec fn is_same(a: Potato, b: Potato) -> Bool {
   a.grams == b.grams and a.patch == b.patch and a.spot == b.spot
 }
 
+pub spec data Moisture { water: Int, loose: Int }
+
+pub spec fn Potato.moisture(self) -> Moisture { Moisture { water: @water, loose: @loose } }
+
+// What a minute's sun leaves in a thawed potato. It dries four times as fast if none of its water
+// is loose, and twice as fast in the wind.
+pub spec fn dried(was: Moisture, grams: Grams, sun: Sun, is_windy: Bool) -> Moisture {
+  pace = (if was.loose == 0 { 4 } else { 1 }) * (if is_windy { 2 } else { 1 })
+  water = was.water - min(was.water * sun * pace / (1200 * (grams + 50)), was.water)
+  Moisture { water, loose: min(was.loose, water) }
+}
+
+// The water that's loose after a frost, which never includes the last 80 milligrams of a gram.
+pub spec fn loosened(potato: Potato, frost: Frost) -> Int {
+  most = potato.grams * (if frost == :hard { 192 } else { 128 })
+  min(most, max(potato.water - 80 * potato.grams, 0))
+}
+
 pub fn Potato.sun_to_thaw(self) -> Int { @grams * sun_to_thaw_per_gram }
 
 pub fn Potato.state(self) -> State {
@@ -87,7 +105,7 @@ pub fn Potato.steps_left(self) -> Int {
 pub fn Potato.freeze(edit self, frost: Frost) {
   claim is_same(self, old self) and @water == old @water and @damage == old @damage
   claim if @grams > frost.heaviest_frozen { self == old self } else { @state() == :frozen }
-  claim if @grams <= frost.heaviest_frozen { @sun == 0 }
+  claim if @grams <= frost.heaviest_frozen { @sun == 0 and @loose == loosened(self, frost) }
 
   if @grams > frost.heaviest_frozen { return }
   @has_frozen = true
@@ -100,6 +118,13 @@ pub fn Potato.bask(edit self, sun: Sun, is_windy: Bool) {
   claim is_same(self, old self) and @has_frozen == old @has_frozen and @damage == old @damage
   claim @sun == old @sun + sun
   claim @water <= old @water
+  claim @moisture()
+    == if old @state() == :thawed {
+      dried(old @moisture(), @grams, sun, is_windy)
+    } else {
+      old @moisture()
+    }
+
   claim if sun == 0 { self == old self }
 
   if @state() == :thawed {
@@ -123,6 +148,7 @@ fn Potato.evaporation(self, sun: Sun, is_windy: Bool) -> Int {
 pub fn Potato.soak(edit self, offered: Size) -> Int {
   claim is_same(self, old self) and @has_frozen == old @has_frozen and @sun == old @sun
   claim @damage == old @damage and @water == old @water + result
+  claim @loose == old @loose + result
   claim result == min(offered, @grams * 960 - old @water)
 
   taken = min(offered, @grams * sodden_water_per_gram - @water)

@@ -2,10 +2,12 @@
 import random
 import ./condition { Condition, condition_of }
 import ./daylight { Minute, day_length, sun_between }
-import ./field { Field, Footfall, is_harmed_where_nothing_came, is_same_crop, number_harmed }
+import ./field {
+  Field, Footfall, is_harmed_where_nothing_came, is_same_crop, moisture_after, number_harmed,
+}
 import ./harvest { Harvest }
 import ./layout
-import ./potato { Patch }
+import ./potato { Patch, loosened }
 import ./walker { Walker }
 import ./weather { Weather, day_count }
 
@@ -117,14 +119,20 @@ pub fn Season.advance(edit self, ms: Elapsed) {
     @stage is :sorting(harvest) and every patch: Patch { not harvest.is_gathered(patch) }
   }
 
-  // Each potato gets the sun of each minute that passed, under that day's sky. Only the frost that
-  // was forecast for a new night freezes it.
+  // Each potato gets the sun, wind and rain of each minute that passed, under that day's sky. Only
+  // the frost that was forecast for a new night freezes it.
   claim every i, was in old @field.potatoes {
     now = @field.potatoes[i]
-    if @day > old @day and was.grams <= @forecast[@day].frost.heaviest_frozen {
-      now.state() == :frozen and now.sun == 0
+    left = moisture_after(was, old @minute, until, sky)
+    frost = @forecast[@day].frost
+    if @day > old @day and was.grams <= frost.heaviest_frozen {
+      now.state() == :frozen
+        and now.sun == 0
+        and now.water == left.water
+        and now.loose == loosened(now, frost)
     } else {
       now.has_frozen == was.has_frozen
+        and now.moisture() == left
         and now.sun == was.sun + sun_between(was.spot, old @minute, until, sky)
     }
   }
@@ -141,6 +149,7 @@ pub fn Season.advance(edit self, ms: Elapsed) {
   while @spare_ms >= ms_per_minute and @minute < day_length {
     invariant every i, was in old @field.potatoes {
       @field.potatoes[i].has_frozen == was.has_frozen
+        and @field.potatoes[i].moisture() == moisture_after(was, old @minute, @minute, sky)
         and @field.potatoes[i].sun == was.sun + sun_between(was.spot, old @minute, @minute, sky)
     }
 

@@ -1,4 +1,6 @@
+import ./daylight { sun_at }
 import ./harvest { Grade }
+import ./weather { Sky }
 
 type Player = idle | careful | late | heavy_footed | stamping
 
@@ -48,6 +50,56 @@ test "a patch is called wrung out as soon as one of its potatoes is" {
   expect season.minute == 325 and season.press() is :trod(10, _)
   expect condition_of(season.field, 10) == :wrung
   expect season.field.patch(10).count(potato => potato.loose > 0) == 14
+}
+
+// Leaves the crop alone until this minute of the day that has this sky.
+fn left_until(number: Number, sky: Sky, minute: Minute) -> Season {
+  var season = Season(number)
+  while season.forecast[season.day].sky != sky or season.minute < minute {
+    season.begin_day()
+    season.advance(60)
+  }
+
+  season
+}
+
+test "each potato thaws in the very minute that its own day's sun is enough" {
+  var season = Season(each(1, 3))
+  var suns: List<Int?> = List.filled(180, none)
+  for weather in copy season.forecast {
+    for i, potato in season.field.potatoes {
+      if weather.frost == :hard or potato.grams <= 60 { suns[i] = 0 }
+    }
+
+    season.begin_day()
+    for minute in 0..720 {
+      for i, potato in season.field.potatoes {
+        expect potato.state() == match suns[i] {
+          none => :raw
+          some(sun) => if sun < 20 * potato.grams { :frozen } else { :thawed }
+        }
+
+        suns[i] = suns[i].map(sun => sun + sun_at(potato.spot, minute, weather.sky))
+      }
+
+      season.advance(60)
+    }
+  }
+}
+
+test "the rain and the wind come on the days that they're forecast for" {
+  sky = each(Sky.clear, Sky.shower, Sky.wind)
+  var season = left_until(1, sky, 420)
+  was = copy season.field.potatoes[0]
+  season.advance(60)
+
+  // With 17 or 18 grams of water in it, full sun takes one part in 8,760 a minute, rounded down.
+  expect was.grams == 23 and was.water is 16_900..=18_000
+  expect season.field.potatoes[0].water - was.water == match sky {
+    :shower => 23
+    :wind => -3
+    else => -2
+  }
 }
 
 test "nothing happens at night until the day is begun" {
