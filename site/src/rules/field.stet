@@ -99,6 +99,8 @@ pub fn Field.water_percent(self) -> Int {
 
 // The average of the potatoes' damage. It's rounded up, so it's 0 only if none is harmed.
 pub fn Field.damage_percent(self) -> Int {
+  claim (result == 0) == every potato in @potatoes { potato.damage == 0 }
+
   @potatoes.sum(potato => potato.damage).ceil_div(max(@potatoes.size, 1))
 }
 

@@ -49,7 +49,11 @@ pub fn Harvest.new(take crop: List<Potato>) -> Harvest {
 
 pub fn Harvest.is_gathered(self, patch: Patch) -> Bool { @is_cleared[patch] }
 
-pub fn Harvest.is_finished(self) -> Bool { @is_cleared.all(is_cleared => is_cleared) }
+pub fn Harvest.is_finished(self) -> Bool {
+  claim result == every patch: Patch { @is_gathered(patch) }
+
+  @is_cleared.all(is_cleared => is_cleared)
+}
 
 // Returns false if the patch was already bare.
 pub fn Harvest.gather(edit self, patch: Patch) -> Bool {
@@ -71,6 +75,11 @@ pub fn Harvest.sack(self, grade: Grade) -> List<Potato> {
 
 // The average worth of a potato, where those on the ground count for nothing. It's rounded down.
 pub fn Harvest.score(self) -> Int {
+  spec total = 100 * @sack(:fine).size + 60 * @sack(:good).size + 10 * @sack(:damp).size
+  claim if not @crop.is_empty() { result == total / @crop.size }
+  claim 0 <= result <= 100
+
+  proof every_potato_is_counted_once(self)
   if @crop.is_empty() { return 0 }
   Grade.all.sum(grade => grade.worth * @sack(grade).size) / @crop.size
 }

@@ -17,9 +17,15 @@ table Kind | lightest: Grams | heaviest: Grams {
   large    | 68              | 92
 }
 
+// How many patches lie above this one, on its own side of the ring.
+spec fn depth(patch: Patch) -> Int { min(patch, 11 - patch) }
+
 // The patch that this one's water runs onto. From the lowest two, it runs off the field.
 pub fn downhill(patch: Patch) -> Patch? {
-  claim if result is some(lower) { (lower - patch).abs() == 1 }
+  claim (result is none) == (depth(patch) == 5)
+  claim if result is some(lower) {
+    (lower - patch).abs() == 1 and depth(lower) == depth(patch) + 1
+  }
 
   match patch {
     0..=4 => patch + 1
@@ -32,7 +38,9 @@ pub fn downhill(patch: Patch) -> Patch? {
 pub fn angle_of(patch: Patch) -> F64 { (F64(patch) + 0.5) * tau / F64(patch_count) }
 
 pub fn spread(edit rng: random.Rng) -> List<Potato> {
-  claim every potato in result { not potato.has_frozen }
+  claim every potato in result {
+    not potato.has_frozen and potato.damage == 0 and potato.water == 800 * potato.grams
+  }
 
   // Each quarter of the ring has one patch of each kind, so no season is much harder than another.
   var kinds = List<Kind>()

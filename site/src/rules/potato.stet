@@ -187,6 +187,11 @@ table misstep_damage(state: State) -> Int {
   :thawed => 6
 }
 
+// A light frost reaches the potatoes of up to 60 grams, and a hard one reaches them all.
+pub proof fn only_a_light_frost_misses_any(grams: Grams, frost: Frost) {
+  claim (grams <= frost.heaviest_frozen) == (frost == :hard or grams <= 60)
+}
+
 // A potato never thaws before a smaller one that has frozen too, and has had as much sun.
 pub proof fn smaller_thaws_first(small: Potato, large: Potato) {
   require small.has_frozen and small.grams <= large.grams and small.sun >= large.sun

@@ -63,6 +63,8 @@ pub fn Season.new(number: Number) -> Season {
   claim (result.number, result.stage, result.day) == (number, :night, 0)
   claim every potato in result.field.potatoes {
     potato.has_frozen == (potato.grams <= result.forecast[0].frost.heaviest_frozen)
+      and potato.damage == 0
+      and potato.water == 800 * potato.grams
   }
 
   var rng = random.new(number)
@@ -178,10 +180,19 @@ fn Season.end_day(edit self) {
   @field.freeze(@forecast[@day].frost)
 }
 
+// Whether the only change is that this patch is now in the sacks, if the sorting has begun.
+spec fn gathers(before: Stage, after: Stage, patch: Patch) -> Bool {
+  :sorting(was) = before else return after == before
+  after is :sorting(now) and every other: Patch {
+    now.is_gathered(other) == (other == patch or was.is_gathered(other))
+  }
+}
+
 // By day, a press treads the patch underfoot. In the sorting, it gathers that patch.
 pub fn Season.press(edit self) -> Press {
   claim is_same_crop(@field.potatoes, old @field.potatoes)
   claim (@number, @forecast, @day, @time()) == old (@number, @forecast, @day, @time())
+  claim gathers(old @stage, @stage, old @walker.patch())
   claim (result is :trod(_, _)) == (old @stage == :day)
   claim every i, was in old @field.potatoes {
     (@field.potatoes[i].water < was.water)
@@ -210,6 +221,13 @@ pub fn Season.press(edit self) -> Press {
     (result is :trod(_, _) and day == @day) or @tallies[day] == old @tallies[day]
   }
 
+  // No step freezes or thaws a potato, or wets any but those in the patch below.
+  claim every i, was in old @field.potatoes {
+    now = @field.potatoes[i]
+    (now.has_frozen, now.sun) == (was.has_frozen, was.sun)
+      and (now.water <= was.water or layout.downhill(old @walker.patch()) == was.patch)
+  }
+
   // Whoever presses only when the panel says that it's soft never does any harm.
   claim if old @underfoot() is :soft(_) {
     every i, was in old @field.potatoes { @field.potatoes[i].damage == was.damage }
@@ -235,7 +253,9 @@ fn Season.tread(edit self, patch: Patch) -> Footfall {
 
 // Returns false if there was nothing there to gather.
 pub fn Season.gather(edit self, patch: Patch) -> Bool {
-  claim @field == old @field
+  claim self == Season { ..old self, stage: @stage }
+  claim result == (old @stage is :sorting(was) and not was.is_gathered(patch))
+  claim gathers(old @stage, @stage, patch)
 
   if edit @stage is :sorting(harvest) { harvest.gather(patch) } else { false }
 }
