@@ -58,6 +58,36 @@ pub fn badge(tab: BrowserTab, patch: Patch) -> Text {
   }
 }
 
+// Reads a 1, 2 or 3 from a yellow badge. It goes by strokes that any plain font has: a line down
+// the middle crosses a 1 once and the others three times, and only a 3 bulges right lower down.
+pub fn number_on_badge(tab: BrowserTab, patch: Patch) -> Int? {
+  camera = camera_of(tab)
+  (x, y) = badges.place_of(camera, patch)
+  middle = ((x + camera.right) * camera.scale, (y - camera.top) * camera.scale)
+  reach = (38.0 * camera.scale).to_int_clamped(0, 100)
+
+  inked = ink_along(tab, middle, (0.0, 1.0), reach)
+  strokes = inked.count(at => not inked.has(at - 1))
+  if strokes == 1 { return 1 }
+  if strokes != 3 { return none }
+
+  (top, height) = (middle.1 + F64(inked[0]), F64(inked[inked.size - 1] - inked[0]))
+  upper = try ink_along(tab, (middle.0, top + 0.28 * height), (1.0, 0.0), reach * 3 / 4).last()
+  lower = try ink_along(tab, (middle.0, top + 0.7 * height), (1.0, 0.0), reach * 3 / 4).last()
+  if upper <= 0 { none } else if lower >= upper - 1 { 3 } else { 2 }
+}
+
+// The dark pixels on a line, by their distance from its middle.
+fn ink_along(tab: BrowserTab, middle: Point, way: Point, reach: Int) -> List<Int> {
+  var inked = List<Int>()
+  for at in -reach..=reach {
+    color = tab.color_at(css("canvas"), middle.0 + F64(at) * way.0, middle.1 + F64(at) * way.1)
+    if color.r < 140 { inked.push(at) }
+  }
+
+  inked
+}
+
 pub fn rest_until_the_sorting(tab: BrowserTab) {
   for day in 1..=5 {
     tab.click("Begin day {day}")

@@ -16,6 +16,13 @@ pub fn place_of(camera: Camera, patch: Patch) -> Point {
 }
 
 pub fn draw(pen: Pen, camera: Camera, field: Field, underfoot: Patch?) {
+  // Each patch gets one badge, which is its own.
+  claim before draw_badge(_, condition) {
+    draw_badge.calls.size < patch_count and condition == condition_of(field, draw_badge.calls.size)
+  }
+
+  claim draw_badge.calls.size == patch_count
+
   for patch in 0..patch_count {
     (x, y) = place_of(camera, patch)
     size = camera.legible(46.0, 12.0) * (if underfoot == patch { 1.25 } else { 1.0 }) / 20.0
@@ -37,6 +44,11 @@ pub table color_of(condition: Condition) -> Str {
 
 // A badge has a radius of 20.
 fn draw_badge(pen: Pen, condition: Condition) {
+  // A soft patch's badge says just how many steps are safe, and no other badge has a number.
+  claim before label(_, text) { condition is :soft(steps) and text == "{steps}" }
+  claim label.calls.size == Int(condition is :soft(_))
+  claim before draw_progress(_, percent) { condition == :frozen(percent) }
+
   disc(pen, (0.0, 0.0), 22.0, ink)
   disc(pen, (0.0, 0.0), 20.0, color_of(condition))
   match condition {

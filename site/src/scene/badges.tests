@@ -1,0 +1,47 @@
+import test_tabs { wait }
+import ../helpers {
+  badge, number_on_badge, open_game, reach_a_soft_patch, rest_until_morning, totals,
+}
+import ../rules/season { Season }
+
+test "a yellow badge counts down the safe steps, and one more than it says does damage"
+    with test_tabs {
+  set_time_limit(120s)
+  tab = open_game()
+  tab.click("Begin day 1")
+  rest_until_morning(tab)
+  tab.click("Begin day 2")
+
+  // She's on patch 7 again, at 11:50 after a hard frost.
+  wait(21s)
+  for steps in [3, 2, 1] {
+    expect number_on_badge(tab, 7) == steps
+    tab.press("space")
+    wait(250ms)
+  }
+
+  expect badge(tab, 7) == "wrung" and totals(tab)[1] == "0%"
+  tab.press("space")
+  expect totals(tab)[1] == "1%"
+}
+
+test "each badge has its own patch's number" with test_tabs {
+  tab = reach_a_soft_patch()
+  tab.press("space")
+  wait(12s)
+  expect [1, 7].map(patch => number_on_badge(tab, patch)) == [some(2), some(1)]
+}
+
+test "each badge is nearer to its own patch than to any other" {
+  (width, height) = each((816.0, 760.0), (360.0, 400.0), (1600.0, 700.0))
+  camera = Camera(width, height)
+  for patch in 0..patch_count {
+    (x, y) = place_of(camera, patch)
+    nearest = Season(1).field.potatoes.min_by(potato => {
+      (east, south) = camera.spot(potato.spot)
+      (east - x).hypot(south - y)
+    })
+
+    expect nearest?.patch == patch
+  }
+}
