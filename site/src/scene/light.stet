@@ -29,6 +29,10 @@ pub fn Light.storm(self) -> F64 {
 }
 
 pub fn draw_shadows(pen: Pen, camera: Camera, light: Light) {
+  claim before daylight.morning_edge(minute) { minute == light.minute }
+  claim before daylight.evening_edge(minute) { minute == light.minute }
+  claim before daylight.cloud_shadows(minute) { minute == light.minute and light.sky == :clouds }
+
   strength = ramp(light.day(), 0.0, 0.2) * (1.0 - light.storm())
   pen.global_composite_operation = :multiply
   polygon(

@@ -38,6 +38,11 @@ pub fn Animation.advance(edit self, seconds: F64, stage: Stage) {
 }
 
 pub fn draw(canvas: HTMLCanvasElement, pen: Pen, season: Season, animation: Animation) {
+  // The badges, the shadows and the weather are those of the season's own field, time and sky.
+  claim before badges.draw(field: field) { field == season.field }
+  claim before light.draw_shadows(light: drawn) { is_light_of(drawn, season) }
+  claim before weather.draw(light: drawn) { is_light_of(drawn, season) }
+
   camera = aim(canvas, pen) else return
   hour = light_of(season, animation)
   draw_landscape(pen, camera, hour, has_rime: season.stage is not :sorting(_))
@@ -48,6 +53,11 @@ pub fn draw(canvas: HTMLCanvasElement, pen: Pen, season: Season, animation: Anim
   } else {
     draw_treading(pen, camera, season, hour, animation.steps)
   }
+}
+
+spec fn is_light_of(hour: Light, season: Season) -> Bool {
+  season.stage is :sorting(_)
+    or (hour.minute, hour.sky) == (season.minute, season.forecast[season.day].sky)
 }
 
 fn light_of(season: Season, animation: Animation) -> Light {
