@@ -19,3 +19,11 @@ test "haze and clouds weaken the sun, and rain hides it" {
   expect sun_at(east, 360, :clouds) == 10
   expect [389, 390, 449, 450].map(minute => sun_at(west, minute, :shower)) == [10, 0, 0, 10]
 }
+
+test "the sun stops just at the edges that are drawn" {
+  for y in -1000..=1000 by 50 {
+    (east_edge, west_edge) = (morning_edge(200, y), evening_edge(650, y))
+    expect [east_edge - 1, east_edge].map(x => sun_at(Spot { x, y }, 200, :clear)) == [10, 0]
+    expect [west_edge, west_edge + 1].map(x => sun_at(Spot { x, y }, 650, :clear)) == [0, 10]
+  }
+}

@@ -1,3 +1,5 @@
+import ./layout
+
 test "she starts down the west side, and comes round again in nine seconds" {
   var walker = Walker(), visited = List<Int>()
   for _ in 0..13 {
@@ -18,4 +20,12 @@ test "a step holds her for a moment, and she can turn back" {
   walker.turn()
   walker.walk(751)
   expect walker.patch() == 0
+}
+
+test "she's drawn within the patch that she would tread, all the way round" {
+  var walker = Walker()
+  for _ in 0..9000 {
+    expect (walker.angle() - layout.angle_of(walker.patch())).abs() <= tau / 24.0 + 0.000001
+    walker.walk(1)
+  }
 }

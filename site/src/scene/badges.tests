@@ -1,6 +1,7 @@
 import test_tabs { wait }
 import ../helpers {
-  badge, number_on_badge, open_game, reach_a_soft_patch, rest_until_morning, totals,
+  badge, camera_of, color_at, number_on_badge, open_game, reach_a_soft_patch, rest_until_morning,
+  totals,
 }
 import ../rules/season { Season }
 
@@ -30,6 +31,18 @@ test "each badge has its own patch's number" with test_tabs {
   tab.press("space")
   wait(12s)
   expect [1, 7].map(patch => number_on_badge(tab, patch)) == [some(2), some(1)]
+}
+
+test "a frozen badge's ring fills clockwise as the patch thaws" with test_tabs {
+  tab = reach_a_soft_patch()
+  wait(6s)
+
+  // At 11:00, these patches are 45%, 65% and 77% of the way.
+  for (patch, quarters) in [(1, 1), (4, 2), (5, 3)] {
+    (x, y) = place_of(camera_of(tab), patch)
+    marks = [(x + 43.0, y), (x, y + 43.0), (x - 43.0, y)]
+    expect marks.map(mark => color_at(tab, mark).r > 200) == [1, 2, 3].map(mark => mark <= quarters)
+  }
 }
 
 test "each badge is nearer to its own patch than to any other" {

@@ -114,6 +114,8 @@ fn draw_sorting(pen: Pen, camera: Camera, season: Season, harvest: Harvest, anim
 }
 
 fn mark_underfoot(pen: Pen, camera: Camera, season: Season) {
+  claim before crop.trace_bed(patch: marked) { marked == season.walker.patch() }
+
   crop.trace_bed(pen, camera, season.walker.patch())
   pen.fill_style = "rgb(255 255 255 / 0.3)"
   pen.fill()
