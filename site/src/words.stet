@@ -74,3 +74,6 @@ expect report(Tally { squeezed: 1_234_500, missteps: 1 })
 expect report(Tally {}) == "You trod out 0 ml, with no missteps."
 expect outcome(:soft(2), Footfall { squeezed: 27_328, soaked: 6832, harmed: 0 }) == "27 ml"
 expect outcome(:frozen(90), Footfall { squeezed: 27_328, soaked: 0, harmed: 1 }) == "Cracked!"
+expect outcome(:soft(1), Footfall { squeezed: 27_328, soaked: 0, harmed: 0 }) == "Wrung out!"
+expect outcome(:wrung, Footfall { squeezed: 900, soaked: 0, harmed: 1 }) == "Crushed!"
+expect outcome(:raw, Footfall { squeezed: 0, soaked: 0, harmed: 15 }) == "Bruised!"

@@ -53,6 +53,7 @@ fn is_as_tall_as(tab: BrowserTab, grade: Grade, count: Int) -> Bool {
 test "each potato is sorted by how it was treated, and the score is their average worth" {
   set_time_limit(120s)
   tab = open_game()
+  tab.store(:local, "frost-sun-footsteps", `{"season":1,"best":[[1,25],[2,80]]}`)
   work_half_of_the_field(tab)
   tab.click("Gather all")
   expect counts(tab) == ["30", "15", "90", "45"]
@@ -60,6 +61,13 @@ test "each potato is sorted by how it was treated, and the score is their averag
   // That's (30 × 100 + 15 × 60 + 90 × 10) / 180.
   expect tab.texts(css(".score")) == ["26 out of 100"]
   expect tab.is_visible("A thin year for soup")
+  expect tab.texts(css(".season")) == ["Season 1 · best 26"]
+  expect tab.texts(css(".sacks small")) == [
+    "water ≤ 15%, damage ≤ 12%",
+    "water ≤ 40%, damage ≤ 50%",
+    "water over 40%",
+    "damage over 50%",
+  ]
 
   wait(5s)
   for (grade, count, more) in [(Grade.fine, 30, 90), (Grade.good, 15, 45), (Grade.damp, 90, 180)] {
@@ -86,7 +94,7 @@ test "a patch is gathered only once, and one more press doesn't skip the result"
 
   expect tab.texts(css(".season")) == ["Season 1 · best 10"]
   tab.click("Next season")
-  expect tab.is_focused("Begin day 1")
+  expect tab.is_focused("Begin day 1") and tab.texts(css(".season")) == ["Season 2"]
   tab.press("space")
   expect helpers.totals(tab) == ["100%", "0%"]
   tab.reload()

@@ -35,6 +35,13 @@ pub fn base_of(grade: Grade) -> Point { (230.0 * (F64(Int(grade)) - 1.5), 90.0) 
 pub fn height_of(count: Int) -> F64 { 100.0 + 13.0 * F64(count).sqrt() }
 
 pub fn draw(pen: Pen, camera: Camera, harvest: Harvest, gatherings: [Gathering], seconds: F64) {
+  // A sack is only ever drawn with gathered potatoes of its own grade.
+  claim before draw_sack(_, drawn, potatoes) {
+    every potato in potatoes {
+      harvest.is_gathered(potato.patch) and grade_of(potato) == drawn
+    }
+  }
+
   zoom = 1.0 + 0.75 * finale(harvest, gatherings, seconds)
   pen.save()
   pen.scale(zoom, zoom)
@@ -71,6 +78,8 @@ fn draw_flight(pen: Pen, camera: Camera, potato: Potato, flown: F64) {
 
 // A sack is woven in the stripes of undyed llama wool, and grows as it's filled.
 fn draw_sack(pen: Pen, grade: Grade, potatoes: [Potato]) {
+  claim before label(_, text) { text == "{potatoes.size}" }
+
   (x, y) = base_of(grade)
   height = height_of(potatoes.size)
   pen.save()
