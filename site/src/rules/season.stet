@@ -111,6 +111,7 @@ pub fn Season.advance(edit self, ms: Elapsed) {
 
   claim is_same_crop(@field.potatoes, old @field.potatoes)
   claim (@number, @forecast, @tallies) == old (@number, @forecast, @tallies)
+  claim terminates
 
   // No time is lost between frames, and sunset brings the next night, or else the sorting.
   claim if not is_sunset {
