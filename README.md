@@ -24,7 +24,7 @@ It's written in Stet, whose pages are experimental. It has been tried only in Ch
 ## The rules
 
 1. **A step squeezes water only from thawed potatoes that have frozen before.** A light frost
-   doesn't reach those over 60 grams. A step that gets nothing from a potato damages it.
+   doesn't reach those over 60 grams. A step that gets nothing from a potato damages it, up to 100%.
 2. **Each potato thaws by its size and the sun that it has had.** It needs two minutes of full sun
    for each gram. It gets none in a mountain's shadow or in rain, and less under cloud or haze.
 3. **Every potato ends in exactly one sack,** the first of these that it fits. Water is measured
@@ -57,32 +57,73 @@ a wrung patch soft again.
 
 ## What's proved
 
-These hold for every field, and for every call of the rules that returns.
+These hold for every field, and for `Season.advance`, `Season.press` and `Season.gather`, which are
+what the page calls.
 
+**Treading**
 - A press takes water from a potato exactly when it's daytime, and the potato is underfoot, has
-  frozen, has thawed and has loose water. No sun, rain or step makes a potato count as having frozen.
+  frozen, has thawed and has loose water.
+- A step damages exactly the potatoes underfoot that give nothing, unless their damage is already
+  100%. It counts as a misstep exactly when there's a potato that gave nothing. Nothing else
+  changes a potato's damage.
+- A step wets only the next patch down, which takes up at most a quarter of what was squeezed out.
+  The crop loses just what was squeezed out, less what soaked back in.
+
+**Frost and sun**
+- A season starts with a fresh crop and its first frost. After that, only the frost that was
+  forecast for a new night freezes a potato. A light one reaches those of up to 60 grams, and a
+  hard one reaches them all.
 - A potato is thawed exactly when it has frozen, and the sun that it has had since is enough for
-  its weight. A frost that reaches it starts that count again, and each minute adds just the sun at
-  its own place. So a larger potato never thaws before a smaller one that has had as much sun.
-- A step wets only the patch below, and harms only potatoes underfoot that had nothing to give. The
-  crop loses just what was squeezed out, less what soaked back in.
-- A step on a patch that's called soft harms no potato. Time alone harms none either.
+  its weight. So a larger potato never thaws before a smaller one that has had as much sun.
+- Each minute on the clock gives each potato the sun of that minute, at its own place, under that
+  day's sky. That's none behind a mountain or in rain, three tenths under a cloud, seven tenths in
+  haze, and otherwise all of it.
+- Between steps, only the weather changes a potato's water. The sun dries it once it has thawed,
+  four times as fast if none is loose and twice as fast in wind, rounded down to a milligram each
+  minute. A shower wets it from 12:30 to 13:30.
+- No time is lost between calls, however it's divided among them, until sunset. That brings the
+  next night, or after the fifth day the sorting.
+
+**Badges**
+- Each patch has the condition that the table of badges gives. A step on a soft patch harms no
+  potato and takes one off its number, and the last step leaves it wrung out. A step on any other
+  patch harms a potato, unless those that it would harm are at 100% already.
+- The number that's written on a badge is that of its own patch, in the season that's being drawn.
+  The shadows on the ground are worked out from that season's own time and sky.
+
+**Sorting**
 - No step, minute or night adds, loses or swaps a potato, and what's sorted is the field as it was
-  left. Once it's all gathered, each potato is in the sack that the table gives, and in no other.
+  left. A press then gathers the patch underfoot, and no other. Once it's all gathered, each potato
+  is in the sack that the table gives, and in no other.
 - Being drier or less damaged never puts a potato in a sack that's worth less.
+- The score is the average worth of a potato, rounded down, and is from 0 to 100.
+
+### Where the proofs stop
+
+- They're about calls that return. Nothing proves that the game never panics, and indexes and
+  arithmetic that the compiler couldn't prove safe are checked at run time. No rule above relies
+  on a check at run time.
+- They take the shapes of the shadows, and the patch that the walker is on, from the code.
+- The claims in scene/ say what's handed to a function that draws, and not where or whether it
+  shows. They also assume that Stet's experimental pages behave as its model says.
+- Nothing in game.stet, keys.stet, saved.stet or panel/ is proved.
 
 ## What's only tested
 
-- Where the shadows fall, which way is downhill, and how much water a frost loosens, a step squeezes,
-  the patch below takes up and the sun dries.
-- That a day passes each of its minutes once at any frame rate, that a frost comes between days, and
-  that a season comes to an end.
-- The score, and that careful play beats late or heavy treading.
-- All that the page shows and does. Its tests play whole seasons with keys, a mouse and a finger, and
-  read back the figures, the badges, the shadows, the ice, the runoff and the heights of the sacks.
+- Where the shadows fall, how the crop is laid out, which weather a season gets, and how the walker
+  moves.
+- How much water a step squeezes, how much damage a misstep does, and that the patch below gets its
+  whole quarter, shared by size.
+- That a season comes to an end, and that careful play beats late or heavy treading.
+- That frames, keys, a mouse and a finger reach the rules, and that settings and best scores are
+  kept. The page's tests play whole seasons.
+- What the page shows. Its tests read back the panel's figures, and from the canvas the badges'
+  colors, numbers and rings, the edges of the mountains' shadows, a cloud's shadow, the dark of a
+  shower, the ice, the arrows, the runoff and the heights of the sacks.
 
-The rest of the picture has only been looked at. Nobody has listened to the sound, and the tests
-check only that it doesn't stop the game.
+The rest of the picture has only been looked at, including the dial, the word that floats up from a
+step, and the numbers on the sacks. Nobody has listened to the sound, and the tests check only that
+it doesn't stop the game.
 
 ## The code
 
