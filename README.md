@@ -40,7 +40,7 @@ It's written in Stet, whose pages are experimental. It has been tried only in Ch
 
 ## The badges
 
-A patch gets the first of these that fits any one of its fifteen potatoes. Loose water is what a
+A patch has fifteen potatoes, and gets the first of these badges that fits. Loose water is what a
 frost has freed from the cells, or rain or runoff has added, and it's all that a step can get at.
 
 | Badge | It means | A step |
@@ -87,9 +87,9 @@ what the page calls.
 **Badges**
 - Each patch has the condition that the table of badges gives. A step on a soft patch harms no
   potato and takes one off its number, and the last step leaves it wrung out. A step on any other
-  patch harms a potato, unless those that it would harm are at 100% already.
+  patch of potatoes harms at least one, unless those that it would harm are at 100% already.
 - The number that's written on a badge is that of its own patch, in the season that's being drawn.
-  The shadows on the ground are worked out from that season's own time and sky.
+  Until the sorting, the shadows on the ground are worked out from that season's own time and sky.
 
 **Sorting**
 - No step, minute or night adds, loses or swaps a potato, and what's sorted is the field as it was
@@ -101,8 +101,7 @@ what the page calls.
 ### Where the proofs stop
 
 - They're about calls that return. Nothing proves that the game never panics, and indexes and
-  arithmetic that the compiler couldn't prove safe are checked at run time. No rule above relies
-  on a check at run time.
+  arithmetic that the compiler couldn't prove safe are checked at run time.
 - They take the shapes of the shadows, and the patch that the walker is on, from the code.
 - The claims in scene/ say what's handed to a function that draws, and not where or whether it
   shows. They also assume that Stet's experimental pages behave as its model says.
