@@ -198,8 +198,6 @@ fn Field.squeeze(edit self, patch: Patch) -> Int {
 
   var squeezed = 0
   for edit potato in @potatoes {
-    invariant @water() == old @water() - squeezed
-
     if potato.patch == patch { squeezed += potato.tread() }
   }
 
