@@ -46,6 +46,12 @@ test "a quarter of a step's water soaks into the patch below, and none into the 
   expect [0, 1, 2, 3].map(i => field.potatoes[i].water - before[i]) == [-1920, 120, 360, 0]
 }
 
+test "a large patch below gets its whole quarter, though that's under a milligram for each gram" {
+  var field = morning([lying(20, 9, -700)] + List.filled(4, lying(90, 8, -700)), :hard, 146)
+  expect field.tread(9) == Footfall { squeezed: 1280, soaked: 320, harmed: 0 }
+  expect field.patch(8).map(it => it.water - 90 * 800) == [80, 80, 80, 80]
+}
+
 test "a shower wets every potato" {
   var field = Field([lying(50, 0, 0), lying(100, 7, 0)])
   for minute in 0..720 { field.pass_minute(minute, :shower) }
