@@ -41,6 +41,20 @@ pub spec fn is_harmed_where_nothing_came(before: [Potato], after: [Potato], patc
   }
 }
 
+// Whether each potato in the patch has taken up its share of the runoff by weight, to within a
+// milligram, or else all that it could hold. That water is loose.
+pub spec fn has_soaked_up(before: [Potato], after: [Potato], patch: Patch, runoff: Int) -> Bool {
+  grams = before.sum(it => if it.patch == patch { Int(it.grams) } else { 0 })
+  before.size == after.size and every i, was in before {
+    gain = after[i].water - was.water
+    if was.patch == patch {
+      after[i].loose == was.loose + gain
+        and gain * grams <= runoff * was.grams
+        and (runoff * was.grams < (gain + 1) * grams or after[i].water == 960 * was.grams)
+    }
+  }
+}
+
 // The number of potatoes that a step harmed, going by the crop before it and after it.
 pub spec fn number_harmed(before: [Potato], after: [Potato], patch: Patch) -> Int {
   range_list(0, min(before.size, after.size)).count(i => {
@@ -170,6 +184,11 @@ pub fn Field.tread(edit self, patch: Patch) -> Footfall {
     was.patch != patch or @potatoes[i].steps_left() == max(was.steps_left() - 1, 0)
   }
 
+  // The patch below gets a quarter of the water.
+  claim if downhill(patch) is some(lower) {
+    has_soaked_up(old @potatoes, @potatoes, lower, result.squeezed / 4)
+  }
+
   // No water comes from nowhere.
   claim @water() == old @water() - result.squeezed + result.soaked
   claim 0 <= 4 * result.soaked <= result.squeezed
@@ -207,6 +226,7 @@ fn Field.squeeze(edit self, patch: Patch) -> Int {
 // Shares water among a patch's potatoes by their sizes, and returns how much they took up.
 fn Field.wet(edit self, patch: Patch, runoff: Size) -> Int {
   claim 0 <= result <= runoff and @water() == old @water() + result
+  claim has_soaked_up(old @potatoes, @potatoes, patch, runoff)
   claim is_same_crop(@potatoes, old @potatoes)
   claim every i, was in old @potatoes {
     now = @potatoes[i]

@@ -3,7 +3,8 @@ import random
 import ./condition { Condition, condition_of }
 import ./daylight { Minute, day_length, sun_between }
 import ./field {
-  Field, Footfall, is_harmed_where_nothing_came, is_same_crop, moisture_after, number_harmed,
+  Field, Footfall, has_soaked_up, is_harmed_where_nothing_came, is_same_crop, moisture_after,
+  number_harmed,
 }
 import ./harvest { Harvest }
 import ./layout
@@ -227,6 +228,11 @@ pub fn Season.press(edit self) -> Press {
     now = @field.potatoes[i]
     (now.has_frozen, now.sun) == (was.has_frozen, was.sun)
       and (now.water <= was.water or layout.downhill(old @walker.patch()) == was.patch)
+  }
+
+  // The patch below gets a quarter of the water.
+  claim if result is :trod(patch, footfall) and layout.downhill(patch) is some(lower) {
+    has_soaked_up(old @field.potatoes, @field.potatoes, lower, footfall.squeezed / 4)
   }
 
   // Whoever presses only when the panel says that it's soft never does any harm.
