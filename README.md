@@ -66,8 +66,9 @@ what the page calls.
 - A step damages exactly the potatoes underfoot that give nothing, unless their damage is already
   100%. It counts as a misstep exactly when there's a potato that gave nothing. Nothing else
   changes a potato's damage.
-- A step wets only the next patch down, which takes up at most a quarter of what was squeezed out.
-  The crop loses just what was squeezed out, less what soaked back in.
+- A step wets only the next patch down, whose potatoes share a quarter of its water by weight, each
+  to within a milligram unless it's sodden. The crop loses just what was squeezed out, less what
+  soaked back in.
 
 **Frost and sun**
 - A season starts with a fresh crop and its first frost. After that, only the frost that was
@@ -111,8 +112,7 @@ what the page calls.
 
 - Where the shadows fall, how the crop is laid out, which weather a season gets, and how the walker
   moves.
-- How much water a step squeezes, how much damage a misstep does, and that the patch below gets its
-  whole quarter, shared by size.
+- How much water a step squeezes, and how much damage a misstep does.
 - That a season comes to an end, and that careful play beats late or heavy treading.
 - That frames, keys, a mouse and a finger reach the rules, and that settings and best scores are
   kept. The page's tests play whole seasons.

@@ -41,17 +41,22 @@ pub spec fn is_harmed_where_nothing_came(before: [Potato], after: [Potato], patc
   }
 }
 
-// Whether each potato in the patch has taken up its share of the runoff by weight, to within a
-// milligram, or else all that it could hold. That water is loose.
+spec fn weight_of(potatoes: [Potato], patch: Patch) -> Int {
+  potatoes.sum(it => if it.patch == patch { Int(it.grams) } else { 0 })
+}
+
+// Whether a potato has taken up its share of the runoff, among others of this weight in all. That's
+// to within a milligram, or else all that it could hold, and the water is loose.
+spec fn has_its_share(was: Potato, now: Potato, runoff: Int, weight: Int) -> Bool {
+  gain = now.water - was.water
+  now.loose == was.loose + gain
+    and gain * weight <= runoff * was.grams
+    and (runoff * was.grams < (gain + 1) * weight or now.water == 960 * was.grams)
+}
+
 pub spec fn has_soaked_up(before: [Potato], after: [Potato], patch: Patch, runoff: Int) -> Bool {
-  grams = before.sum(it => if it.patch == patch { Int(it.grams) } else { 0 })
   before.size == after.size and every i, was in before {
-    gain = after[i].water - was.water
-    if was.patch == patch {
-      after[i].loose == was.loose + gain
-        and gain * grams <= runoff * was.grams
-        and (runoff * was.grams < (gain + 1) * grams or after[i].water == 960 * was.grams)
-    }
+    was.patch != patch or has_its_share(was, after[i], runoff, weight_of(before, patch))
   }
 }
 
@@ -195,6 +200,10 @@ pub fn Field.tread(edit self, patch: Patch) -> Footfall {
 
   harmed = @potatoes.count(potato => potato.patch == patch and potato.steps_left() == 0)
   squeezed = @squeeze(patch)
+  prove if downhill(patch) is some(lower) {
+    weight_of(@potatoes, lower) == weight_of(old @potatoes, lower)
+  }
+
   soaked = if downhill(patch) is some(lower) { @wet(lower, squeezed / runoff_divisor) } else { 0 }
   Footfall { squeezed, soaked, harmed }
 }
@@ -209,6 +218,7 @@ fn Field.squeeze(edit self, patch: Patch) -> Int {
       and now.water <= was.water
       and (now.damage == was.damage or (was.patch == patch and was.steps_left() == 0))
       and (now.has_frozen, now.sun) == (was.has_frozen, was.sun)
+      and (was.patch == patch or now == was)
   }
 
   claim every i, was in old @potatoes {
@@ -238,12 +248,16 @@ fn Field.wet(edit self, patch: Patch, runoff: Size) -> Int {
   grams = @patch(patch).sum(potato => potato.grams)
   if grams == 0 { return 0 }
 
-  per_gram = runoff / grams
+  prove grams == weight_of(@potatoes, patch)
   var soaked = 0
-  for edit potato in @potatoes {
-    if potato.patch == patch {
-      soaked += potato.soak(min(per_gram * potato.grams, runoff - soaked))
+  for at, edit potato in @potatoes {
+    invariant soaked * grams <= runoff * weight_of((old @potatoes)[..at], patch)
+    invariant every i in 0..at {
+      (old @potatoes)[i].patch != patch
+        or has_its_share((old @potatoes)[i], @potatoes[i], runoff, grams)
     }
+
+    if potato.patch == patch { soaked += potato.soak(runoff * potato.grams / grams) }
   }
 
   soaked
