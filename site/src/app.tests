@@ -103,6 +103,17 @@ test "a pause stops the sun and the feet" {
   expect clock(tab) == "10:10"
 }
 
+test "a double click on Go on takes no step, and the next click does" {
+  tab = open_game()
+  tab.click("Begin day 1")
+  tab.press("p")
+  tab.double_click("Go on")
+  expect not tab.is_visible("Paused") and totals(tab) == ["100%", "0%"]
+  wait(750ms)
+  tab.click(role(:button, "Step"))
+  expect totals(tab) == ["100%", "1%"]
+}
+
 test "leaving the page pauses the day" {
   tab = reach_a_soft_patch()
   expect not tab.is_visible("Paused")
