@@ -1,0 +1,63 @@
+import test_tabs { BrowserTab, css, role, wait }
+import ../helpers { open_game, reach_a_soft_patch, rest_until_morning, totals, underfoot }
+
+with test_tabs
+
+type Pointer = mouse | finger
+
+// Presses a button twice in one place, which is this share of the way down it.
+fn press_twice(tab: BrowserTab, pointer: Pointer, label: Str, down: F64) {
+  box = tab.bounding_box(label)
+  (x, y) = (box.x + box.width / 2.0, box.y + down * box.height)
+  if pointer == :mouse {
+    tab.point_at(label, x - box.x, y - box.y)
+    tab.double_click(label)
+    return
+  }
+
+  for _ in 0..2 {
+    tab.finger_down(css("main"), x, y)
+    tab.finger_up()
+  }
+}
+
+test "no double press that starts play takes a step, wherever it lands and on any screen" {
+  set_time_limit(120s)
+  (pointer, width, height) = each(
+    (Pointer.mouse, 1200, 760),
+    (Pointer.finger, 820, 1180),
+    (Pointer.finger, 360, 640),
+    (Pointer.finger, 740, 360),
+  )
+  tab = open_game()
+  tab.resize(width, height)
+  for day, down in [0.5, 0.02, 0.98] {
+    press_twice(tab, pointer, "Begin day {day + 1}", down)
+    expect totals(tab)[1] == "0%"
+    tab.press("p")
+    wait(750ms)
+    press_twice(tab, pointer, "Go on", down)
+    expect not tab.is_visible("Paused") and totals(tab)[1] == "0%"
+    if day < 2 { rest_until_morning(tab) }
+  }
+}
+
+test "Step acts as the pointer goes down, and quick presses on it each count once" {
+  tab = reach_a_soft_patch()
+  tab.hover(role(:button, "Step"))
+  tab.pointer_down()
+  expect underfoot(tab) == "Soft! 1 step to go."
+  tab.pointer_up()
+  expect underfoot(tab) == "Soft! 1 step to go."
+
+  // The second of these crushes one patch in twelve by 6.
+  tab.double_click(role(:button, "Step"))
+  expect underfoot(tab) == "Wrung out. Let it dry." and totals(tab)[1] == "1%"
+}
+
+test "a click on Step counts straight after going on by a key" {
+  tab = reach_a_soft_patch()
+  for key in ["p", "p"] { tab.press(key) }
+  tab.click(role(:button, "Step"))
+  expect underfoot(tab) == "Soft! 1 step to go."
+}
