@@ -1,6 +1,8 @@
 import icons { Icon }
 import ../game
 
+const double_press_time = 500ms
+
 // The buttons that steer the walker. The children go between Turn and Pause.
 pub view Controls(verb: Str, children: view()) {
   if game.is_paused {
@@ -8,16 +10,7 @@ pub view Controls(verb: Str, children: view()) {
       <Icon name={icons.play}/>"Go on"
     </button>
   } else {
-    // Timing matters, so a pointer acts as it goes down. A click that has no count came from the
-    // keyboard or a screen reader.
-    <button
-      class="primary big"
-      autofocus
-      on.pointerdown={if event.button == 0 { game.press() }}
-      on.click={if event.click_count == 0 { game.press() }}
-    >
-      <Icon name={icons.footprints}/>{verb}<kbd aria-hidden="true">"Space"</kbd>
-    </button>
+    <PressButton verb={verb}/>
   }
   <div class="controls">
     <button disabled={game.is_paused} on.click={game.turn()}>
@@ -28,4 +21,30 @@ pub view Controls(verb: Str, children: view()) {
       <Icon name={icons.pause}/>"Pause"<kbd aria-hidden="true">"P"</kbd>
     </button>
   </div>
+}
+
+// Timing matters, so a pointer acts as it goes down. But just after the button appears, that may be
+// the second half of a double press on the one that was in its place. The page drops such a press's
+// click, so for that long the button waits for the click.
+view PressButton(verb: Str) {
+  var is_new = true
+  var has_acted = false
+
+  task settle {
+    await sleep(double_press_time)
+    @is_new = false
+  }
+
+  // A click that has no count came from the keyboard or a screen reader.
+  <button
+    class="primary big"
+    autofocus
+    on.pointerdown={
+      @has_acted = event.button == 0 and not @is_new
+      if @has_acted { game.press() }
+    }
+    on.click={if event.click_count == 0 or not @has_acted { game.press() }}
+  >
+    <Icon name={icons.footprints}/>{verb}<kbd aria-hidden="true">"Space"</kbd>
+  </button>
 }

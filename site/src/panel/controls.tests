@@ -8,7 +8,7 @@ type Pointer = mouse | finger
 // Presses a button twice in one place, which is this share of the way down it.
 fn press_twice(tab: BrowserTab, pointer: Pointer, label: Str, down: F64) {
   box = tab.bounding_box(label)
-  (x, y) = (box.x + box.width / 2.0, box.y + down * box.height)
+  (x, y) = (box.x + box.width / 2.0, (box.y + down * box.height).floor())
   if pointer == :mouse {
     tab.point_at(label, x - box.x, y - box.y)
     tab.double_click(label)
