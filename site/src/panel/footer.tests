@@ -30,6 +30,15 @@ test "Restart asks before it throws work away" {
   expect totals(tab) == ["100%", "0%"]
 }
 
+test "Restart in an older tab doesn't take back the seasons that were played in another" {
+  tab = open_game()
+  tab.store(:local, "frost-sun-footsteps", `{"season":7}`)
+  tab.click("Restart")
+  expect tab.texts(css(".season")) == ["Season 1"]
+  tab.reload()
+  expect tab.texts(css(".season")) == ["Season 7"]
+}
+
 test "Slow slows the day, and is remembered" {
   tab = open_game()
   tab.click("Slow")
