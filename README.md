@@ -12,7 +12,8 @@ into sacks. A season takes about four minutes.
 - Work downhill, since a quarter of each step's water runs into the patch below.
 
 Each numbered season has its own field and weather, which are the same every time. The browser
-remembers your season, your best scores and your settings. A reload starts the season again.
+remembers the furthest season that you've reached in any tab, your best scores and your settings. A
+reload starts that season again.
 
 It's written in Stet, whose pages are experimental. It has been tried only in Chromium.
 

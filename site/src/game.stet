@@ -24,13 +24,19 @@ pub live can_begin_day = @season.stage == :night and @animation.night == 1.0
 
 pub live is_playing = @season.is_under_way() and not @is_paused
 pub live has_work_to_lose = @season.is_under_way() or (@season.stage == :night and @season.day > 0)
-pub live next_number: Number = Number.of(@season.number + 1) else 1
 
-pub fn start(number: Number) {
+pub fn restart() { start(@season.number) }
+
+pub fn start_next_season() {
+  next = Number.of(@season.number + 1) else 1
+  saved.move_on(@season.number, next)
+  start(next)
+}
+
+fn start(number: Number) {
   @season = Season(number)
   @animation = Animation {}
   @is_paused = false
-  saved.set_season(number)
 }
 
 pub fn pass_time(frame_ms: F64) {

@@ -21,7 +21,10 @@ pub live has_sound = @slot.value.has_sound
 
 pub fn best_in(number: Number) -> Int? { @slot.value.best.get(number) }
 
-pub fn set_season(number: Number) { @slot.change(it => it.season = number) }
+// Another tab may already have gone further, and then its season is the one to keep.
+pub fn move_on(finished: Number, next: Number) {
+  @slot.change(it => if it.season <= finished { it.season = next })
+}
 
 pub fn record(number: Number, score: Int) {
   @slot.change(it => it.best[number] = max(score, it.best.get(number) else 0))

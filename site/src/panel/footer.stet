@@ -51,5 +51,5 @@ fn start_over() {
     if not is_sure { return }
   }
 
-  game.start(game.season.number)
+  game.restart()
 }

@@ -26,8 +26,8 @@ pub view Sorting(harvest: Harvest) {
     <Sacks harvest={harvest}/>
     if harvest.is_finished() {
       <div class="controls">
-        <button class="primary" on.click={game.start(game.next_number)}>"Next season"</button>
-        <button on.click={game.start(game.season.number)}>"Play this one again"</button>
+        <button class="primary" on.click={game.start_next_season()}>"Next season"</button>
+        <button on.click={game.restart()}>"Play this one again"</button>
       </div>
     }
   </section>
