@@ -9,10 +9,14 @@ pub view Forecast() {
   <ol class="forecast" aria-label="Forecast">
     for day, weather in game.season.forecast key day {
       outlook = "{weather.frost.label}, then {weather.sky.label.lower_ascii()}"
+
+      // Tab stops here for the tooltip. A click leaves the focus alone, so Space still works.
       <li
         aria-current={if @today == day { some("step") } else { none }}
         class.past={day < (@today else day_count)}
         data-tip={outlook}
+        tabindex="0"
+        on.mousedown={event.prevent_default()}
       >
         <span>"Day {day + 1}"</span>
         <SkyIcon sky={weather.sky}/>

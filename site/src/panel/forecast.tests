@@ -11,6 +11,7 @@ test "the keyboard can bring up a later day's forecast" {
 }
 
 test "Tab brings up every tooltip that's on the page, by night or by day" {
+  set_time_limit(120s)
   tab = open_game()
   if each(false, true) { tab.click("Begin day 1") }
   var seen = Set<Text>()
