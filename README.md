@@ -69,7 +69,7 @@ what the page calls.
   changes a potato's damage.
 - A step wets only the next patch down, whose potatoes share a quarter of its water by weight, each
   to within a milligram unless it's sodden. The crop loses just what was squeezed out, less what
-  soaked back in.
+  soaked back in, and no other patch changes.
 
 **Frost and sun**
 - A season starts with a fresh crop and its first frost. After that, only the frost that was

@@ -184,6 +184,11 @@ pub fn Field.tread(edit self, patch: Patch) -> Footfall {
   claim (result.harmed == 0)
     == every i, was in old @potatoes { was.patch != patch or @potatoes[i].water < was.water }
 
+  // The rest of the field is left just as it was.
+  claim every i, was in old @potatoes {
+    was.patch == patch or downhill(patch) == was.patch or @potatoes[i] == was
+  }
+
   // It uses up one of each potato's steps.
   claim every i, was in old @potatoes {
     was.patch != patch or @potatoes[i].steps_left() == max(was.steps_left() - 1, 0)

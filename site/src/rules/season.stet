@@ -230,6 +230,18 @@ pub fn Season.press(edit self) -> Press {
       and (now.water <= was.water or layout.downhill(old @walker.patch()) == was.patch)
   }
 
+  // A press is one step for each potato underfoot, and reaches no others but those in the patch
+  // below.
+  claim if result is :trod(patch, _) {
+    every i, was in old @field.potatoes {
+      if was.patch == patch {
+        @field.potatoes[i].steps_left() == max(was.steps_left() - 1, 0)
+      } else {
+        layout.downhill(patch) == was.patch or @field.potatoes[i] == was
+      }
+    }
+  }
+
   // The patch below gets a quarter of the water.
   claim if result is :trod(patch, footfall) and layout.downhill(patch) is some(lower) {
     has_soaked_up(old @field.potatoes, @field.potatoes, lower, footfall.squeezed / 4)
