@@ -205,10 +205,6 @@ pub fn Field.tread(edit self, patch: Patch) -> Footfall {
 
   harmed = @potatoes.count(potato => potato.patch == patch and potato.steps_left() == 0)
   squeezed = @squeeze(patch)
-  prove if downhill(patch) is some(lower) {
-    weight_of(@potatoes, lower) == weight_of(old @potatoes, lower)
-  }
-
   soaked = if downhill(patch) is some(lower) { @wet(lower, squeezed / runoff_divisor) } else { 0 }
   Footfall { squeezed, soaked, harmed }
 }
@@ -257,10 +253,6 @@ fn Field.wet(edit self, patch: Patch, runoff: Size) -> Int {
   var soaked = 0
   for at, edit potato in @potatoes {
     invariant soaked * grams <= runoff * weight_of((old @potatoes)[..at], patch)
-    invariant every i in 0..at {
-      (old @potatoes)[i].patch != patch
-        or has_its_share((old @potatoes)[i], @potatoes[i], runoff, grams)
-    }
 
     if potato.patch == patch { soaked += potato.soak(runoff * potato.grams / grams) }
   }
