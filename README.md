@@ -22,6 +22,25 @@ It's written in Stet, whose pages are experimental. It has been tried only in Ch
     stet prove          # proves the claims
     stet release        # writes the site to site/dist
 
+## Open questions for the owner
+
+The spec doesn't settle these, so each stays as it is until you choose.
+
+1. **Should a season survive a reload?** A reload, or a phone that drops the tab, loses up to five
+   days' play without asking. It could be saved each night.
+2. **Should a player be able to choose a season?** The only way on is Next season, at the end of the
+   sorting, so someone who reloads there has to play the same one again. There's no way back to an
+   earlier season, or to see its best score.
+3. **Should a patch be called wrung out while some of its potatoes aren't?** About one in forty is,
+   under careful play, and those potatoes dry at a quarter of the pace. Defying the badge with one
+   more step scored up to 3 points more, in 5 of seasons 1 to 200. A step could instead spare the
+   dry potatoes while any beside them has water to give.
+4. **Should a swipe that starts on Step count as a step?** Step acts as the finger lands, so
+   scrolling a phone's panel from there can do damage. Acting as it lifts would make each step late.
+5. **Should a phone have the forecast in words?** A tap doesn't bring up a day's tooltip, and a
+   phone that's held sideways hides the forecast. Each night does describe the next day. Help could
+   list all five.
+
 ## The rules
 
 1. **A step squeezes water only from thawed potatoes that have frozen before.** A light frost
@@ -115,8 +134,10 @@ what the page calls.
   moves.
 - How much water a step squeezes, and how much damage a misstep does.
 - That a season comes to an end, and that careful play beats late or heavy treading.
-- That frames, keys, a mouse and a finger reach the rules, and that settings and best scores are
-  kept. The page's tests play whole seasons.
+- That frames, keys, a mouse and a finger reach the rules, and that a double press on Begin or Go on
+  takes no step. The page's tests play whole seasons.
+- That the season, the settings and the best scores are kept, and that an older tab loses no season
+  or score.
 - What the page shows. Its tests read back the panel's figures, and from the canvas the badges'
   colors, numbers and rings, the edges of the mountains' shadows, a cloud's shadow, the dark of a
   shower, the ice, the arrows, the runoff and the heights of the sacks.
