@@ -11,9 +11,8 @@ into sacks. A season takes about four minutes.
   whole game gentler.
 - Work downhill, since a quarter of each step's water runs into the patch below.
 
-Each numbered season has its own field and weather, which are the same every time. The browser
-remembers the furthest season that you've reached in any tab, your best scores and your settings. A
-reload starts that season again.
+Each numbered season has its own field and weather, which are the same every time. Help gives this
+season's forecast in words, for all five days.
 
 It's written in Stet, whose pages are experimental. It has been tried only in Chromium.
 
@@ -21,25 +20,6 @@ It's written in Stet, whose pages are experimental. It has been tried only in Ch
     stet test           # runs the tests, some of them in Chromium
     stet prove          # proves the claims
     stet release        # writes the site to site/dist
-
-## Open questions for the owner
-
-The spec doesn't settle these, so each stays as it is until you choose.
-
-1. **Should a season survive a reload?** A reload, or a phone that drops the tab, loses up to five
-   days' play without asking. It could be saved each night.
-2. **Should a player be able to choose a season?** The only way on is Next season, at the end of the
-   sorting, so someone who reloads there has to play the same one again. There's no way back to an
-   earlier season, or to see its best score.
-3. **Should a patch be called wrung out while some of its potatoes aren't?** About one in forty is,
-   under careful play, and those potatoes dry at a quarter of the pace. Defying the badge with one
-   more step scored up to 3 points more, in 5 of seasons 1 to 200. A step could instead spare the
-   dry potatoes while any beside them has water to give.
-4. **Should a swipe that starts on Step count as a step?** Step acts as the finger lands, so
-   scrolling a phone's panel from there can do damage. Acting as it lifts would make each step late.
-5. **Should a phone have the forecast in words?** A tap doesn't bring up a day's tooltip, and a
-   phone that's held sideways hides the forecast. Each night does describe the next day. Help could
-   list all five.
 
 ## The rules
 
@@ -57,6 +37,26 @@ The spec doesn't settle these, so each stays as it is until you choose.
 | Good | at most 40% | at most 50% | 60 |
 | Damp | any | at most 50% | 10 |
 | Broken | any | any | 0 |
+
+## Seasons, and what's kept
+
+The browser remembers your best scores, your settings and the furthest season that you've reached.
+Nothing that you do in any tab lowers a best score or the furthest season.
+
+**A season survives a reload.**
+- Each sunset keeps the season. The page then opens on that night, with the crop and the day's
+  report as they were, or after day 5 at the start of the sorting. It goes on exactly as it would
+  have from that sunset, and play since then is lost.
+- Only one season is kept, that of the latest sunset in any tab. Finishing it, restarting it or
+  choosing another drops it, unless another tab has kept one since.
+- With none kept, the page opens on the first night of the furthest season.
+- A kept season that can't be read is dropped, and the scores, settings and furthest season stay.
+
+**You can choose a season,** from 1 to the furthest, and see its best score first.
+- Finishing a season reaches the next one, without pressing Next season. After 9,999, Next season
+  goes to 1, and the furthest stays 9,999.
+- Opening the choice pauses the game. Choosing starts that season afresh, and first asks, as
+  Restart does, if there's work to lose.
 
 ## The badges
 
