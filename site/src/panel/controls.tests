@@ -61,3 +61,31 @@ test "a click on Step counts straight after going on by a key" {
   tab.click(role(:button, "Step"))
   expect underfoot(tab) == "Soft! 1 step to go."
 }
+
+// Two seconds into the day, on a small phone, she's on a frozen patch.
+fn reach_a_frozen_patch() -> BrowserTab {
+  tab = open_game()
+  tab.resize(360, 640)
+  tab.tap("Begin day 1")
+  wait(2s)
+  tab
+}
+
+test "a swipe that starts on Step scrolls the panel, and takes no step" {
+  tab = reach_a_frozen_patch()
+  box = tab.bounding_box(role(:button, "Step"))
+  tab.finger_down(css("main"), 180.0, box.y + 20.0)
+  tab.finger_move(css("main"), 180.0, box.y - 60.0)
+  tab.finger_up()
+  expect tab.bounding_box(role(:button, "Step")).y < box.y - 40.0
+  expect totals(tab)[1] == "0%"
+}
+
+test "a finger on Step acts as it lifts, however long it was held" {
+  tab = reach_a_frozen_patch()
+  tab.finger_down(role(:button, "Step"), 100.0, 20.0)
+  wait(each(0s, 1500ms))
+  expect totals(tab)[1] == "0%"
+  tab.finger_up()
+  expect totals(tab)[1] == "1%"
+}
