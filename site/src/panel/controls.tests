@@ -1,5 +1,7 @@
 import test_tabs { BrowserTab, css, role, wait }
-import ../helpers { open_game, reach_a_soft_patch, rest_until_morning, totals, underfoot }
+import ../helpers {
+  open_game, reach_a_soft_patch, rest_until_morning, rest_until_the_sorting, totals, underfoot,
+}
 
 with test_tabs
 
@@ -88,4 +90,38 @@ test "a finger on Step acts as it lifts, however long it was held" {
   expect totals(tab)[1] == "0%"
   tab.finger_up()
   expect totals(tab)[1] == "1%"
+}
+
+// Swipes up from each height of the panel in turn, and back down from where the finger ended.
+fn swipe_all_over(tab: BrowserTab) {
+  panel = tab.bounding_box(css("aside"))
+  x = panel.x + panel.width / 2.0
+  for row in 0..8 {
+    y = panel.y + 45.0 + (panel.height - 50.0) * F64(row) / 7.0
+    for (from, to) in [(y, y - 40.0), (y - 40.0, y)] {
+      tab.finger_down(css("main"), x, from)
+      tab.finger_move(css("main"), x, to)
+      tab.finger_up()
+      wait(250ms)
+    }
+  }
+}
+
+test "no swipe on the panel treads or gathers, wherever and whenever it starts" {
+  set_time_limit(120s)
+  (width, height) = each((360, 640), (740, 360))
+  tab = open_game()
+  tab.resize(width, height)
+  if each(true, false) {
+    tab.tap("Begin day 1")
+    swipe_all_over(tab)
+    rest_until_morning(tab)
+    expect tab.texts(css(".report")) == ["You trod out 0 ml, with no missteps."]
+  } else {
+    rest_until_the_sorting(tab)
+    swipe_all_over(tab)
+    expect tab.is_visible("180 to go.")
+    tab.tap(role(:button, "Gather"))
+    expect tab.is_visible("165 to go.")
+  }
 }
