@@ -6,7 +6,8 @@ across them. Tread each patch after it softens and before the next frost, and th
 into sacks. A season takes about four minutes.
 
 - **Step** with Space, or by tapping the field. A yellow badge says how many steps a patch wants.
-  A step on any other patch does damage.
+  A step on any other patch does damage. A finger on the Step or Gather button acts as it lifts, and
+  not at all if it scrolled the panel. A mouse, a key and a tap on the field act as they go down.
 - **Turn** around with T, **rest** with R to hurry the sun, and **pause** with P. Slow makes the
   whole game gentler.
 - Work downhill, since a quarter of each step's water runs into the patch below.

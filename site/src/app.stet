@@ -1,6 +1,7 @@
 import browser
 import ./game
 import ./keys
+import ./panel/controls
 import ./panel/day { Day, Legend, Totals }
 import ./panel/footer { Footer }
 import ./panel/forecast { Forecast }
@@ -34,7 +35,7 @@ view Page() {
       ></canvas>
       if game.is_paused { <p class="paused">"Paused"</p> }
     </div>
-    <aside>
+    <aside on.scroll={controls.note_scroll()}>
       if game.season.stage is :sorting(harvest) {
         <Sorting harvest={harvest}/>
       } else {

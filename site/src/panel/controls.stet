@@ -23,27 +23,43 @@ pub view Controls(verb: Str, children: view()) {
   </div>
 }
 
-// Timing matters, so a pointer acts as it goes down. But just after the button appears, that may be
-// the second half of a double press on the one that was in its place. The page drops such a press's
-// click, so for that long the button waits for the click.
+// This runs while the panel is moving. It may glide on after a swipe, until a finger stops it.
+pub action note_scroll() {
+  restart if running
+
+  await sleep(100ms)
+}
+
+// Timing matters, so a mouse acts as it goes down. A finger or a pen may be about to scroll the
+// panel, so it acts as it lifts, and the browser cancels it if it does scroll.
+//
+// A press may also be the second half of a double press on the button that was in this place, or a
+// touch that stops the panel. Neither of those gets a click, so at such times this waits for one.
 view PressButton(verb: Str) {
   var is_new = true
-  var has_acted = false
+  var waits_for_click = true
+  var fingers = Set<Int>()
 
   task settle {
     await sleep(double_press_time)
     @is_new = false
   }
 
+  fn go_down(event: PointerEvent) {
+    can_scroll = event.touch or event.pen
+    @waits_for_click = event.button != 0 or @is_new or (can_scroll and note_scroll.running)
+    if @waits_for_click { return }
+    if can_scroll { @fingers.add(event.id) } else { game.press() }
+  }
+
   // A click that has no count came from the keyboard or a screen reader.
   <button
     class="primary big"
     autofocus
-    on.pointerdown={
-      @has_acted = event.button == 0 and not @is_new
-      if @has_acted { game.press() }
-    }
-    on.click={if event.click_count == 0 or not @has_acted { game.press() }}
+    on.pointerdown={go_down(event)}
+    on.pointerup={if @fingers.swap_remove(event.id) { game.press() }}
+    on.pointercancel={@fingers.swap_remove(event.id)}
+    on.click={if event.click_count == 0 or @waits_for_click { game.press() }}
   >
     <Icon name={icons.footprints}/>{verb}<kbd aria-hidden="true">"Space"</kbd>
   </button>

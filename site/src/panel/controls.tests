@@ -44,7 +44,7 @@ test "no double press that starts play takes a step, wherever it lands and on an
   }
 }
 
-test "Step acts as the pointer goes down, and quick presses on it each count once" {
+test "Step acts as the mouse goes down, and quick presses on it each count once" {
   tab = reach_a_soft_patch()
   tab.hover(role(:button, "Step"))
   tab.pointer_down()
@@ -90,6 +90,26 @@ test "a finger on Step acts as it lifts, however long it was held" {
   expect totals(tab)[1] == "0%"
   tab.finger_up()
   expect totals(tab)[1] == "1%"
+}
+
+test "a finger on the field acts as it goes down" {
+  tab = reach_a_frozen_patch()
+  tab.finger_down(css("canvas"), 100.0, 100.0)
+  expect totals(tab)[1] == "1%"
+  tab.finger_up()
+  expect totals(tab)[1] == "1%"
+}
+
+test "two thumbs that overlap on Step each take one step" {
+  tab = reach_a_frozen_patch()
+  for finger in [1, 2] {
+    tab.finger_down(role(:button, "Step"), 100.0 * F64(finger), 20.0, finger: finger)
+  }
+
+  for finger in [1, 2] {
+    tab.finger_up(finger: finger)
+    expect totals(tab)[1] == "{finger}%"
+  }
 }
 
 // Swipes up from each height of the panel in turn, and back down from where the finger ended.
