@@ -1,5 +1,7 @@
 import test_tabs { BrowserTab, css, wait }
-import ../helpers { color_at, open_game, rest_until_morning, rest_until_the_sorting, underfoot }
+import ../helpers {
+  camera_of, color_at, open_game, rest_until_morning, rest_until_the_sorting, underfoot,
+}
 import ../scene/sacks
 
 with test_tabs
@@ -99,4 +101,38 @@ test "a patch is gathered only once, and one more press doesn't skip the result"
   expect helpers.totals(tab) == ["100%", "0%"]
   tab.reload()
   expect tab.texts(css(".season")) == ["Season 2"]
+}
+
+// The number of words under the sacks, where a word ends at this many pixels with no ink.
+fn names_apart(tab: BrowserTab, zoom: F64, gap: Int) -> Int {
+  camera = camera_of(tab)
+  reach = (480.0 * zoom * camera.scale).to_int_clamped(0, 1000)
+  var inked = List<Int>()
+  for at in -reach..=reach {
+    color = color_at(tab, (F64(at) / camera.scale, 148.0 * zoom))
+    if min(color.r, min(color.g, color.b)) > 135 { inked.push(at) }
+  }
+
+  inked.count(at => not inked.any(other => at - gap <= other < at))
+}
+
+// Whether all of it shows in the panel, at least this far below the top.
+fn is_in_view(tab: BrowserTab, target: Str, margin: F64 = 0.0) -> Bool {
+  (panel, box) = (tab.bounding_box(css("aside")), tab.bounding_box(target))
+  box.y >= panel.y + margin
+    and box.y + box.height <= panel.y + panel.height
+    and box.x >= panel.x
+    and box.x + box.width <= panel.x + panel.width
+}
+
+test "on a small phone, the sacks' names stand apart, and the verdict, score and way on show" {
+  set_time_limit(120s)
+  tab = open_game()
+  tab.resize(360, 640)
+  rest_until_the_sorting(tab)
+  tab.click("Gather all")
+  wait(5s)
+  expect names_apart(tab, 1.75, 12) == 4
+  expect is_in_view(tab, css("aside h2"), margin: 8.0)
+  expect is_in_view(tab, css(".score")) and is_in_view(tab, "Next season")
 }
