@@ -136,3 +136,40 @@ test "on a small phone, the sacks' names stand apart, and the verdict, score and
   expect is_in_view(tab, css("aside h2"), margin: 8.0)
   expect is_in_view(tab, css(".score")) and is_in_view(tab, "Next season")
 }
+
+const screens = [(320, 568), (360, 640), (740, 360), (568, 320), (1200, 760)]
+
+test "the sacks' names stand apart on any screen, during the sorting and after it" {
+  set_time_limit(120s)
+  tab = open_game()
+  rest_until_the_sorting(tab)
+  tab.press("p")
+  for (zoom, gap) in [(1.0, 6), (1.75, 10)] {
+    for (width, height) in screens {
+      tab.resize(width, height)
+      wait(500ms)
+      expect names_apart(tab, zoom, gap) == 4
+    }
+
+    if zoom == 1.0 {
+      tab.press("p")
+      tab.click("Gather all")
+      wait(5s)
+    }
+  }
+}
+
+test "the whole result shows on any screen, however far the panel had been scrolled" {
+  set_time_limit(120s)
+  (width, height) = screens[each(0..screens.size)]
+  tab = open_game()
+  tab.resize(width, height)
+  rest_until_the_sorting(tab)
+  tab.focus("Gather all")
+  tab.scroll_by(css("aside"), 0.0, 2000.0)
+  tab.press("enter")
+  wait(1s)
+  expect is_in_view(tab, css("aside h2"), margin: 8.0)
+  expect is_in_view(tab, css(".score")) and is_in_view(tab, "Next season")
+  expect not tab.overflows_horizontally(css("aside, .sacks, .sacks div"))
+}
