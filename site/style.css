@@ -70,6 +70,7 @@ aside {
   gap: 0.9rem;
   padding: 0.9rem 1.4rem 0.5rem;
   overflow-y: auto;
+  scroll-padding-top: 0.9rem;
 }
 
 aside .stack { --gap: 0.7rem; }
@@ -131,10 +132,12 @@ button kbd { padding: 0 0.35em; border: 1px solid; background: none; color: inhe
 /* The harvest */
 
 h2:focus { outline: none; }
+.result { display: flex; align-items: center; justify-content: space-between; gap: 0.5rem; }
+.result button { flex: none; }
 .score strong { color: var(--gold); font: 700 3rem/1 var(--font-heading); }
 .sacks { margin-inline: 0; --row-background: var(--earth); }
 .sacks :is(th, td) { padding: 0.4rem 0.3rem; }
-.sacks small { display: block; color: var(--muted-foreground); }
+.sacks small { display: block; white-space: normal; text-wrap: balance; color: var(--muted-foreground); }
 
 /* The colors are those of the sacks, in src/scene/sacks.stet. */
 .grade.fine { color: var(--gold); }

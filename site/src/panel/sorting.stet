@@ -25,10 +25,7 @@ pub view Sorting(harvest: Harvest) {
     }
     <Sacks harvest={harvest}/>
     if harvest.is_finished() {
-      <div class="controls">
-        <button class="primary" on.click={game.start_next_season()}>"Next season"</button>
-        <button on.click={game.restart()}>"Play this one again"</button>
-      </div>
+      <button on.click={game.restart()}>"Play this one again"</button>
     }
   </section>
 }
@@ -36,7 +33,12 @@ pub view Sorting(harvest: Harvest) {
 view Verdict(score: Int) {
   // The heading takes the focus, since a button would be pressed by someone who's still tapping.
   <h2 tabindex="-1" autofocus>{words.verdict(score)}</h2>
-  <p class="score"><strong>"{score}"</strong>" out of 100"</p>
+
+  // Next season is beside the score, where it's in view on a phone and clear of where Gather was.
+  <div class="result">
+    <p class="score"><strong>"{score}"</strong>" out of 100"</p>
+    <button class="primary" on.click={game.start_next_season()}>"Next season"</button>
+  </div>
 }
 
 data SackRow { grade: Grade, worth: Int, count: Int }

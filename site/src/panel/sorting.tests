@@ -141,21 +141,18 @@ const screens = [(320, 568), (360, 640), (740, 360), (568, 320), (1200, 760)]
 
 test "the sacks' names stand apart on any screen, during the sorting and after it" {
   set_time_limit(120s)
+  (is_gathered, zoom, gap) = each((false, 1.0, 6), (true, 1.75, 10))
   tab = open_game()
   rest_until_the_sorting(tab)
-  tab.press("p")
-  for (zoom, gap) in [(1.0, 6), (1.75, 10)] {
-    for (width, height) in screens {
-      tab.resize(width, height)
-      wait(500ms)
-      expect names_apart(tab, zoom, gap) == 4
-    }
+  if is_gathered { tab.click("Gather all") } else { tab.press("p") }
+  wait(5s)
+  for (width, height) in screens {
+    tab.resize(width, height)
+    wait(500ms)
 
-    if zoom == 1.0 {
-      tab.press("p")
-      tab.click("Gather all")
-      wait(5s)
-    }
+    // Larger letters have larger holes in them, so the gap grows with the picture.
+    scaled = (36.0 * zoom * camera_of(tab).scale).to_int_clamped()
+    expect names_apart(tab, zoom, max(gap, scaled)) == 4
   }
 }
 

@@ -38,18 +38,19 @@ pub fn stroke(pen: Pen, width: F64, color: Str) {
   pen.stroke()
 }
 
-pub fn label(pen: Pen, text: Str, center: Point, size: F64, color: Str, halo: Str? = none) {
+// The text is squeezed if it would be wider than `room`.
+pub fn label(pen: Pen, text: Str, center: Point, size: F64, color: Str, halo: Str? = none, room: F64? = none) {
   pen.font = "700 {size.round()}px system-ui, sans-serif"
   pen.text_align = :center
   pen.text_baseline = :middle
   if halo is some(edge) {
     pen.stroke_style = edge
     pen.line_width = size * 0.26
-    pen.stroke_text(text, center.0, center.1)
+    pen.stroke_text(text, center.0, center.1, max_width: room)
   }
 
   pen.fill_style = color
-  pen.fill_text(text, center.0, center.1)
+  pen.fill_text(text, center.0, center.1, max_width: room)
 }
 
 // A number from 0 to 1 that looks random, but is the same in every frame.

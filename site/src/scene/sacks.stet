@@ -11,6 +11,10 @@ const flight_seconds = 0.65
 // The longest that a potato waits for its turn to fly.
 const stagger_seconds = 0.45
 
+// The distance from one sack to the next, and how much of that a name may take.
+const spacing = 230.0
+const name_room = 0.76 * spacing
+
 // A patch that has been gathered, and when.
 pub data Gathering { patch: Patch, at: F64 }
 
@@ -30,7 +34,7 @@ pub fn finale(harvest: Harvest, gatherings: [Gathering], seconds: F64) -> F64 {
   share * share * (3.0 - 2.0 * share)
 }
 
-pub fn base_of(grade: Grade) -> Point { (230.0 * (F64(Int(grade)) - 1.5), 90.0) }
+pub fn base_of(grade: Grade) -> Point { (spacing * (F64(Int(grade)) - 1.5), 90.0) }
 
 pub fn height_of(count: Int) -> F64 { 100.0 + 13.0 * F64(count).sqrt() }
 
@@ -43,13 +47,14 @@ pub fn draw(pen: Pen, camera: Camera, harvest: Harvest, gatherings: [Gathering],
   }
 
   zoom = 1.0 + 0.75 * finale(harvest, gatherings, seconds)
+  size = camera.legible(44.0, 9.0 / zoom)
   pen.save()
   pen.scale(zoom, zoom)
   for grade in Grade.all {
     landed = harvest.sack(grade).filter(potato => progress(potato, gatherings, seconds) == 1.0)
     draw_sack(pen, grade, landed)
     (x, y) = base_of(grade)
-    label(pen, grade.label, (x, y + 56.0), camera.legible(44.0, 9.0), "#fff6e4", halo: "#1d1712")
+    label(pen, grade.label, (x, y + 56.0), size, "#fff6e4", halo: "#1d1712", room: name_room)
   }
 
   pen.restore()
