@@ -13,6 +13,19 @@ const cream = "#fff6e4"
 const halo = "rgb(29 23 18 / 0.55)"
 
 pub fn draw(pen: Pen, camera: Camera, season: Season) {
+  // The first of its two lines is the season's own time, or else the number of the night.
+  claim before label(_, text) {
+    label.calls.size > 0
+      or text
+        == if season.stage == :night {
+          "Night {season.day + 1}"
+        } else {
+          daylight.clock(season.minute)
+        }
+  }
+
+  claim label.calls.size == 2
+
   draw_arrows(pen, camera)
 
   // The dial's sun keeps pace with the real one, from the east over to the west.

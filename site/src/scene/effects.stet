@@ -87,6 +87,10 @@ pub fn draw_splash(pen: Pen, camera: Camera, step: Step, seconds: F64) {
 }
 
 pub fn draw_word(pen: Pen, camera: Camera, step: Step, seconds: F64) {
+  // One word is written, and it says what this step did.
+  claim before label(_, text) { text == words.outcome(step.was, step.footfall) }
+  claim label.calls.size == 1
+
   age = seconds - step.at
   (x, y) = camera.around(step.angle, path_radius)
   color = if step.footfall.harmed == 0 { "#bfeeff" } else { "#ff9d80" }

@@ -39,7 +39,15 @@ pub fn stroke(pen: Pen, width: F64, color: Str) {
 }
 
 // The text is squeezed if it would be wider than `room`.
-pub fn label(pen: Pen, text: Str, center: Point, size: F64, color: Str, halo: Str? = none, room: F64? = none) {
+pub fn label(
+  pen: Pen,
+  text: Str,
+  center: Point,
+  size: F64,
+  color: Str,
+  halo: Str? = none,
+  room: F64? = none,
+) {
   pen.font = "700 {size.round()}px system-ui, sans-serif"
   pen.text_align = :center
   pen.text_baseline = :middle

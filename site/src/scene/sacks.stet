@@ -46,6 +46,16 @@ pub fn draw(pen: Pen, camera: Camera, harvest: Harvest, gatherings: [Gathering],
     }
   }
 
+  // Each sack is followed by its own grade's name. Its number is the one other thing written.
+  claim before label(_, text, center) {
+    label.calls.size % 2 == 0
+      or (last draw_sack(_, drawn) returned _
+        and text == drawn.label
+        and identical(center.0, base_of(drawn).0))
+  }
+
+  claim label.calls.size == 8
+
   zoom = 1.0 + 0.75 * finale(harvest, gatherings, seconds)
   size = camera.legible(44.0, 9.0 / zoom)
   pen.save()
@@ -84,6 +94,7 @@ fn draw_flight(pen: Pen, camera: Camera, potato: Potato, flown: F64) {
 // A sack is woven in the stripes of undyed llama wool, and grows as it's filled.
 fn draw_sack(pen: Pen, grade: Grade, potatoes: [Potato]) {
   claim before label(_, text) { text == "{potatoes.size}" }
+  claim label.calls.size == 1
 
   (x, y) = base_of(grade)
   height = height_of(potatoes.size)
