@@ -153,6 +153,8 @@ aside footer [aria-pressed="true"] { color: var(--gold); }
 .season { color: var(--muted-foreground); font-size: 0.85rem; }
 dialog { background: var(--earth); color: var(--cream); }
 dialog.help { width: 36rem; }
+.days ol { margin-top: 0.3rem; padding: 0; list-style: none; }
+.days li { margin: 0; }
 
 @media (hover: none) {
   button kbd { display: none; }

@@ -4,7 +4,11 @@ import ./rules/field { Footfall }
 import ./rules/harvest { Grade, fine_damage, fine_water, good_water, whole_damage }
 import ./rules/potato { Frost }
 import ./rules/season { Tally }
-import ./rules/weather { Sky }
+import ./rules/weather { Sky, Weather }
+
+pub fn outlook(weather: Weather) -> Text {
+  "{weather.frost.label}, then {weather.sky.label.lower_ascii()}"
+}
 
 pub table about_frost(frost: Frost) -> Str {
   :light => "The cold doesn't reach the large potatoes tonight."

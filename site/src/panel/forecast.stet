@@ -2,13 +2,14 @@ import icons { Icon }
 import widgets/tooltips
 import ../game
 import ../rules/weather { Sky, day_count }
+import ../words
 
 pub view Forecast() {
   live today = if game.season.stage is :sorting(_) { none } else { some(game.season.day) }
 
   <ol class="forecast" aria-label="Forecast">
     for day, weather in game.season.forecast key day {
-      outlook = "{weather.frost.label}, then {weather.sky.label.lower_ascii()}"
+      outlook = words.outlook(weather)
 
       // Tab stops here for the tooltip. A click leaves the focus alone, so Space still works.
       <li

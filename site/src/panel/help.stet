@@ -1,7 +1,9 @@
 import widgets/dialog
 import widgets/shortcuts
+import ../game
 import ../keys
 import ../rules/harvest { fine_damage, fine_water }
+import ../words
 
 pub view Help(on.close) {
   <dialog.Dialog class="help" aria-label="How to make chuño" on.close={on.close()}>
@@ -11,6 +13,15 @@ pub view Help(on.close) {
         "Frost bursts a potato's cells. Once it thaws, a step squeezes out the water that they held. "
         "Whatever you haven't trodden out before it freezes again soaks back in."
       </p>
+      <section class="days">
+        <h3>"This season's forecast"</h3>
+        <ol>
+          for day, weather in game.season.forecast key day {
+            <li><strong>"Day {day + 1}: "</strong>{words.outlook(weather)}</li>
+          }
+        </ol>
+      </section>
+      <h3>"Treading well"</h3>
       <ul>
         <li>
           <strong>"Follow the thaw. "</strong>
