@@ -12,7 +12,7 @@ const longest_frame_ms = 250.0
 
 const slow_pace = 0.625
 
-pub var season = Season(saved.season)
+pub var season = Season(saved.furthest)
 pub var animation = Animation {}
 pub var is_paused = false
 
@@ -27,11 +27,7 @@ pub live has_work_to_lose = @season.is_under_way() or (@season.stage == :night a
 
 pub fn restart() { start(@season.number) }
 
-pub fn start_next_season() {
-  next = Number.of(@season.number + 1) else 1
-  saved.move_on(@season.number, next)
-  start(next)
-}
+pub fn start_next_season() { start(Number.of(@season.number + 1) else 1) }
 
 fn start(number: Number) {
   @season = Season(number)
@@ -86,7 +82,7 @@ fn note_gathering(patch: Patch, at: F64) {
   @animation.gatherings.push(Gathering { patch, at })
   sound.gather(at - @animation.seconds)
   if @season.stage is :sorting(harvest) and harvest.is_finished() {
-    saved.record(@season.number, harvest.score())
+    saved.finish(@season.number, harvest.score())
     sound.harvest_home(at - @animation.seconds)
   }
 }

@@ -17,8 +17,10 @@ const ms_per_minute = 60
 // The day passes this many times faster while the walker rests.
 const resting_speed = 8
 
+pub const last_number = 9999
+
 // The same number always gives the same field and the same weather.
-pub type Number = Int where 1 <= it <= 9999
+pub type Number = Int where 1 <= it <= last_number
 
 pub type Elapsed = Int where 0 <= it <= 1000
 pub type Day = Int where 0 <= it < day_count
