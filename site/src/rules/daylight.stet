@@ -79,3 +79,16 @@ pub spec fn sun_between(spot: Spot, from: Minute, until: Minute, sky: Sky) -> In
   if until <= from { return 0 }
   sun_between(spot, from, until - 1, sky) + sun_at(spot, until - 1, sky)
 }
+
+pub fn sun_since_sunrise(spot: Spot, until: Minute, sky: Sky) -> Int {
+  claim result == sun_between(spot, 0, until, sky)
+
+  var sun = 0
+  for minute in 0..until {
+    invariant sun == sun_between(spot, 0, minute, sky)
+
+    sun += sun_at(spot, minute, sky)
+  }
+
+  sun
+}

@@ -3,6 +3,8 @@
 // Water is counted in milligrams. An amount that's "per gram" is for each gram that the potato
 // weighed when it was dug.
 
+import json { Json }
+
 pub const patch_count = 12
 
 // A fresh potato is four fifths water.
@@ -51,6 +53,8 @@ pub type Potato {
 }
   claim @loose <= @water <= @grams * sodden_water_per_gram
 
+pub Potato is Json
+
 pub fn Potato.new(grams: Grams, patch: Patch, spot: Spot) -> Potato {
   claim not result.has_frozen and result.damage == 0 and result.water == grams * 800
 
@@ -58,7 +62,7 @@ pub fn Potato.new(grams: Grams, patch: Patch, spot: Spot) -> Potato {
 }
 
 // Whether these are one potato at two times, since nothing changes its size or moves it.
-pub spec fn is_same(a: Potato, b: Potato) -> Bool {
+pub fn is_same(a: Potato, b: Potato) -> Bool {
   a.grams == b.grams and a.patch == b.patch and a.spot == b.spot
 }
 

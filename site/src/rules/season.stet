@@ -1,14 +1,15 @@
 // A whole game: five nights and days, and then the sorting.
+import json { Json }
 import random
 import ./condition { Condition, condition_of }
-import ./daylight { Minute, day_length, sun_between }
+import ./daylight { Minute, day_length, sun_between, sun_since_sunrise }
 import ./field {
   Field, Footfall, has_soaked_up, is_harmed_where_nothing_came, is_same_crop, moisture_after,
   number_harmed,
 }
 import ./harvest { Harvest }
 import ./layout
-import ./potato { Patch, loosened }
+import ./potato { Patch, Potato, is_same, loosened }
 import ./walker { Walker }
 import ./weather { Weather, day_count }
 
@@ -48,6 +49,12 @@ pub type Season {
   spare_ms: Int = 0,
 }
   claim @forecast.size == day_count and @tallies.size == day_count
+  // Its weather and its potatoes are those of its number.
+  claim if dealt(@number) returns (forecast, crop) {
+    @forecast == forecast and is_same_crop(@field.potatoes, crop)
+  }
+  // Neither a rest nor part of a minute lasts past sunset.
+  claim @stage == :day or (not @is_resting and @spare_ms == 0)
   // What's sorted is the field, just as the last day left it.
   claim if @stage is :sorting(harvest) { harvest.crop == @field.potatoes }
   claim @spare_ms >= 0 and (@spare_ms < ms_per_minute or @minute == day_length)
@@ -70,11 +77,17 @@ pub fn Season.new(number: Number) -> Season {
       and potato.water == 800 * potato.grams
   }
 
-  var rng = random.new(number)
-  forecast = weather.forecast(edit rng)
-  var crop = Field(layout.spread(edit rng))
+  (forecast, potatoes) = dealt(number)
+  var crop = Field(potatoes)
   crop.freeze(forecast[0].frost)
   Season { number, forecast, field: crop }
+}
+
+// A season's forecast, and its potatoes as they were dug.
+fn dealt(number: Number) -> (List<Weather>, List<Potato>) {
+  var rng = random.new(number)
+  forecast = weather.forecast(edit rng)
+  (forecast, layout.spread(edit rng))
 }
 
 pub fn Season.weather(self) -> Weather { @forecast[@day] }
@@ -124,6 +137,8 @@ pub fn Season.advance(edit self, ms: Elapsed) {
   } else {
     @stage is :sorting(harvest) and every patch: Patch { not harvest.is_gathered(patch) }
   }
+
+  claim if is_sunset { @is_at_sunset() }
 
   // Each potato gets the sun, wind and rain of each minute that passed, under that day's sky. Only
   // the frost that was forecast for a new night freezes it.
@@ -279,4 +294,66 @@ pub fn Season.gather(edit self, patch: Patch) -> Bool {
   claim gathers(old @stage, @stage, patch)
 
   if edit @stage is :sorting(harvest) { harvest.gather(patch) } else { false }
+}
+
+// What has to be kept of a season as a day ends. The rest follows from its number.
+pub data Sunset {
+  number: Number,
+  days_done: Int where 1 <= it <= day_count,
+  potatoes: List<Potato>,
+  tallies: List<Tally>,
+  walker: Walker,
+}
+
+pub Sunset is Json
+
+// Whether it's a night that follows a day, or the sorting with nothing gathered.
+pub spec fn Season.is_at_sunset(self) -> Bool {
+  (@stage == :night and @day > 0)
+    or (@stage is :sorting(harvest) and every patch: Patch { not harvest.is_gathered(patch) })
+}
+
+pub fn Season.sunset(self) -> Sunset {
+  proved require @is_at_sunset()
+
+  Sunset {
+    number: @number,
+    days_done: if @stage == :night { @day } else { day_count },
+    potatoes: @field.potatoes,
+    tallies: @tallies,
+    walker: @walker,
+  }
+}
+
+// This is none if the crop isn't that season's, or hasn't had that day's frost and sun.
+pub fn Season.resume(sunset: Sunset) -> Season? {
+  claim if result is some(season) { season.is_at_sunset() and season.sunset() == sunset }
+  claim every season: Season {
+    if season.is_at_sunset() and season.sunset() == sunset { result == season }
+  }
+
+  Sunset { number, days_done, potatoes, tallies, walker } = sunset
+  (forecast, crop) = dealt(number)
+  if tallies.size != day_count or potatoes.size != crop.size { return none }
+
+  is_sorting = days_done == day_count
+  (day, minute) = if is_sorting { (day_count - 1, day_length) } else { (days_done, 0) }
+  for i, potato in potatoes {
+    if not is_same(potato, crop[i]) { return none }
+    if potato.grams > forecast[day].frost.heaviest_frozen { continue }
+    if not potato.has_frozen
+        or potato.sun != sun_since_sunrise(potato.spot, minute, forecast[day].sky) {
+      return none
+    }
+  }
+
+  stage: Stage = if is_sorting { :sorting(Harvest(potatoes)) } else { :night }
+  Season { number, forecast, field: Field(potatoes), walker, stage, day, minute, tallies }
+}
+
+// A season that's taken up is the very one that was kept, so it goes on exactly as that would have.
+pub proof fn a_sunset_loses_nothing(season: Season) {
+  require season.is_at_sunset()
+  claim json.try_decode<Sunset>(json.encode(season.sunset())) == season.sunset()
+  claim if Season.resume(season.sunset()) returns resumed { resumed == season }
 }

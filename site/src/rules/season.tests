@@ -166,3 +166,44 @@ test "however it's played, all 180 potatoes end in the sacks" (number: Number, m
   :sorting(harvest) = season.stage else panic("the season is over")
   expect Grade.all.sum(grade => harvest.sack(grade).size) == 180
 }
+
+// Plays on to the next sunset, treading whatever is soft and turning once.
+fn play_a_day(edit season: Season) {
+  season.begin_day()
+  season.turn()
+  while season.stage == :day {
+    if season.underfoot() is :soft(_) or season.minute == 0 { _ = season.press() }
+    season.advance(250)
+  }
+}
+
+test "a season that's taken up at each sunset goes on just as one that never stopped" {
+  number = each(1, 3, 9999)
+  var unbroken = Season(number), season = Season(number)
+  for _ in 0..5 {
+    play_a_day(edit unbroken)
+    play_a_day(edit season)
+    text = json.encode(season.sunset())
+    season = Season.resume(json.decode<Sunset>(text)) else panic("a real sunset is taken up")
+    expect season == unbroken
+  }
+
+  expect season.stage is :sorting(_) and season.walker != Walker()
+}
+
+test "a sunset that doesn't fit its season isn't taken up" {
+  var season = Season(1)
+  for _ in 0..each(1, 5) { play_a_day(edit season) }
+  kept = season.sunset()
+  expect Season.resume(kept) == season
+  for changed in [
+    Sunset { ..kept, number: 2 },
+    Sunset { ..kept, days_done: if kept.days_done == 5 { 1 } else { 5 } },
+    Sunset { ..kept, potatoes: [] },
+    Sunset { ..kept, potatoes: kept.potatoes.reversed() },
+    Sunset { ..kept, potatoes: dealt(1).1 },
+    Sunset { ..kept, tallies: [] },
+  ] {
+    expect Season.resume(changed) is none
+  }
+}

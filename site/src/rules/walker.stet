@@ -1,4 +1,5 @@
 // The walker, who circles the crop and stops for a moment with each step.
+import json { Json }
 import math { tau }
 import ./potato { Patch, patch_count }
 
@@ -16,6 +17,8 @@ pub type Walker {
   // The milliseconds until she walks on after a step.
   pub readonly pause: Int where 0 <= it <= ms_per_step = 0,
 }
+
+pub Walker is Json
 
 pub fn Walker.new() -> Walker { Walker {} }
 
