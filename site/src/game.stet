@@ -1,4 +1,5 @@
 // The game in progress, and all that the player can do to it.
+import ./kept
 import ./rules/potato { Patch, patch_count }
 import ./rules/season { Number, Season }
 import ./saved
@@ -12,8 +13,8 @@ const longest_frame_ms = 250.0
 
 const slow_pace = 0.625
 
-pub var season = Season(saved.furthest)
-pub var animation = Animation {}
+pub var season = kept.take_up() else Season(saved.furthest)
+pub var animation = Animation { night: if @season.stage == :night { 1.0 } else { 0.0 } }
 pub var is_paused = false
 
 // The rules count whole milliseconds, so this keeps the fraction for the next frame.
@@ -30,6 +31,7 @@ pub fn restart() { start(@season.number) }
 pub fn start_next_season() { start(Number.of(@season.number + 1) else 1) }
 
 fn start(number: Number) {
+  kept.drop()
   @season = Season(number)
   @animation = Animation {}
   @is_paused = false
@@ -45,7 +47,12 @@ pub fn pass_time(frame_ms: F64) {
   @spare_ms -= whole_ms
   was_day = @season.stage == :day
   @season.advance(whole_ms.to_int_clamped(0, 1000))
-  if was_day and @season.stage != :day { sound.sunset() }
+  if was_day and @season.sunset() is some(sunset) {
+    // The fraction goes, since a season that's taken up after a reload wouldn't have it.
+    @spare_ms = 0.0
+    kept.keep(sunset)
+    sound.sunset()
+  }
 }
 
 pub fn begin_day() {
@@ -82,6 +89,8 @@ fn note_gathering(patch: Patch, at: F64) {
   @animation.gatherings.push(Gathering { patch, at })
   sound.gather(at - @animation.seconds)
   if @season.stage is :sorting(harvest) and harvest.is_finished() {
+    // Dropping comes first, so that there's room for the score.
+    kept.drop()
     saved.finish(@season.number, harvest.score())
     sound.harvest_home(at - @animation.seconds)
   }

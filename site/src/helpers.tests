@@ -13,6 +13,12 @@ pub fn open_game(address: Str = "/") -> BrowserTab {
   tab
 }
 
+pub fn reload(tab: BrowserTab) {
+  tab.reload()
+  tab.set_frame_rate(4)
+  wait(1s)
+}
+
 // Twelve seconds into the day it's 9:20, and she's in the middle of patch 7. That has 427 grams of
 // small potatoes, which have thawed, so each step brings out 27.3 ml.
 pub fn reach_a_soft_patch() -> BrowserTab {
@@ -88,9 +94,11 @@ fn ink_along(tab: BrowserTab, middle: Point, way: Point, reach: Int) -> List<Int
   inked
 }
 
+pub fn rest_through(tab: BrowserTab, day: Int) {
+  tab.click("Begin day {day}")
+  rest_until_morning(tab)
+}
+
 pub fn rest_until_the_sorting(tab: BrowserTab) {
-  for day in 1..=5 {
-    tab.click("Begin day {day}")
-    rest_until_morning(tab)
-  }
+  for day in 1..=5 { rest_through(tab, day) }
 }

@@ -1,4 +1,4 @@
-// What the browser remembers between visits. A season in progress isn't kept.
+// The progress and the settings that the browser remembers between visits.
 import storage
 import ./rules/progress { Progress }
 import ./rules/season { Number }

@@ -49,6 +49,8 @@ pub fn Harvest.new(take crop: List<Potato>) -> Harvest {
 
 pub fn Harvest.is_gathered(self, patch: Patch) -> Bool { @is_cleared[patch] }
 
+pub fn Harvest.is_untouched(self) -> Bool { not @is_cleared.has(true) }
+
 pub fn Harvest.is_finished(self) -> Bool {
   claim result == every patch: Patch { @is_gathered(patch) }
 

@@ -138,7 +138,7 @@ pub fn Season.advance(edit self, ms: Elapsed) {
     @stage is :sorting(harvest) and every patch: Patch { not harvest.is_gathered(patch) }
   }
 
-  claim if is_sunset { @is_at_sunset() }
+  claim if is_sunset { @sunset() is not none }
 
   // Each potato gets the sun, wind and rain of each minute that passed, under that day's sky. Only
   // the frost that was forecast for a new night freezes it.
@@ -307,15 +307,15 @@ pub data Sunset {
 
 pub Sunset is Json
 
-// Whether it's a night that follows a day, or the sorting with nothing gathered.
-pub spec fn Season.is_at_sunset(self) -> Bool {
-  (@stage == :night and @day > 0)
-    or (@stage is :sorting(harvest) and every patch: Patch { not harvest.is_gathered(patch) })
-}
+// This is none unless it's a night that follows a day, or the sorting with nothing gathered.
+pub fn Season.sunset(self) -> Sunset? {
+  is_at_sunset = match @stage {
+    :night => @day > 0
+    :day => false
+    :sorting(harvest) => harvest.is_untouched()
+  }
 
-pub fn Season.sunset(self) -> Sunset {
-  proved require @is_at_sunset()
-
+  if not is_at_sunset { return none }
   Sunset {
     number: @number,
     days_done: if @stage == :night { @day } else { day_count },
@@ -327,9 +327,9 @@ pub fn Season.sunset(self) -> Sunset {
 
 // This is none if the crop isn't that season's, or hasn't had that day's frost and sun.
 pub fn Season.resume(sunset: Sunset) -> Season? {
-  claim if result is some(season) { season.is_at_sunset() and season.sunset() == sunset }
+  claim if result is some(season) { season.sunset() == sunset }
   claim every season: Season {
-    if season.is_at_sunset() and season.sunset() == sunset { result == season }
+    if season.sunset() == sunset { result == season }
   }
 
   Sunset { number, days_done, potatoes, tallies, walker } = sunset
@@ -352,8 +352,8 @@ pub fn Season.resume(sunset: Sunset) -> Season? {
 }
 
 // A season that's taken up is the very one that was kept, so it goes on exactly as that would have.
-pub proof fn a_sunset_loses_nothing(season: Season) {
-  require season.is_at_sunset()
-  claim json.try_decode<Sunset>(json.encode(season.sunset())) == season.sunset()
-  claim if Season.resume(season.sunset()) returns resumed { resumed == season }
+pub proof fn a_sunset_loses_nothing(season: Season, sunset: Sunset) {
+  require season.sunset() == sunset
+  claim json.try_decode<Sunset>(json.encode(sunset)) == sunset
+  claim if Season.resume(sunset) returns resumed { resumed == season }
 }

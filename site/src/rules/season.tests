@@ -183,7 +183,7 @@ test "a season that's taken up at each sunset goes on just as one that never sto
   for _ in 0..5 {
     play_a_day(edit unbroken)
     play_a_day(edit season)
-    text = json.encode(season.sunset())
+    text = json.encode(season.sunset() else panic("the sun has set"))
     season = Season.resume(json.decode<Sunset>(text)) else panic("a real sunset is taken up")
     expect season == unbroken
   }
@@ -194,7 +194,7 @@ test "a season that's taken up at each sunset goes on just as one that never sto
 test "a sunset that doesn't fit its season isn't taken up" {
   var season = Season(1)
   for _ in 0..each(1, 5) { play_a_day(edit season) }
-  kept = season.sunset()
+  kept = season.sunset() else panic("the sun has set")
   expect Season.resume(kept) == season
   for changed in [
     Sunset { ..kept, number: 2 },

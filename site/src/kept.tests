@@ -1,0 +1,129 @@
+import test_tabs { BrowserTab, css, wait }
+import ./helpers {
+  open_game, reach_a_soft_patch, reload, rest_through, rest_until_morning, rest_until_the_sorting,
+  totals,
+}
+
+with test_tabs
+
+fn heading(tab: BrowserTab) -> Text { tab.texts(css("aside h2")).join("|") }
+
+fn restart(tab: BrowserTab) {
+  tab.click("Restart")
+  tab.click("Start again")
+}
+
+test "a reload opens on the last sunset's night, until the season is restarted" {
+  set_time_limit(120s)
+  tab = reach_a_soft_patch()
+  for key in ["space", "space"] { tab.press(key) }
+  rest_until_morning(tab)
+  for _ in 0..2 {
+    reload(tab)
+    expect heading(tab) == "Day 1 is done" and totals(tab) == ["98%", "0%"]
+    expect tab.texts(css(".report")) == ["You trod out 55 ml, with no missteps."]
+    tab.click("Begin day 2")
+    wait(2s)
+    tab.press("space")
+    expect totals(tab)[1] == "1%"
+  }
+
+  restart(tab)
+  reload(tab)
+  expect tab.is_visible("Begin day 1")
+}
+
+test "after day 5 a reload opens on the start of the sorting, and after that on the next season" {
+  set_time_limit(120s)
+  tab = open_game()
+  rest_until_the_sorting(tab)
+  tab.press("space")
+  expect tab.is_visible("165 to go.")
+  reload(tab)
+  expect heading(tab) == "Sort the harvest" and tab.is_visible("180 to go.")
+  tab.click("Gather all")
+  expect tab.texts(css(".score")) == ["10 out of 100"]
+  reload(tab)
+  expect tab.is_visible("Begin day 1") and tab.texts(css(".season")) == ["Season 2"]
+}
+
+test "Restart in a tab that's still on its first night leaves another tab's season" {
+  set_time_limit(120s)
+  (first, second) = (open_game(), open_game())
+  for day in 1..=2 { rest_through(first, day) }
+  for _ in 0..2 { second.click("Restart") }
+  reload(first)
+  expect heading(first) == "Day 2 is done"
+}
+
+test "of two tabs that play alike, only the one with the later sunset drops it" {
+  set_time_limit(120s)
+  (first, second) = (open_game(), open_game())
+  for tab in [first, second] { rest_through(tab, 1) }
+  restart(first)
+  reload(first)
+  expect heading(first) == "Day 1 is done"
+  restart(second)
+  reload(first)
+  expect first.is_visible("Begin day 1")
+}
+
+test "the latest sunset is kept even if it's an earlier day, and outlasts another tab's finish" {
+  set_time_limit(120s)
+  (first, second) = (open_game(), open_game())
+  rest_until_the_sorting(first)
+  first.press("p")
+  rest_through(second, 1)
+  first.press("p")
+  for button in ["Gather all", "Next season"] { first.click(button) }
+  reload(first)
+  expect heading(first) == "Day 1 is done" and first.texts(css(".season")) == ["Season 1 · best 10"]
+}
+
+test "a tab that hasn't heard of another's sunset doesn't drop it" {
+  tab = open_game()
+  rest_through(tab, 1)
+  var other = Season(2)
+  other.begin_day()
+  while other.stage == :day { other.advance(1000) }
+  sunset = other.sunset() else panic("the sun has set")
+  text = json.encode(Kept { id: "another tab's", sunset })
+  tab.store(:local, storage_key, text, is_heard: false)
+  restart(tab)
+  reload(tab)
+  expect heading(tab) == "Day 1 is done" and tab.texts(css(".season")) == ["Season 2"]
+}
+
+test "a kept season that can't be read is dropped, and all else stays" {
+  set_time_limit(120s)
+  tab = open_game()
+  rest_through(tab, 1)
+  text = tab.stored(:local, storage_key) else panic("the sunset was kept")
+  progress = `{"season":7,"best":[[7,0]],"has_sound":false}`
+  tab.store(:local, "frost-sun-footsteps", progress)
+  for broken in [
+    text.first_bytes(text.size / 2),
+    "[]",
+    text.replace(`"number":1`, `"number":2`),
+    text.replace(`"days_done":1`, `"days_done":6`),
+    text.replace(`"loose":`, `"loose":9999`),
+  ] {
+    tab.store(:local, storage_key, broken)
+    reload(tab)
+    expect tab.is_visible("Begin day 1") and tab.texts(css(".season")) == ["Season 8"]
+    expect tab.stored(:local, storage_key) is none
+    expect tab.stored(:local, "frost-sun-footsteps") == progress
+  }
+}
+
+test "if a sunset can't be stored the game goes on, and Restart still drops the one before" {
+  set_time_limit(120s)
+  tab = open_game()
+  rest_through(tab, 1)
+  tab.set_storage_full(true)
+  rest_through(tab, 2)
+  expect heading(tab) == "Day 2 is done" and tab.has_text(css("body"), "couldn't be saved")
+  restart(tab)
+  reload(tab)
+  expect tab.is_visible("Begin day 1")
+}
