@@ -145,13 +145,18 @@ h2:focus { outline: none; }
 .grade.damp { color: #6fd3f5; }
 .grade.broken { color: #ff7a59; }
 
-/* The settings and the help */
+/* The settings, the seasons and the help */
 
 aside footer { display: grid; gap: 0.1rem; margin-top: auto; padding-top: 0.6rem; border-top: 1px solid #40362f; }
 aside footer .row { --gap: 0; justify-content: space-between; margin-inline: -0.5rem; }
 aside footer [aria-pressed="true"] { color: var(--gold); }
-.season { color: var(--muted-foreground); font-size: 0.85rem; }
+.season { padding-inline: 0.5rem; color: var(--muted-foreground); font-size: 0.85rem; }
 dialog { background: var(--earth); color: var(--cream); }
+dialog.chooser { width: 24rem; }
+.seasons { max-height: min(24rem, 100dvh - 11rem); margin-inline: 0; --row-background: var(--earth); }
+.seasons :is(th, td) { padding-block: 0.3rem; }
+.seasons :is(th, td):first-child { text-align: start; }
+.seasons [aria-current="true"] { color: var(--gold); }
 dialog.help { width: 36rem; }
 .days ol { margin-top: 0.3rem; padding: 0; list-style: none; }
 .days li { margin: 0; }

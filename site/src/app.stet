@@ -39,7 +39,7 @@ view Page() {
       if game.season.stage is :sorting(harvest) {
         <Sorting harvest={harvest}/>
       } else {
-        if game.season.stage == :night { <Night/> } else { <Day/> }
+        if game.season.stage == :night { <Night key={game.season.number}/> } else { <Day/> }
         if game.has_work_to_lose { <Totals/> }
         <Legend/>
       }

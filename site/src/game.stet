@@ -30,7 +30,7 @@ pub fn restart() { start(@season.number) }
 
 pub fn start_next_season() { start(Number.of(@season.number + 1) else 1) }
 
-fn start(number: Number) {
+pub fn start(number: Number) {
   kept.drop()
   @season = Season(number)
   @animation = Animation {}

@@ -1,19 +1,33 @@
-// The season's number, the settings and the help.
+// The season's number, the choice of another, the settings and the help.
 import icons { Icon }
 import widgets/dialog
 import ../game
+import ../rules/season { Number }
 import ../saved
+import ./chooser { Chooser }
 import ./help { Help }
 
 pub view Footer() {
   var shows_help = false
+  var shows_seasons = false
   live number = game.season.number
 
   <footer>
-    <p class="season">
-      "Season {@number}"
-      if saved.best_in(@number) is some(best) { " · best {best}" }
-    </p>
+    <div class="row">
+      <p class="season">
+        "Season {@number}"
+        if saved.best_in(@number) is some(best) { " · best {best}" }
+      </p>
+      <button
+        class="ghost small"
+        on.click={
+          game.pause()
+          @shows_seasons = true
+        }
+      >
+        <Icon name={icons.calendar_days}/>"Choose season"
+      </button>
+    </div>
     <div class="row">
       <button
         class="ghost small"
@@ -30,26 +44,38 @@ pub view Footer() {
       <button class="ghost small" aria-pressed={saved.is_slow} on.click={saved.toggle_slow()}>
         <Icon name={icons.snail}/>"Slow"
       </button>
-      <button class="ghost small" on.click={await start_over()}>
+      <button class="ghost small" on.click={start_afresh(@number)}>
         <Icon name={icons.rotate_ccw}/>"Restart"
       </button>
     </div>
   </footer>
   if @shows_help { <Help on.close={@shows_help = false}/> }
+  if @shows_seasons {
+    <Chooser
+      on.choose={
+        @shows_seasons = false
+        start_afresh(value)
+      }
+      on.close={@shows_seasons = false}
+    />
+  }
   <dialog.ConfirmDialog/>
 }
 
-fn start_over() {
+action start_afresh(number: Number) {
+  skip if running
+
   game.pause()
   if game.has_work_to_lose {
+    is_again = number == game.season.number
     is_sure = await dialog.confirm(
-      "Start this season again?",
+      if is_again { "Start this season again?" } else { "Start season {number}?" },
       detail: "The work that you've done on this crop will be lost.",
-      accept: "Start again",
+      accept: if is_again { "Start again" } else { "Start season {number}" },
       is_destructive: true,
     )
     if not is_sure { return }
   }
 
-  game.restart()
+  game.start(number)
 }
