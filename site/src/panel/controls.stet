@@ -30,6 +30,15 @@ pub action note_scroll() {
   await sleep(100ms)
 }
 
+// The page can't see that a double press has begun if its first half gathers the last patch, since
+// the button goes before its click. So this then runs on, for as long as a second half may come.
+pub action press_without_click() {
+  restart if running
+
+  game.press()
+  if game.season.is_over() { await sleep(double_press_time) }
+}
+
 // Timing matters, so a mouse acts as it goes down. A finger or a pen may be about to scroll the
 // panel, so it acts as it lifts, and the browser cancels it if it does scroll.
 //
@@ -49,7 +58,7 @@ view PressButton(verb: Str) {
     can_scroll = event.touch or event.pen
     @waits_for_click = event.button != 0 or @is_new or (can_scroll and note_scroll.running)
     if @waits_for_click { return }
-    if can_scroll { @fingers.add(event.id) } else { game.press() }
+    if can_scroll { @fingers.add(event.id) } else { press_without_click() }
   }
 
   // A click that has no count came from the keyboard or a screen reader.
@@ -57,7 +66,7 @@ view PressButton(verb: Str) {
     class="primary big"
     autofocus
     on.pointerdown={go_down(event)}
-    on.pointerup={if @fingers.swap_remove(event.id) { game.press() }}
+    on.pointerup={if @fingers.swap_remove(event.id) { press_without_click() }}
     on.pointercancel={@fingers.swap_remove(event.id)}
     on.click={if event.click_count == 0 or @waits_for_click { game.press() }}
   >

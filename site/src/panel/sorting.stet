@@ -34,10 +34,16 @@ view Verdict(score: Int) {
   // The heading takes the focus, since a button would be pressed by someone who's still tapping.
   <h2 tabindex="-1" autofocus>{words.verdict(score)}</h2>
 
-  // Next season is beside the score, where it's in view on a phone and clear of where Gather was.
+  // Next season is beside the score, where it's in view on a phone.
   <div class="result">
     <p class="score"><strong>"{score}"</strong>" out of 100"</p>
-    <button class="primary" on.click={game.start_next_season()}>"Next season"</button>
+    <button
+      class="primary"
+      disabled={controls.press_without_click.running}
+      on.click={game.start_next_season()}
+    >
+      "Next season"
+    </button>
   </div>
 }
 

@@ -1,4 +1,4 @@
-import test_tabs { BrowserTab, css, wait }
+import test_tabs { BoundingBox, BrowserTab, css, wait }
 import ../helpers {
   camera_of, color_at, open_game, rest_until_morning, rest_until_the_sorting, underfoot,
 }
@@ -169,4 +169,34 @@ test "the whole result shows on any screen, however far the panel had been scrol
   expect is_in_view(tab, css("aside h2"), margin: 8.0)
   expect is_in_view(tab, css(".score")) and is_in_view(tab, "Next season")
   expect not tab.overflows_horizontally(css("aside, .sacks, .sacks div"))
+}
+
+test "a double tap that gathers the last patch doesn't skip the result" {
+  set_time_limit(120s)
+  tab = open_game()
+  tab.resize(360, 640)
+  rest_until_the_sorting(tab)
+  while not tab.is_visible("15 to go.") {
+    tab.press("space")
+    wait(1250ms)
+  }
+
+  // This puts Gather just where Next season will be.
+  tab.scroll_by(css("aside"), 0.0, 70.0)
+  for _ in 0..40 {
+    if not tab.is_visible("15 to go.") { break }
+    wait(500ms)
+    tab.finger_down(css("main"), 290.0, 532.0)
+    tab.finger_up()
+  }
+
+  expect tab.texts(css(".score")) == ["10 out of 100"]
+  expect tab.bounding_box("Next season")
+    .overlaps(BoundingBox { x: 290.0, y: 532.0, width: 1.0, height: 1.0 })
+  tab.finger_down(css("main"), 290.0, 532.0)
+  tab.finger_up()
+  expect tab.texts(css(".score")) == ["10 out of 100"]
+  wait(750ms)
+  tab.tap("Next season")
+  expect tab.texts(css(".season")) == ["Season 2"]
 }
