@@ -155,7 +155,7 @@ dialog { background: var(--earth); color: var(--cream); }
 dialog.chooser { width: 24rem; }
 .seasons { max-height: min(24rem, 100dvh - 11rem); margin-inline: 0; --row-background: var(--earth); }
 .seasons :is(th, td) { padding-block: 0.3rem; }
-.seasons :is(th, td):first-child { text-align: start; }
+.seasons :is(th, td):first-child { overflow: visible; text-align: start; }
 .seasons [aria-current="true"] { color: var(--gold); }
 dialog.help { width: 36rem; }
 .days ol { margin-top: 0.3rem; padding: 0; list-style: none; }
