@@ -42,7 +42,9 @@ It's written in Stet, whose pages are experimental. It has been tried only in Ch
 ## Seasons, and what's kept
 
 The browser remembers your best scores, your settings and the furthest season that you've reached.
-Nothing that you do in any tab lowers a best score or the furthest season.
+Nothing that you do in any tab lowers a best score or the furthest season. A browser has no lock on
+its storage, though, so of two tabs that save within a few milliseconds one may lose its save, and a
+browser that's killed can lose its last minute of saves. If storage is full, the page says so.
 
 **A season survives a reload.**
 - Each sunset keeps the season. The page then opens on that night, with the crop and the day's
@@ -54,10 +56,10 @@ Nothing that you do in any tab lowers a best score or the furthest season.
 - A kept season that can't be read is dropped, and the scores, settings and furthest season stay.
 
 **You can choose a season,** from 1 to the furthest, and see its best score first.
-- Finishing a season reaches the next one, without pressing Next season. After 9,999, Next season
-  goes to 1, and the furthest stays 9,999.
+- Finishing a season reaches the next one, without pressing Next season. That goes for any season
+  that has a best score. After 9,999, Next season goes to 1, and the furthest stays 9,999.
 - Opening the choice pauses the game. Choosing starts that season afresh, and first asks, as
-  Restart does, if there's work to lose.
+  Restart does, if there's work to lose. A list of more than ten seasons has a search box.
 
 ## The badges
 
@@ -120,6 +122,18 @@ what the page calls.
 - Being drier or less damaged never puts a potato in a sack that's worth less.
 - The score is the average worth of a potato, rounded down, and is from 0 to 100.
 
+**Keeping**
+- Every sunset gives a record of the season. Written as JSON, read back and taken up, it gives that
+  very season again, with every potato, each day's report and the walker as they were.
+- A record is taken up only if its potatoes are those of the season that it names.
+- Finishing a season reaches the next, up to 9,999, and keeps the higher of its two scores. Nothing
+  that can be done to a `Progress` lowers a best score or the furthest season.
+
+**Words on the canvas**
+- Each sack is given its own grade's name, the floating word is the one for the step that it's drawn
+  for, and by day the dial is given the season's own time. Which word a step gets, and how a time is
+  written, are only tested.
+
 ### Where the proofs stop
 
 - They're about calls that return. Nothing proves that the game never panics, and indexes and
@@ -127,7 +141,7 @@ what the page calls.
 - They take the shapes of the shadows, and the patch that the walker is on, from the code.
 - The claims in scene/ say what's handed to a function that draws, and not where or whether it
   shows. They also assume that Stet's experimental pages behave as its model says.
-- Nothing in game.stet, keys.stet, saved.stet or panel/ is proved.
+- Nothing in game.stet, keys.stet, kept.stet, saved.stet or panel/ is proved.
 
 ## What's only tested
 
@@ -137,20 +151,25 @@ what the page calls.
 - That a season comes to an end, and that careful play beats late or heavy treading.
 - That frames, keys, a mouse and a finger reach the rules, and that a double press on Begin or Go on
   takes no step. The page's tests play whole seasons.
-- That the season, the settings and the best scores are kept, and that an older tab loses no season
-  or score.
+- That no swipe on the panel treads or gathers. A touch that stops a gliding panel takes no step
+  either, which has only been tried by hand. A pen is treated as a finger, and hasn't been tried.
+- That the page stores each sunset, score and setting, opens on the right season, and drops a kept
+  one just when the rules say, with two tabs too. That an older tab loses no season or score.
+- Choosing a season, the forecast in Help, and that the end of a season fits a phone.
 - What the page shows. Its tests read back the panel's figures, and from the canvas the badges'
   colors, numbers and rings, the edges of the mountains' shadows, a cloud's shadow, the dark of a
-  shower, the ice, the arrows, the runoff and the heights of the sacks.
+  shower, the ice, the arrows, the runoff and the heights of the sacks. They tell the dial's time,
+  the floating word and the sacks' names and numbers by the loops and tails of their letters.
 
-The rest of the picture has only been looked at, including the dial, the word that floats up from a
-step, and the numbers on the sacks. Nobody has listened to the sound, and the tests check only that
-it doesn't stop the game.
+The rest of the picture has only been looked at. Nobody has listened to the sound, and the tests
+check only that it doesn't stop the game.
 
 ## The code
 
 In site/src, rules/ has the game itself, with no vars or views. game.stet holds the season in
-progress, scene/ draws it on the canvas, and panel/ has the views beside it.
+progress, scene/ draws it on the canvas, and panel/ has the views beside it. kept.stet stores the
+last sunset, and saved.stet the scores and settings.
 
 The page uses Stet's look, icons, dialog, shortcuts, tooltips and data_table. It leaves out toasts,
-since the word for a step has to appear beside the walker, where the player is looking.
+since the word for a step has to appear beside the walker, where the player is looking. It leaves
+out combobox, since the seasons and their scores read best as a table.
