@@ -11,6 +11,7 @@ into sacks. A season takes about four minutes.
 - **Turn** around with T, **rest** with R to hurry the sun, and **pause** with P. Slow makes the
   whole game gentler.
 - Work downhill, since a quarter of each step's water runs into the patch below.
+- **Each night has time for two chores:** swap two patches, dig a ditch, or lay out a cloth.
 
 Each numbered season has its own field and weather, which are the same every time. Help gives this
 season's forecast in words, for all five days.
@@ -39,6 +40,29 @@ It's written in Stet, whose pages are experimental. It has been tried only in Ch
 | Damp | any | at most 50% | 10 |
 | Broken | any | any | 0 |
 
+## The nights
+
+Patches are numbered 1 to 12, clockwise from the top, and at night each bed shows its number. (The
+code counts them from 0.) Each night, and once all is gathered, a table gives every patch's size,
+water and damage, and the sacks that its potatoes would go to. Water and damage are rounded up.
+
+Each night, the first included, has time for two chores. Unused ones are lost.
+
+| Chore | What it does | It's refused |
+|-|-|-|
+| Swap | Each potato of two patches trades places with the one at the same place in the other. It takes its weight, water, damage and thaw along, and then gets the sun and runoff of its new place. | for a patch with itself |
+| Ditch | For the rest of the season, that patch's steps wet no other. They squeeze as much, and it still gets runoff from above. | below 6 or 7, or where there's one already |
+| Cloth | It covers a patch and its two neighbors for just the hour of rain. No rain reaches them, though runoff does, and a press on them does nothing at all. | unless the shower is tomorrow, or if it would cover nothing new |
+
+- Ditches and cloths belong to the ground, so a swap doesn't move them. A ditch replaces its arrow.
+  A cloth lies rolled beside its beds while it's dry, and is taken in at sunset.
+- Choose a chore, and then pick its patches, on the field or from the numbered buttons. Tab and the
+  arrow keys move among those. Escape, the chore's own button or beginning the day drops a
+  half-picked chore. Like Begin, the chores wait until it's dark.
+- A chore that's refused costs nothing, and the page says why, above the field.
+- Until the day begins, Undo takes back that night's chores, the latest first, with their time.
+- A chore is work to lose, even on the first night, so Restart asks first.
+
 ## Seasons, and what's kept
 
 The browser remembers your best scores, your settings and the furthest season that you've reached.
@@ -49,7 +73,8 @@ browser that's killed can lose its last minute of saves. If storage is full, the
 **A season survives a reload.**
 - Each sunset keeps the season. The page then opens on that night, with the crop and the day's
   report as they were, or after day 5 at the start of the sorting. It goes on exactly as it would
-  have from that sunset, and play since then is lost.
+  have from that sunset, with the swaps and ditches of its earlier nights. Play since then is lost,
+  and that includes tonight's chores, whose time comes back.
 - Only one season is kept, that of the latest sunset in any tab. Finishing it, restarting it or
   choosing another drops it, unless another tab has kept one since.
 - With none kept, the page opens on the first night of the furthest season.
@@ -68,6 +93,7 @@ frost has freed from the cells, or rain or runoff has added, and it's all that a
 
 | Badge | It means | A step |
 |-|-|-|
+| Purple umbrella, covered | It's raining, and the patch is under a cloth. | does nothing |
 | Red cross, never frozen | At least one potato has never frozen. | bruises those |
 | Blue snowflake, frozen | At least one is still frozen. The ring shows the thaw of the one that's furthest behind. | cracks those |
 | Dark tick, wrung out | All have thawed, and at least one has no loose water left. | crushes those |
