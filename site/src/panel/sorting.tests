@@ -200,3 +200,30 @@ test "a double tap that gathers the last patch doesn't skip the result" {
   tab.tap("Next season")
   expect tab.texts(css(".season")) == ["Season 2"]
 }
+
+// The points on a line through the sacks' names that have the letters' own color.
+fn ink_of_names(tab: BrowserTab) -> List<Int> {
+  var inked = List<Int>()
+  for x in -440..440 by 8 {
+    color = color_at(tab, (F64(x), 148.0))
+    if (color.r, color.g, color.b) == (0xff, 0xf6, 0xe4) { inked.push(x) }
+  }
+
+  inked
+}
+
+test "she hides none of the sacks' names as she passes in front of them" {
+  set_time_limit(120s)
+  tab = open_game()
+  rest_until_the_sorting(tab)
+  clear = ink_of_names(tab)
+  expect clear.size > 15
+
+  // She's still near the top, and this takes her along the front and past all four.
+  wait(750ms)
+  for _ in 0..10 {
+    wait(250ms)
+    inked = ink_of_names(tab)
+    expect clear.all(x => inked.has(x))
+  }
+}
