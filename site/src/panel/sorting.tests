@@ -219,8 +219,7 @@ test "she hides none of the sacks' names as she passes in front of them" {
   clear = ink_of_names(tab)
   expect clear.size > 15
 
-  // She's still near the top, and this takes her along the front and past all four.
-  wait(750ms)
+  // She's off to the left, and this takes her along the front and past all four.
   for _ in 0..10 {
     wait(250ms)
     inked = ink_of_names(tab)

@@ -34,6 +34,8 @@ pub fn finale(harvest: Harvest, gatherings: [Gathering], seconds: F64) -> F64 {
   share * share * (3.0 - 2.0 * share)
 }
 
+pub fn zoom_in(finale: F64) -> F64 { 1.0 + 0.75 * finale }
+
 pub fn base_of(grade: Grade) -> Point { (spacing * (F64(Int(grade)) - 1.5), 90.0) }
 
 pub fn height_of(count: Int) -> F64 { 100.0 + 13.0 * F64(count).sqrt() }
@@ -46,25 +48,15 @@ pub fn draw(pen: Pen, camera: Camera, harvest: Harvest, gatherings: [Gathering],
     }
   }
 
-  // Each sack is followed by its own grade's name. Its number is the one other thing written.
-  claim before label(_, text, center) {
-    label.calls.size % 2 == 0
-      or (last draw_sack(_, drawn) returned _
-        and text == drawn.label
-        and identical(center.0, base_of(drawn).0))
-  }
+  // Each of the four has its number, and nothing else is written.
+  claim label.calls.size == 4
 
-  claim label.calls.size == 8
-
-  zoom = 1.0 + 0.75 * finale(harvest, gatherings, seconds)
-  size = camera.legible(44.0, 9.0 / zoom)
+  zoom = zoom_in(finale(harvest, gatherings, seconds))
   pen.save()
   pen.scale(zoom, zoom)
   for grade in Grade.all {
     landed = harvest.sack(grade).filter(potato => progress(potato, gatherings, seconds) == 1.0)
     draw_sack(pen, grade, landed)
-    (x, y) = base_of(grade)
-    label(pen, grade.label, (x, y + 56.0), size, "#fff6e4", halo: "#1d1712", room: name_room)
   }
 
   pen.restore()
@@ -74,6 +66,27 @@ pub fn draw(pen: Pen, camera: Camera, harvest: Harvest, gatherings: [Gathering],
       if flown < 1.0 { draw_flight(pen, camera, potato, flown) }
     }
   }
+}
+
+pub fn draw_names(pen: Pen, camera: Camera, zoom: F64) {
+  // Each sack has its own grade's name below it.
+  claim before label(_, text, center) {
+    label.calls.size < 4
+      and text == Grade.all[label.calls.size].label
+      and identical(center.0, base_of(Grade.all[label.calls.size]).0)
+  }
+
+  claim label.calls.size == 4
+
+  size = camera.legible(44.0, 9.0 / zoom)
+  pen.save()
+  pen.scale(zoom, zoom)
+  for grade in Grade.all {
+    (x, y) = base_of(grade)
+    label(pen, grade.label, (x, y + 56.0), size, "#fff6e4", halo: "#1d1712", room: name_room)
+  }
+
+  pen.restore()
 }
 
 // How much of its flight a potato has made, from 0 to 1.

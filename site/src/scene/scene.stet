@@ -96,6 +96,11 @@ fn draw_treading(pen: Pen, camera: Camera, season: Season, hour: Light, steps: [
 }
 
 fn draw_sorting(pen: Pen, camera: Camera, season: Season, harvest: Harvest, animation: Animation) {
+  // Neither she nor a sack is drawn over the sacks' names.
+  claim sacks.draw_names.calls.size == 1
+  claim before figure.draw() { sacks.draw_names.calls.size == 0 }
+  claim before sacks.draw() { sacks.draw_names.calls.size == 0 }
+
   // In the finale she fades from where she stopped, and comes to stand beside the sacks.
   finale = sacks.finale(harvest, animation.gatherings, animation.seconds)
   place = if finale < 0.5 { figure.place_of(camera, season.walker) } else { (-930.0, 190.0) }
@@ -111,6 +116,8 @@ fn draw_sorting(pen: Pen, camera: Camera, season: Season, harvest: Harvest, anim
   if not is_in_front {
     sacks.draw(pen, camera, harvest, animation.gatherings, animation.seconds)
   }
+
+  sacks.draw_names(pen, camera, sacks.zoom_in(finale))
 }
 
 fn mark_underfoot(pen: Pen, camera: Camera, season: Season) {
