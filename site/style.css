@@ -129,6 +129,15 @@ button kbd { padding: 0 0.35em; border: 1px solid; background: none; color: inhe
 .mark.raw { background: #b5502f; }
 .mark.wrung { background: #40362f; }
 
+/* The patches */
+
+.patches { flex: none; margin-inline: 0; padding-inline: 0; overflow: visible; --row-background: var(--earth); }
+.patches :is(th, td) { height: auto; padding: 0.2rem 0.15rem; font-size: 0.87rem; }
+.patches :is(th, td):first-child { overflow: visible; text-align: start; }
+.patches :is(th, td):last-child { text-align: end; }
+.patches thead { position: sticky; top: -0.9rem; z-index: 2; background: var(--earth); }
+.patch-number { display: inline-block; min-width: 2.3ch; text-align: end; }
+
 /* The harvest */
 
 h2:focus { outline: none; }
@@ -160,6 +169,12 @@ dialog.chooser { width: 24rem; }
 dialog.help { width: 36rem; }
 .days ol { margin-top: 0.3rem; padding: 0; list-style: none; }
 .days li { margin: 0; }
+
+/* Where there's room, the footer stays in view while the table of patches scrolls under it. */
+@media (min-height: 40rem) and (orientation: landscape) {
+  aside { padding-bottom: 0; scroll-padding-bottom: 5.5rem; }
+  aside footer { position: sticky; bottom: 0; z-index: 5; padding-bottom: 0.5rem; background: var(--earth); }
+}
 
 @media (hover: none) {
   button kbd { display: none; }

@@ -6,6 +6,7 @@ import ./panel/day { Day, Legend, Totals }
 import ./panel/footer { Footer }
 import ./panel/forecast { Forecast }
 import ./panel/night { Night }
+import ./panel/patches { Patches }
 import ./panel/sorting { Sorting }
 import ./scene/scene
 
@@ -41,6 +42,7 @@ view Page() {
       } else {
         if game.season.stage == :night { <Night key={game.season.number}/> } else { <Day/> }
         if game.has_work_to_lose { <Totals/> }
+        if game.season.stage == :night { <Patches/> }
         <Legend/>
       }
       <Footer/>

@@ -40,6 +40,12 @@ pub fn clock(tab: BrowserTab) -> Text { tab.texts(css(".clock")).join("|") }
 // The water that's left, and the damage.
 pub fn totals(tab: BrowserTab) -> List<Text> { tab.texts(css(".totals dd:not(.bar)")) }
 
+// The table's rows for these patches, which are numbered from 1 as the page numbers them.
+pub fn rows(tab: BrowserTab, numbers: [Int]) -> List<Text> {
+  all = tab.texts(css(".patches tbody tr"))
+  numbers.map(number => all[number - 1])
+}
+
 pub fn camera_of(tab: BrowserTab) -> Camera {
   box = tab.bounding_box(css("canvas"))
   Camera(box.width, box.height)

@@ -6,6 +6,7 @@ import ../game
 import ../rules/harvest { Grade, Harvest }
 import ../words
 import ./controls { Controls }
+import ./patches { Patches }
 
 pub view Sorting(harvest: Harvest) {
   <section class="stack">
@@ -26,6 +27,7 @@ pub view Sorting(harvest: Harvest) {
     <Sacks harvest={harvest}/>
     if harvest.is_finished() {
       <button on.click={game.restart()}>"Play this one again"</button>
+      <Patches/>
     }
   </section>
 }

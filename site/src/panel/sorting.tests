@@ -1,6 +1,6 @@
 import test_tabs { BoundingBox, BrowserTab, css, wait }
 import ../helpers {
-  camera_of, color_at, open_game, rest_until_morning, rest_until_the_sorting, underfoot,
+  camera_of, color_at, open_game, rest_until_morning, rest_until_the_sorting, rows, underfoot,
 }
 import ../scene/sacks
 
@@ -64,6 +64,12 @@ test "each potato is sorted by how it was treated, and the score is their averag
   expect tab.texts(css(".score")) == ["26 out of 100"]
   expect tab.is_visible("A thin year for soup")
   expect tab.texts(css(".season")) == ["Season 1 · best 26"]
+  expect rows(tab, [1, 7, 10, 11]) == [
+    "1 small 91% 0% 15 Damp",
+    "7 large 72% 54% 15 Broken",
+    "10 medium 9% 0% 15 Fine",
+    "11 large 19% 0% 15 Good",
+  ]
   expect tab.texts(css(".sacks small")) == [
     "water ≤ 15%, damage ≤ 12%",
     "water ≤ 40%, damage ≤ 50%",
@@ -168,7 +174,7 @@ test "the whole result shows on any screen, however far the panel had been scrol
   wait(1s)
   expect is_in_view(tab, css("aside h2"), margin: 8.0)
   expect is_in_view(tab, css(".score")) and is_in_view(tab, "Next season")
-  expect not tab.overflows_horizontally(css("aside, .sacks, .sacks div"))
+  expect not tab.overflows_horizontally(css("aside, .sacks, .sacks div, .patches, .patches div"))
 }
 
 test "a double tap that gathers the last patch doesn't skip the result" {

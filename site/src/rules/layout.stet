@@ -11,10 +11,18 @@ pub const outer_radius = 1000.0
 const rows = [(575.0, 3), (692.0, 3), (809.0, 4), (926.0, 5)]
 
 // Potatoes of a kind are spread together, so that a patch thaws within about an hour.
-table Kind | lightest: Grams | heaviest: Grams {
+pub table Kind | lightest: Grams | heaviest: Grams {
   small    | 22              | 38
   medium   | 42              | 60
   large    | 68              | 92
+}
+
+pub fn kind_of(grams: Int) -> Kind {
+  claim every kind: Kind {
+    if kind.lightest <= grams <= kind.heaviest { result == kind }
+  }
+
+  Kind.all.first_where(kind => grams <= kind.heaviest) else :large
 }
 
 // How many patches lie above this one, on its own side of the ring.
