@@ -2,9 +2,10 @@
 // font has: the closed loops in their letters, and the tails that hang below the line.
 import math { tau }
 import test_tabs { BrowserTab, css, wait }
-import ../helpers { camera_of, open_game, reach_a_soft_patch, rest_until_the_sorting }
+import ../helpers { camera_of, color_at, open_game, reach_a_soft_patch, rest_until_the_sorting }
 import ../rules/layout { angle_of }
 import ./figure { path_radius }
+import ./numbers
 import ./paint { Point }
 
 with test_tabs
@@ -96,4 +97,27 @@ test "twelve seconds into the day, the dial reads 9:20" {
 
   // 6:00 would have three loops.
   expect shape_of(tab, (0.0, -8.0), 84.0, 3, cream) == Shape { loops: 2 }
+}
+
+test "at night the beds are numbered clockwise from the top" {
+  set_time_limit(120s)
+  tab = open_game()
+  tab.resize(2800, 2000)
+
+  // These are the large patches, which have no ice that could be taken for ink.
+  for (number, loops) in [(3, 0), (4, 1), (7, 0), (11, 0)] {
+    middle = camera_of(tab).around((F64(number) - 0.5) * tau / 12.0, 750.0)
+    expect shape_of(tab, middle, 92.0, 2, cream).loops == loops
+  }
+}
+
+test "the numbers go when the day begins" {
+  tab = open_game()
+  (x, y) = numbers.place_of(camera_of(tab), 0)
+  for is_night in [true, false] {
+    colors = List.filled_by(12, i => color_at(tab, (x + 4.0 * F64(i - 6), y)))
+    expect colors.any(it => (it.r, it.g, it.b) == (0xff, 0xf6, 0xe4)) == is_night
+    if is_night { tab.click("Begin day 1") }
+    wait(250ms)
+  }
 }

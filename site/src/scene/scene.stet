@@ -10,6 +10,7 @@ import ./effects { Step }
 import ./figure
 import ./land
 import ./light { Light }
+import ./numbers
 import ./paint { Pen }
 import ./sacks { Gathering }
 import ./sky
@@ -90,6 +91,7 @@ fn draw_treading(pen: Pen, camera: Camera, season: Season, hour: Light, steps: [
   figure.draw(pen, figure.place_of(camera, season.walker), season.walker, pose_in(season))
   for step in steps { effects.draw_splash(pen, camera, step, hour.seconds) }
   weather.draw(pen, camera, hour)
+  if season.stage == :night { numbers.draw(pen, camera) }
   underfoot = if season.stage == :day { some(season.walker.patch()) } else { none }
   badges.draw(pen, camera, season.field, underfoot)
   if steps.last() is some(step) { effects.draw_word(pen, camera, step, hour.seconds) }
