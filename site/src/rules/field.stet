@@ -11,7 +11,11 @@ const rain_per_gram = 1
 // One part in this many of a step's water soaks into the patch below. The ground takes the rest.
 const runoff_divisor = 4
 
-pub type Field { pub readonly potatoes: List<Potato> }
+pub type Field {
+  pub readonly potatoes: List<Potato>,
+  // The patches that have a ditch below them, in the order that those were dug.
+  pub readonly ditches: List<Patch> = [],
+}
 
 // What came of one step.
 pub data Footfall {
@@ -22,7 +26,21 @@ pub data Footfall {
   harmed: Int,
 }
 
-pub fn Field.new(take potatoes: List<Potato>) -> Field { Field { potatoes } }
+pub fn Field.new(take potatoes: List<Potato>, take ditches: List<Patch> = []) -> Field {
+  Field { potatoes, ditches }
+}
+
+// The patch that this one's steps wet.
+pub fn Field.runs_onto(self, patch: Patch) -> Patch? {
+  claim result == if @ditches.has(patch) { none } else { downhill(patch) }
+
+  if @ditches.has(patch) { return none }
+  downhill(patch)
+}
+
+pub fn Field.dig_ditch(edit self, below: Patch) { @ditches.push(below) }
+
+pub fn Field.fill_last_ditch(edit self) { _ = @ditches.pop() }
 
 // Whether no potato has been added, lost or swapped for another.
 pub spec fn is_same_crop(a: [Potato], b: [Potato]) -> Bool {
@@ -161,6 +179,7 @@ pub fn Field.pass_minute(edit self, minute: Minute, sky: Sky) {
 }
 
 pub fn Field.tread(edit self, patch: Patch) -> Footfall {
+  claim self == Field { ..old self, potatoes: @potatoes }
   claim is_same_crop(@potatoes, old @potatoes)
 
   // A potato loses water just if it's underfoot, has frozen and thawed, and has some that's loose.
@@ -172,7 +191,7 @@ pub fn Field.tread(edit self, patch: Patch) -> Footfall {
   // Only the patch below gets wetter, only the one underfoot is harmed, and nothing freezes or
   // thaws.
   claim every i, was in old @potatoes {
-    (@potatoes[i].water <= was.water or downhill(patch) == was.patch)
+    (@potatoes[i].water <= was.water or @runs_onto(patch) == was.patch)
       and (@potatoes[i].damage == was.damage or (was.patch == patch and was.steps_left() == 0))
       and @potatoes[i].has_frozen == was.has_frozen
       and @potatoes[i].sun == was.sun
@@ -186,7 +205,7 @@ pub fn Field.tread(edit self, patch: Patch) -> Footfall {
 
   // The rest of the field is left just as it was.
   claim every i, was in old @potatoes {
-    was.patch == patch or downhill(patch) == was.patch or @potatoes[i] == was
+    was.patch == patch or @runs_onto(patch) == was.patch or @potatoes[i] == was
   }
 
   // It uses up one of each potato's steps.
@@ -194,8 +213,8 @@ pub fn Field.tread(edit self, patch: Patch) -> Footfall {
     was.patch != patch or @potatoes[i].steps_left() == max(was.steps_left() - 1, 0)
   }
 
-  // The patch below gets a quarter of the water.
-  claim if downhill(patch) is some(lower) {
+  // The patch below gets a quarter of the water, unless a ditch takes it.
+  claim if @runs_onto(patch) is some(lower) {
     has_soaked_up(old @potatoes, @potatoes, lower, result.squeezed / 4)
   }
 
@@ -205,7 +224,7 @@ pub fn Field.tread(edit self, patch: Patch) -> Footfall {
 
   harmed = @potatoes.count(potato => potato.patch == patch and potato.steps_left() == 0)
   squeezed = @squeeze(patch)
-  soaked = if downhill(patch) is some(lower) { @wet(lower, squeezed / runoff_divisor) } else { 0 }
+  soaked = if @runs_onto(patch) is some(lower) { @wet(lower, squeezed / runoff_divisor) } else { 0 }
   Footfall { squeezed, soaked, harmed }
 }
 

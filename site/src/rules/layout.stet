@@ -12,9 +12,9 @@ const rows = [(575.0, 3), (692.0, 3), (809.0, 4), (926.0, 5)]
 
 // Potatoes of a kind are spread together, so that a patch thaws within about an hour.
 pub table Kind | lightest: Grams | heaviest: Grams {
-  small    | 22              | 38
-  medium   | 42              | 60
-  large    | 68              | 92
+  small        | 22              | 38
+  medium       | 42              | 60
+  large        | 68              | 92
 }
 
 pub fn kind_of(grams: Int) -> Kind {

@@ -1,6 +1,7 @@
 // A whole game: five nights and days, and then the sorting.
 import json { Json }
 import random
+import ./chore { Chore, Refusal, chores_a_night }
 import ./condition { Condition, condition_of }
 import ./daylight { Minute, day_length, sun_between, sun_since_sunrise }
 import ./field {
@@ -45,6 +46,8 @@ pub type Season {
   pub readonly is_resting: Bool = false,
   // There's one for each day.
   pub readonly tallies: List<Tally> = List.filled(day_count, Tally {}),
+  // Those that have been done tonight, in order.
+  pub readonly chores: List<Chore> = [],
   // The time that has passed since the last whole minute.
   spare_ms: Int = 0,
 }
@@ -52,6 +55,12 @@ pub type Season {
   // Its weather and its potatoes are those of its number.
   claim if dealt(@number) returns (forecast, crop) {
     @forecast == forecast and is_same_crop(@field.potatoes, crop)
+  }
+  // No night has more than two chores, and a day has none.
+  claim @chores.size <= 2 and (@stage == :night or @chores.is_empty())
+  // No patch has two ditches, and the lowest two have none.
+  claim every i, patch in @field.ditches {
+    patch != 5 and patch != 6 and every earlier in 0..i { @field.ditches[earlier] != patch }
   }
   // Neither a rest nor part of a minute lasts past sunset.
   claim @stage == :day or (not @is_resting and @spare_ms == 0)
@@ -98,9 +107,72 @@ pub fn Season.is_over(self) -> Bool { @stage is :sorting(harvest) and harvest.is
 
 pub fn Season.is_under_way(self) -> Bool { @stage != :night and not @is_over() }
 
-pub fn Season.begin_day(edit self) {
-  claim self == Season { ..old self, stage: if old @stage == :night { :day } else { old @stage } }
+pub fn Season.chores_left(self) -> Int {
+  if @stage == :night { chores_a_night - @chores.size } else { 0 }
+}
 
+fn Season.refusal_of(self, chore: Chore) -> Refusal? {
+  if @stage != :night { return :not_night }
+  if @chores_left() == 0 { return :no_time }
+  match chore {
+    :ditch(below) if layout.downhill(below) is none => :nothing_below
+    :ditch(below) if @field.ditches.has(below) => :has_ditch
+    else => none
+  }
+}
+
+pub fn Season.do_chore(edit self, chore: Chore) {
+  spec is_allowed = match chore {
+    :ditch(below) => below != 5 and below != 6 and not old @field.ditches.has(below)
+  }
+
+  claim succeeds == (old @stage == :night and old @chores.size < 2 and is_allowed)
+  claim if fails { self == old self } else { @chores == old @chores + [chore] }
+  claim self == Season { ..old self, field: @field, chores: @chores }
+  claim if succeeds {
+    match chore {
+      :ditch(below) =>
+        @field.potatoes == old @field.potatoes and @field.ditches == old @field.ditches + [below]
+    }
+  }
+
+  if @refusal_of(chore) is some(refusal) { fail refusal }
+  match chore {
+    :ditch(below) => @field.dig_ditch(below)
+  }
+
+  @chores.push(chore)
+}
+
+// Takes back tonight's latest chore, and returns it.
+pub fn Season.undo(edit self) -> Chore? {
+  claim result == old @chores.last()
+  claim if result is none { self == old self }
+
+  chore = try @chores.pop()
+  match chore {
+    :ditch(_) => @field.fill_last_ditch()
+  }
+
+  chore
+}
+
+// Undoing a chore leaves the season exactly as it was before it.
+pub proof fn undoing_leaves_no_trace(season: Season, chore: Chore) {
+  claim if done_and_undone(season, chore) returns after { after == season }
+}
+
+fn done_and_undone(take season: Season, chore: Chore) -> Season {
+  season.do_chore(chore) catch _ { return season }
+  _ = season.undo()
+  season
+}
+
+pub fn Season.begin_day(edit self) {
+  spec stage = if old @stage == :night { Stage.day } else { old @stage }
+  claim self == Season { ..old self, stage, chores: [] }
+
+  @chores.clear()
   if @stage == :night { @stage = :day }
 }
 
@@ -127,6 +199,7 @@ pub fn Season.advance(edit self, ms: Elapsed) {
 
   claim is_same_crop(@field.potatoes, old @field.potatoes)
   claim (@number, @forecast, @tallies) == old (@number, @forecast, @tallies)
+  claim @field.ditches == old @field.ditches and @chores == old @chores
   claim terminates
 
   // No time is lost between frames, and sunset brings the next night, or else the sorting.
@@ -211,6 +284,7 @@ spec fn gathers(before: Stage, after: Stage, patch: Patch) -> Bool {
 pub fn Season.press(edit self) -> Press {
   claim is_same_crop(@field.potatoes, old @field.potatoes)
   claim (@number, @forecast, @day, @time()) == old (@number, @forecast, @day, @time())
+  claim @field.ditches == old @field.ditches and @chores == old @chores
   claim gathers(old @stage, @stage, old @walker.patch())
   claim (result is :trod(_, _)) == (old @stage == :day)
   claim every i, was in old @field.potatoes {
@@ -244,7 +318,7 @@ pub fn Season.press(edit self) -> Press {
   claim every i, was in old @field.potatoes {
     now = @field.potatoes[i]
     (now.has_frozen, now.sun) == (was.has_frozen, was.sun)
-      and (now.water <= was.water or layout.downhill(old @walker.patch()) == was.patch)
+      and (now.water <= was.water or @field.runs_onto(old @walker.patch()) == was.patch)
   }
 
   // A press is one step for each potato underfoot, and reaches no others but those in the patch
@@ -254,13 +328,18 @@ pub fn Season.press(edit self) -> Press {
       if was.patch == patch {
         @field.potatoes[i].steps_left() == max(was.steps_left() - 1, 0)
       } else {
-        layout.downhill(patch) == was.patch or @field.potatoes[i] == was
+        @field.runs_onto(patch) == was.patch or @field.potatoes[i] == was
       }
     }
   }
 
-  // The patch below gets a quarter of the water.
-  claim if result is :trod(patch, footfall) and layout.downhill(patch) is some(lower) {
+  // A step above a ditch wets nothing.
+  claim if @field.ditches.has(old @walker.patch()) {
+    every i, was in old @field.potatoes { @field.potatoes[i].water <= was.water }
+  }
+
+  // Otherwise the patch below gets a quarter of the water.
+  claim if result is :trod(patch, footfall) and @field.runs_onto(patch) is some(lower) {
     has_soaked_up(old @field.potatoes, @field.potatoes, lower, footfall.squeezed / 4)
   }
 
@@ -303,14 +382,16 @@ pub data Sunset {
   potatoes: List<Potato>,
   tallies: List<Tally>,
   walker: Walker,
+  ditches: List<Patch> = [],
 }
 
 pub Sunset is Json
 
-// This is none unless it's a night that follows a day, or the sorting with nothing gathered.
+// This is none unless it's a night that follows a day, with no chore done, or the sorting with
+// nothing gathered.
 pub fn Season.sunset(self) -> Sunset? {
   is_at_sunset = match @stage {
-    :night => @day > 0
+    :night => @day > 0 and @chores.is_empty()
     :day => false
     :sorting(harvest) => harvest.is_untouched()
   }
@@ -322,19 +403,24 @@ pub fn Season.sunset(self) -> Sunset? {
     potatoes: @field.potatoes,
     tallies: @tallies,
     walker: @walker,
+    ditches: @field.ditches,
   }
 }
 
-// This is none if the crop isn't that season's, or hasn't had that day's frost and sun.
+// This is none if the crop isn't that season's, or hasn't had that day's frost and sun, or if a
+// ditch couldn't have been dug.
 pub fn Season.resume(sunset: Sunset) -> Season? {
   claim if result is some(season) { season.sunset() == sunset }
   claim every season: Season {
     if season.sunset() == sunset { result == season }
   }
 
-  Sunset { number, days_done, potatoes, tallies, walker } = sunset
+  Sunset { number, days_done, potatoes, tallies, walker, ditches } = sunset
   (forecast, crop) = dealt(number)
   if tallies.size != day_count or potatoes.size != crop.size { return none }
+  for i, patch in ditches {
+    if layout.downhill(patch) is none or ditches[..i].has(patch) { return none }
+  }
 
   is_sorting = days_done == day_count
   (day, minute) = if is_sorting { (day_count - 1, day_length) } else { (days_done, 0) }
@@ -348,7 +434,16 @@ pub fn Season.resume(sunset: Sunset) -> Season? {
   }
 
   stage: Stage = if is_sorting { :sorting(Harvest(potatoes)) } else { :night }
-  Season { number, forecast, field: Field(potatoes), walker, stage, day, minute, tallies }
+  Season {
+    number,
+    forecast,
+    field: Field(potatoes, ditches: ditches),
+    walker,
+    stage,
+    day,
+    minute,
+    tallies,
+  }
 }
 
 // A season that's taken up is the very one that was kept, so it goes on exactly as that would have.

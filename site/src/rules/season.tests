@@ -178,9 +178,14 @@ fn play_a_day(edit season: Season) {
 }
 
 test "a season that's taken up at each sunset goes on just as one that never stopped" {
-  number = each(1, 3, 9999)
+  (number, has_chores) = (each(1, 3, 9999), each(false, true))
   var unbroken = Season(number), season = Season(number)
-  for _ in 0..5 {
+  for day in 0..5 {
+    if has_chores {
+      unbroken.do_chore(:ditch(day))
+      season.do_chore(:ditch(day))
+    }
+
     play_a_day(edit unbroken)
     play_a_day(edit season)
     text = json.encode(season.sunset() else panic("the sun has set"))
@@ -203,6 +208,8 @@ test "a sunset that doesn't fit its season isn't taken up" {
     Sunset { ..kept, potatoes: kept.potatoes.reversed() },
     Sunset { ..kept, potatoes: dealt(1).1 },
     Sunset { ..kept, tallies: [] },
+    Sunset { ..kept, ditches: [5] },
+    Sunset { ..kept, ditches: [2, 3, 2] },
   ] {
     expect Season.resume(changed) is none
   }

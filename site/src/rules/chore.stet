@@ -1,0 +1,9 @@
+// What can be done to the field by night.
+import ./potato { Patch }
+
+pub const chores_a_night = 2
+
+pub type Chore = ditch(below: Patch)
+
+// Why a chore can't be done.
+pub type Refusal = not_night | no_time | nothing_below | has_ditch

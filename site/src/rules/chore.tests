@@ -1,0 +1,76 @@
+// The code counts patches from 0, so the page's patch 8 is 7 here.
+import ./season { Season }
+
+fn run_for(edit season: Season, seconds: Int) {
+  for _ in 0..seconds { season.advance(1000) }
+}
+
+fn rest_through_the_day(edit season: Season) {
+  season.begin_day()
+  season.toggle_rest()
+  while season.stage == :day { season.advance(1000) }
+}
+
+// Twelve seconds into the day, she's on patch 7.
+fn step_twice(edit season: Season) {
+  season.begin_day()
+  run_for(edit season, 12)
+  for _ in 0..2 { _ = season.press() }
+}
+
+test "a ditch takes its own patch's runoff, and changes nothing else" {
+  var plain = Season(1), ditched = Season(1), beside = Season(1)
+  ditched.do_chore(:ditch(7))
+  beside.do_chore(:ditch(8))
+  step_twice(edit plain)
+  step_twice(edit ditched)
+  step_twice(edit beside)
+  expect ditched.tallies == plain.tallies and ditched.field.patch(7) == plain.field.patch(7)
+  expect ditched.field.patch(6).all(it => it.water == 800 * it.grams)
+  expect plain.field.patch(6).all(it => it.water > 800 * it.grams)
+  expect beside.field.potatoes == plain.field.potatoes
+}
+
+test "a patch that has a ditch still gets runoff from above" {
+  var season = Season(1)
+  season.do_chore(:ditch(7))
+  season.begin_day()
+  run_for(edit season, 20)
+  was = season.field.patch(7)
+  expect season.press() is :trod(8, _)
+  for i, potato in season.field.patch(7) { expect potato.water > was[i].water }
+}
+
+test "a ditch is refused below the lowest two, and where there's one from any night" {
+  var season = Season(1)
+  season.do_chore(:ditch(7))
+  for _ in 0..2 {
+    was = copy season
+    for lowest in [5, 6] {
+      expect season.do_chore(:ditch(lowest)) fails Refusal.nothing_below
+    }
+
+    expect season.do_chore(:ditch(7)) fails Refusal.has_ditch
+    expect season == was
+    rest_through_the_day(edit season)
+  }
+}
+
+test "each night has time for two chores, however many the last one left" {
+  var season = Season(1)
+  rest_through_the_day(edit season)
+  for patch in [0, 1] {
+    expect season.chores_left() == 2 - patch
+    season.do_chore(:ditch(patch))
+  }
+
+  expect season.do_chore(:ditch(2)) fails Refusal.no_time
+  expect season.undo() == Chore.ditch(1) and season.chores_left() == 1
+  season.begin_day()
+  expect season.do_chore(:ditch(2)) fails Refusal.not_night
+  expect season.undo() is none and season.field.ditches == [0]
+  rest_through_the_day(edit season)
+  expect season.undo() is none and season.chores_left() == 2
+  while season.stage == :night { rest_through_the_day(edit season) }
+  expect season.do_chore(:ditch(2)) fails Refusal.not_night
+}
