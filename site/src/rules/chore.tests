@@ -1,4 +1,6 @@
 // The code counts patches from 0, so the page's patch 8 is 7 here.
+import ./condition { condition_of }
+import ./daylight { clock }
 import ./season { Season }
 
 fn run_for(edit season: Season, seconds: Int) {
@@ -73,4 +75,23 @@ test "each night has time for two chores, however many the last one left" {
   expect season.undo() is none and season.chores_left() == 2
   while season.stage == :night { rest_through_the_day(edit season) }
   expect season.do_chore(:ditch(2)) fails Refusal.not_night
+}
+
+fn softens_at(take season: Season, patch: Patch) -> Text {
+  season.begin_day()
+  while condition_of(season.field, patch) is :frozen(_) { season.advance(60) }
+  clock(season.minute)
+}
+
+test "swapped potatoes thaw by their own size and the sun of their new place" {
+  var season = Season(1)
+  expect [8, 4].map(patch => softens_at(season, patch)) == ["9:21", "11:22"]
+  season.do_chore(:swap(4, 8))
+  expect [8, 4].map(patch => softens_at(season, patch)) == ["8:42", "12:04"]
+}
+
+test "a patch isn't swapped with itself" {
+  var season = Season(1)
+  expect season.do_chore(:swap(3, 3)) fails Refusal.same_patch
+  expect season == Season(1)
 }

@@ -1,6 +1,6 @@
 // The spread crop, and what a night, a minute of the day and a step do to all of it.
 import ./daylight { Minute, is_raining, sun_at, sun_between }
-import ./layout { downhill }
+import ./layout { downhill, is_spread, patch_size }
 import ./potato {
   Frost, Grams, Moisture, Patch, Potato, Spot, dried, fresh_water_per_gram, is_same, loosened,
 }
@@ -41,6 +41,30 @@ pub fn Field.runs_onto(self, patch: Patch) -> Patch? {
 pub fn Field.dig_ditch(edit self, below: Patch) { @ditches.push(below) }
 
 pub fn Field.fill_last_ditch(edit self) { _ = @ditches.pop() }
+
+// Where the potato at this index goes when two patches are swapped.
+pub spec fn opposite(index: Int, a: Patch, b: Patch) -> Int {
+  if index / 15 == a { 15 * b + index % 15 } else if index / 15 == b { 15 * a + index % 15 } else { index }
+}
+
+// Whether each potato of two patches has traded places with the one at the same place in the other,
+// and nothing else about any potato has changed.
+pub spec fn is_swapped(before: [Potato], after: [Potato], a: Patch, b: Patch) -> Bool {
+  before.size == 180 and after.size == 180 and every i in 0..180 {
+    after[i] == before[opposite(i, a, b)].in_place_of(before[i])
+  }
+}
+
+pub fn Field.swap(edit self, a: Patch, b: Patch) {
+  proved require is_spread(@potatoes)
+  claim self == Field { ..old self, potatoes: @potatoes }
+  claim is_swapped(old @potatoes, @potatoes, a, b)
+
+  for place in 0..patch_size {
+    (i, j) = (patch_size * a + place, patch_size * b + place)
+    (@potatoes[i], @potatoes[j]) = (@potatoes[j].in_place_of(@potatoes[i]), @potatoes[i].in_place_of(@potatoes[j]))
+  }
+}
 
 // Whether no potato has been added, lost or swapped for another.
 pub spec fn is_same_crop(a: [Potato], b: [Potato]) -> Bool {

@@ -9,6 +9,7 @@ pub const outer_radius = 1000.0
 
 // Each of a patch's rows, as its distance from the middle of the field and its number of potatoes.
 const rows = [(575.0, 3), (692.0, 3), (809.0, 4), (926.0, 5)]
+pub const patch_size = 15
 
 // Potatoes of a kind are spread together, so that a patch thaws within about an hour.
 pub table Kind | lightest: Grams | heaviest: Grams {
@@ -45,7 +46,13 @@ pub fn downhill(patch: Patch) -> Patch? {
 // The angle of a patch's middle, clockwise from the top.
 pub fn angle_of(patch: Patch) -> F64 { (F64(patch) + 0.5) * tau / F64(patch_count) }
 
+// A crop is listed a patch at a time, and each patch a row at a time, clockwise.
+pub spec fn is_spread(potatoes: [Potato]) -> Bool {
+  potatoes.size == 180 and every i, potato in potatoes { potato.patch == i / 15 }
+}
+
 pub fn spread(edit rng: random.Rng) -> List<Potato> {
+  claim is_spread(result)
   claim every potato in result {
     not potato.has_frozen and potato.damage == 0 and potato.water == 800 * potato.grams
   }

@@ -13,6 +13,19 @@ test "each patch has fifteen potatoes, which lie inside it" (seed: u32) {
   }
 }
 
+test "every patch is listed in the same order, a row at a time and clockwise" (seed: u32) {
+  for patch in spread_by(seed).chunks(patch_size) {
+    var at = 0
+    for (radius, count) in rows {
+      spots = patch[at..at + count].map(it => (F64(it.spot.x), F64(it.spot.y)))
+      angles = spots.map(((x, y)) => x.atan2(-y).floor_mod(tau))
+      expect spots.all(((x, y)) => (x.hypot(y) - radius).abs() < 25.0)
+      for i in 1..count { expect angles[i - 1] < angles[i] }
+      at += count
+    }
+  }
+}
+
 test "water runs to a patch that's really lower on the slope" {
   for patch in 0..patch_count {
     lower = downhill(patch) else continue

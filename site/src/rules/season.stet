@@ -5,12 +5,12 @@ import ./chore { Chore, Refusal, chores_a_night }
 import ./condition { Condition, condition_of }
 import ./daylight { Minute, day_length, sun_between, sun_since_sunrise }
 import ./field {
-  Field, Footfall, has_soaked_up, is_harmed_where_nothing_came, is_same_crop, moisture_after,
-  number_harmed,
+  Field, Footfall, has_soaked_up, is_harmed_where_nothing_came, is_same_crop, is_swapped,
+  moisture_after, number_harmed,
 }
 import ./harvest { Harvest }
-import ./layout
-import ./potato { Patch, Potato, is_same, loosened }
+import ./layout { patch_size }
+import ./potato { Patch, Potato, loosened, patch_count }
 import ./walker { Walker }
 import ./weather { Weather, day_count }
 
@@ -30,6 +30,9 @@ pub type Day = Int where 0 <= it < day_count
 // A night comes before its day, and lasts until the player is ready.
 pub type Stage = night | day | sorting(Harvest)
 
+// For each patch, the one in which its potatoes were first spread.
+const unswapped: List<Patch> = [0, 1, 2, 3, 4, 5, 6, 7, 8, 9, 10, 11]
+
 pub data Tally { squeezed: Int = 0, missteps: Int = 0 }
 
 // What a press did.
@@ -48,13 +51,15 @@ pub type Season {
   pub readonly tallies: List<Tally> = List.filled(day_count, Tally {}),
   // Those that have been done tonight, in order.
   pub readonly chores: List<Chore> = [],
+  origins: List<Patch> = unswapped,
   // The time that has passed since the last whole minute.
   spare_ms: Int = 0,
 }
   claim @forecast.size == day_count and @tallies.size == day_count
-  // Its weather and its potatoes are those of its number.
+  // Its weather and its potatoes are those of its number, however they've been swapped.
+  claim layout.is_spread(@field.potatoes)
   claim if dealt(@number) returns (forecast, crop) {
-    @forecast == forecast and is_same_crop(@field.potatoes, crop)
+    @forecast == forecast and is_rearranged(@field.potatoes, crop, @origins)
   }
   // No night has more than two chores, and a day has none.
   claim @chores.size <= 2 and (@stage == :night or @chores.is_empty())
@@ -99,6 +104,21 @@ fn dealt(number: Number) -> (List<Weather>, List<Potato>) {
   (forecast, layout.spread(edit rng))
 }
 
+// Whether these are the crop's own places and its own potatoes, each just once, where each patch
+// holds those that were spread in its origin.
+fn is_rearranged(potatoes: [Potato], crop: [Potato], origins: [Patch]) -> Bool {
+  origins.size == patch_count
+    and every i in 0..patch_count {
+      every earlier in 0..i { origins[earlier] != origins[i] }
+    }
+    and potatoes.size == patch_count * patch_size
+    and crop.size == potatoes.size
+    and every i, potato in potatoes {
+      (potato.patch, potato.spot) == (crop[i].patch, crop[i].spot)
+        and potato.grams == crop[patch_size * origins[i / patch_size] + i % patch_size].grams
+    }
+}
+
 pub fn Season.weather(self) -> Weather { @forecast[@day] }
 
 pub fn Season.underfoot(self) -> Condition { condition_of(@field, @walker.patch()) }
@@ -115,6 +135,7 @@ fn Season.refusal_of(self, chore: Chore) -> Refusal? {
   if @stage != :night { return :not_night }
   if @chores_left() == 0 { return :no_time }
   match chore {
+    :swap(a, b) if a == b => :same_patch
     :ditch(below) if layout.downhill(below) is none => :nothing_below
     :ditch(below) if @field.ditches.has(below) => :has_ditch
     else => none
@@ -123,14 +144,17 @@ fn Season.refusal_of(self, chore: Chore) -> Refusal? {
 
 pub fn Season.do_chore(edit self, chore: Chore) {
   spec is_allowed = match chore {
+    :swap(a, b) => a != b
     :ditch(below) => below != 5 and below != 6 and not old @field.ditches.has(below)
   }
 
   claim succeeds == (old @stage == :night and old @chores.size < 2 and is_allowed)
   claim if fails { self == old self } else { @chores == old @chores + [chore] }
-  claim self == Season { ..old self, field: @field, chores: @chores }
+  claim self == Season { ..old self, field: @field, chores: @chores, origins: @origins }
   claim if succeeds {
     match chore {
+      :swap(a, b) => is_swapped(old @field.potatoes, @field.potatoes, a, b)
+        and @field.ditches == old @field.ditches
       :ditch(below) =>
         @field.potatoes == old @field.potatoes and @field.ditches == old @field.ditches + [below]
     }
@@ -138,10 +162,18 @@ pub fn Season.do_chore(edit self, chore: Chore) {
 
   if @refusal_of(chore) is some(refusal) { fail refusal }
   match chore {
+    :swap(a, b) => @swap(a, b)
     :ditch(below) => @field.dig_ditch(below)
   }
 
   @chores.push(chore)
+}
+
+fn Season.swap(edit self, a: Patch, b: Patch) {
+  proved require @stage == :night
+
+  @field.swap(a, b)
+  @origins.swap(a, b)
 }
 
 // Takes back tonight's latest chore, and returns it.
@@ -151,6 +183,7 @@ pub fn Season.undo(edit self) -> Chore? {
 
   chore = try @chores.pop()
   match chore {
+    :swap(a, b) => @swap(a, b)
     :ditch(_) => @field.fill_last_ditch()
   }
 
@@ -383,6 +416,7 @@ pub data Sunset {
   tallies: List<Tally>,
   walker: Walker,
   ditches: List<Patch> = [],
+  origins: List<Patch> = unswapped,
 }
 
 pub Sunset is Json
@@ -404,6 +438,7 @@ pub fn Season.sunset(self) -> Sunset? {
     tallies: @tallies,
     walker: @walker,
     ditches: @field.ditches,
+    origins: @origins,
   }
 }
 
@@ -415,17 +450,16 @@ pub fn Season.resume(sunset: Sunset) -> Season? {
     if season.sunset() == sunset { result == season }
   }
 
-  Sunset { number, days_done, potatoes, tallies, walker, ditches } = sunset
+  Sunset { number, days_done, potatoes, tallies, walker, ditches, origins } = sunset
   (forecast, crop) = dealt(number)
-  if tallies.size != day_count or potatoes.size != crop.size { return none }
+  if tallies.size != day_count or not is_rearranged(potatoes, crop, origins) { return none }
   for i, patch in ditches {
     if layout.downhill(patch) is none or ditches[..i].has(patch) { return none }
   }
 
   is_sorting = days_done == day_count
   (day, minute) = if is_sorting { (day_count - 1, day_length) } else { (days_done, 0) }
-  for i, potato in potatoes {
-    if not is_same(potato, crop[i]) { return none }
+  for potato in potatoes {
     if potato.grams > forecast[day].frost.heaviest_frozen { continue }
     if not potato.has_frozen
         or potato.sun != sun_since_sunrise(potato.spot, minute, forecast[day].sky) {
@@ -443,6 +477,7 @@ pub fn Season.resume(sunset: Sunset) -> Season? {
     day,
     minute,
     tallies,
+    origins,
   }
 }
 

@@ -182,8 +182,10 @@ test "a season that's taken up at each sunset goes on just as one that never sto
   var unbroken = Season(number), season = Season(number)
   for day in 0..5 {
     if has_chores {
-      unbroken.do_chore(:ditch(day))
-      season.do_chore(:ditch(day))
+      for chore in [Chore.ditch(day), :swap(2 * day, 7)] {
+        unbroken.do_chore(chore)
+        season.do_chore(chore)
+      }
     }
 
     play_a_day(edit unbroken)
@@ -208,9 +210,23 @@ test "a sunset that doesn't fit its season isn't taken up" {
     Sunset { ..kept, potatoes: kept.potatoes.reversed() },
     Sunset { ..kept, potatoes: dealt(1).1 },
     Sunset { ..kept, tallies: [] },
+    Sunset { ..kept, origins: [] },
+    Sunset { ..kept, origins: kept.origins.reversed() },
     Sunset { ..kept, ditches: [5] },
     Sunset { ..kept, ditches: [2, 3, 2] },
   ] {
     expect Season.resume(changed) is none
   }
+}
+
+test "a sunset that has one patch's potatoes twice isn't taken up" {
+  var season = Season(1)
+  play_a_day(edit season)
+  var kept = season.sunset() else panic("the sun has set")
+  kept.origins[1] = 0
+  for i in 0..15 {
+    kept.potatoes[15 + i] = kept.potatoes[i].in_place_of(kept.potatoes[15 + i])
+  }
+
+  expect Season.resume(kept) is none
 }

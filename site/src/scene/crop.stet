@@ -63,8 +63,8 @@ fn ice_on(potato: Potato) -> F64 {
 }
 
 pub fn draw_potato(pen: Pen, potato: Potato, center: Point, ice: F64, shade: F64) {
-  // Its place never changes, so that serves to give each one a look of its own.
-  looks = potato.spot.x + 3 * potato.spot.y
+  // Its weight goes with it through a swap, so that serves to give it a look of its own.
+  looks = potato.grams
   radius = radius_of(potato)
   skin = skin_of(potato, looks).toward(hex(0xb4e2ff), ice).toward(hex(0x2a3f8f), 0.25 * shade)
 
