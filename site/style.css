@@ -128,6 +128,7 @@ button kbd { padding: 0 0.35em; border: 1px solid; background: none; color: inhe
 .mark.frozen { background: #24508f; }
 .mark.raw { background: #b5502f; }
 .mark.wrung { background: #40362f; }
+.mark.covered { background: #7b3fb0; }
 
 /* The patches */
 

@@ -29,6 +29,7 @@ pub fn advice(condition: Condition) -> Text {
     :frozen(_) => "Still frozen. Wait for the sun."
     :soft(steps) => "Soft! {steps.with_noun("step", "steps")} to go."
     :wrung => "Wrung out. Let it dry."
+    :covered => "Under a cloth. Walk on."
   }
 }
 
@@ -40,6 +41,7 @@ pub fn outcome(was: Condition, footfall: Footfall) -> Text {
     :soft(1) => "Wrung out!"
     :soft(_) => milliliters(footfall.squeezed)
     :wrung => "Crushed!"
+    :covered => panic("a press on a cloth is no step")
   }
 }
 

@@ -63,5 +63,11 @@ pub view Legend() {
       <span class="mark wrung"><Icon name={icons.check}/></span>
       <p><strong>"Wrung out. "</strong>"A step crushes them."</p>
     </li>
+    if not game.season.field.cloths.is_empty() {
+      <li>
+        <span class="mark covered"><Icon name={icons.umbrella}/></span>
+        <p><strong>"Covered. "</strong>"A step does nothing."</p>
+      </li>
+    }
   </ul>
 }

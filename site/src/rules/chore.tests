@@ -2,6 +2,7 @@
 import ./condition { condition_of }
 import ./daylight { clock }
 import ./season { Season }
+import ./survey { survey_of }
 
 fn run_for(edit season: Season, seconds: Int) {
   for _ in 0..seconds { season.advance(1000) }
@@ -94,4 +95,58 @@ test "a patch isn't swapped with itself" {
   var season = Season(1)
   expect season.do_chore(:swap(3, 3)) fails Refusal.same_patch
   expect season == Season(1)
+}
+
+// Season 1's shower is on day 3.
+fn before_the_shower() -> Season {
+  var season = Season(1)
+  for _ in 0..2 { rest_through_the_day(edit season) }
+  season
+}
+
+test "a cloth keeps the rain off three patches, across the top of the ring too" {
+  var bare = before_the_shower(), covered = before_the_shower()
+  covered.do_chore(:cloth(11))
+  expect covered.do_chore(:cloth(11)) fails Refusal.nothing_new
+  rest_through_the_day(edit bare)
+  rest_through_the_day(edit covered)
+  expect [10, 11, 0, 1].map(it => survey_of(covered.field, it).water_percent) == [97, 91, 92, 102]
+  expect [10, 11, 0, 1].map(it => survey_of(bare.field, it).water_percent) == [105, 98, 100, 102]
+  expect covered.field.cloths.is_empty()
+  expect covered.do_chore(:cloth(11)) fails Refusal.no_shower
+}
+
+test "cloths may overlap, stay put through a swap, and cover for just the hour of rain" {
+  (second, under) =
+    each((Chore.cloth(4), [2, 3, 4, 5].list()), (Chore.swap(3, 9), [2, 3, 4].list()))
+  var season = before_the_shower()
+  for chore in [Chore.cloth(3), second] { season.do_chore(chore) }
+  season.begin_day()
+  while season.stage == :day {
+    is_wet = clock(season.minute).size == 5 and "12:30" <= clock(season.minute) < "13:30"
+    for patch in 0..12 {
+      expect (season.condition(patch) == :covered) == (is_wet and under.has(patch))
+    }
+
+    season.advance(60)
+  }
+}
+
+test "a press on a covered patch doesn't even end a rest, and runoff still gets under a cloth" {
+  var season = before_the_shower()
+  season.do_chore(:cloth(3))
+  season.begin_day()
+  run_for(edit season, 24)
+  season.toggle_rest()
+  was = copy season
+  expect season.walker.patch() == 3 and season.press() == :nothing and season == was
+
+  season = before_the_shower()
+  season.do_chore(:cloth(6))
+  season.begin_day()
+  season.turn()
+  run_for(edit season, 25)
+  dry = season.field.patch(7)
+  expect season.is_covered(7) and season.press() is :trod(8, _)
+  for i, potato in season.field.patch(7) { expect potato.water > dry[i].water }
 }

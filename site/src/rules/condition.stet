@@ -8,6 +8,8 @@ pub type Condition =
   | frozen(progress: Percent)
   | soft(steps: Int)
   | wrung
+  // It's raining, and a cloth is over it. That takes the time of day, so only a season gives this.
+  | covered
 
 pub fn condition_of(field: Field, patch: Patch) -> Condition {
   spec has_raw = any it in field.potatoes { it.patch == patch and not it.has_frozen }

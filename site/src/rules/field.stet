@@ -1,6 +1,6 @@
 // The spread crop, and what a night, a minute of the day and a step do to all of it.
 import ./daylight { Minute, is_raining, sun_at, sun_between }
-import ./layout { downhill, is_spread, patch_size }
+import ./layout { downhill, is_spread, patch_size, with_neighbors }
 import ./potato {
   Frost, Grams, Moisture, Patch, Potato, Spot, dried, fresh_water_per_gram, is_same, loosened,
 }
@@ -15,6 +15,8 @@ pub type Field {
   pub readonly potatoes: List<Potato>,
   // The patches that have a ditch below them, in the order that those were dug.
   pub readonly ditches: List<Patch> = [],
+  // The middle patch of each cloth, in the order that they were laid out.
+  pub readonly cloths: List<Patch> = [],
 }
 
 // What came of one step.
@@ -42,17 +44,35 @@ pub fn Field.dig_ditch(edit self, below: Patch) { @ditches.push(below) }
 
 pub fn Field.fill_last_ditch(edit self) { _ = @ditches.pop() }
 
+pub fn Field.has_cloth(self, patch: Patch) -> Bool {
+  claim result == any middle in @cloths { (patch - middle).abs() is 0 | 1 | 11 }
+
+  @cloths.any(middle => with_neighbors(middle).has(patch))
+}
+
+pub fn Field.lay_cloth(edit self, middle: Patch) { @cloths.push(middle) }
+
+pub fn Field.take_in_last_cloth(edit self) { _ = @cloths.pop() }
+
+pub fn Field.take_in_cloths(edit self) { @cloths.clear() }
+
 // Where the potato at this index goes when two patches are swapped.
 pub spec fn opposite(index: Int, a: Patch, b: Patch) -> Int {
-  if index / 15 == a { 15 * b + index % 15 } else if index / 15 == b { 15 * a + index % 15 } else { index }
+  if index / 15 == a {
+    15 * b + index % 15
+  } else if index / 15 == b {
+    15 * a + index % 15
+  } else {
+    index
+  }
 }
 
 // Whether each potato of two patches has traded places with the one at the same place in the other,
 // and nothing else about any potato has changed.
 pub spec fn is_swapped(before: [Potato], after: [Potato], a: Patch, b: Patch) -> Bool {
-  before.size == 180 and after.size == 180 and every i in 0..180 {
-    after[i] == before[opposite(i, a, b)].in_place_of(before[i])
-  }
+  before.size == 180
+    and after.size == 180
+    and every i in 0..180 { after[i] == before[opposite(i, a, b)].in_place_of(before[i]) }
 }
 
 pub fn Field.swap(edit self, a: Patch, b: Patch) {
@@ -62,7 +82,8 @@ pub fn Field.swap(edit self, a: Patch, b: Patch) {
 
   for place in 0..patch_size {
     (i, j) = (patch_size * a + place, patch_size * b + place)
-    (@potatoes[i], @potatoes[j]) = (@potatoes[j].in_place_of(@potatoes[i]), @potatoes[i].in_place_of(@potatoes[j]))
+    (@potatoes[i], @potatoes[j]) =
+      (@potatoes[j].in_place_of(@potatoes[i]), @potatoes[i].in_place_of(@potatoes[j]))
   }
 }
 
@@ -113,17 +134,18 @@ pub spec fn number_harmed(before: [Potato], after: [Potato], patch: Patch) -> In
 }
 
 // What a minute's weather leaves in a potato. The sun dries it only if it has thawed, and rain adds
-// a milligram of loose water for each gram, until it's sodden.
+// a milligram of loose water for each gram, until it's sodden, unless it has a cloth.
 spec fn weathered(
   was: Moisture,
   grams: Grams,
   is_thawed: Bool,
+  has_cloth: Bool,
   spot: Spot,
   minute: Minute,
   sky: Sky,
 ) -> Moisture {
   if is_raining(sky, minute) {
-    rain = min(grams, 960 * grams - was.water)
+    rain = if has_cloth { 0 } else { min(grams, 960 * grams - was.water) }
     return Moisture { water: was.water + rain, loose: was.loose + rain }
   }
 
@@ -131,15 +153,22 @@ spec fn weathered(
 }
 
 // What's in a potato that has been left alone from one minute until another.
-pub spec fn moisture_after(potato: Potato, from: Minute, until: Minute, sky: Sky) -> Moisture {
+pub spec fn moisture_after(
+  potato: Potato,
+  has_cloth: Bool,
+  from: Minute,
+  until: Minute,
+  sky: Sky,
+) -> Moisture {
   if until <= from { return potato.moisture() }
   last = until - 1
   sun = potato.sun + sun_between(potato.spot, from, last, sky)
   is_thawed = potato.has_frozen and sun >= 20 * potato.grams
   weathered(
-    moisture_after(potato, from, last, sky),
+    moisture_after(potato, has_cloth, from, last, sky),
     potato.grams,
     is_thawed,
+    has_cloth,
     potato.spot,
     last,
     sky,
@@ -192,13 +221,22 @@ pub fn Field.pass_minute(edit self, minute: Minute, sky: Sky) {
   }
 
   claim every i, was in old @potatoes {
-    @potatoes[i].moisture()
-      == weathered(was.moisture(), was.grams, was.state() == :thawed, was.spot, minute, sky)
+    @potatoes[i].moisture() == weathered(
+      was.moisture(),
+      was.grams,
+      was.state() == :thawed,
+      old @has_cloth(was.patch),
+      was.spot,
+      minute,
+      sky,
+    )
   }
 
-  for edit potato in @potatoes {
+  for i in 0..@potatoes.size {
+    is_rained_on = is_raining(sky, minute) and not @has_cloth(@potatoes[i].patch)
+    edit potato = @potatoes[i]
     potato.bask(sun_at(potato.spot, minute, sky), sky == :wind)
-    if is_raining(sky, minute) { _ = potato.soak(potato.grams * rain_per_gram) }
+    if is_rained_on { _ = potato.soak(potato.grams * rain_per_gram) }
   }
 }
 

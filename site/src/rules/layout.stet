@@ -43,6 +43,13 @@ pub fn downhill(patch: Patch) -> Patch? {
   }
 }
 
+// A patch and its two neighbors in the ring.
+pub fn with_neighbors(middle: Patch) -> List<Patch> {
+  claim every patch: Patch { result.has(patch) == ((patch - middle).abs() is 0 | 1 | 11) }
+
+  [(middle + patch_count - 1) % patch_count, middle, (middle + 1) % patch_count]
+}
+
 // The angle of a patch's middle, clockwise from the top.
 pub fn angle_of(patch: Patch) -> F64 { (F64(patch) + 0.5) * tau / F64(patch_count) }
 

@@ -3,7 +3,7 @@ import json { Json }
 import random
 import ./chore { Chore, Refusal, chores_a_night }
 import ./condition { Condition, condition_of }
-import ./daylight { Minute, day_length, sun_between, sun_since_sunrise }
+import ./daylight { Minute, day_length, is_raining, sun_between, sun_since_sunrise }
 import ./field {
   Field, Footfall, has_soaked_up, is_harmed_where_nothing_came, is_same_crop, is_swapped,
   moisture_after, number_harmed,
@@ -67,6 +67,11 @@ pub type Season {
   claim every i, patch in @field.ditches {
     patch != 5 and patch != 6 and every earlier in 0..i { @field.ditches[earlier] != patch }
   }
+  // A cloth is out only for the day of the shower.
+  claim @field.cloths.is_empty()
+    or (@forecast[@day].sky == :shower
+      and @stage is not :sorting(_)
+      and (@stage == :day or @field.cloths.size <= @chores.count(it => it is :cloth(_))))
   // Neither a rest nor part of a minute lasts past sunset.
   claim @stage == :day or (not @is_resting and @spare_ms == 0)
   // What's sorted is the field, just as the last day left it.
@@ -121,7 +126,21 @@ fn is_rearranged(potatoes: [Potato], crop: [Potato], origins: [Patch]) -> Bool {
 
 pub fn Season.weather(self) -> Weather { @forecast[@day] }
 
-pub fn Season.underfoot(self) -> Condition { condition_of(@field, @walker.patch()) }
+pub fn Season.is_covered(self, patch: Patch) -> Bool {
+  // That's from 12:30 to 13:30.
+  claim result == (@stage == :day and @field.has_cloth(patch) and 390 <= @minute < 450)
+
+  is_raining(@weather().sky, @minute) and @field.has_cloth(patch)
+}
+
+pub fn Season.condition(self, patch: Patch) -> Condition {
+  claim (result == :covered) == @is_covered(patch)
+  claim result == :covered or result == condition_of(@field, patch)
+
+  if @is_covered(patch) { :covered } else { condition_of(@field, patch) }
+}
+
+pub fn Season.underfoot(self) -> Condition { @condition(@walker.patch()) }
 
 pub fn Season.is_over(self) -> Bool { @stage is :sorting(harvest) and harvest.is_finished() }
 
@@ -138,32 +157,50 @@ fn Season.refusal_of(self, chore: Chore) -> Refusal? {
     :swap(a, b) if a == b => :same_patch
     :ditch(below) if layout.downhill(below) is none => :nothing_below
     :ditch(below) if @field.ditches.has(below) => :has_ditch
+    :cloth(_) if @weather().sky != :shower => :no_shower
+    :cloth(middle) if layout.with_neighbors(middle).all(it => @field.has_cloth(it)) => :nothing_new
     else => none
   }
 }
 
 pub fn Season.do_chore(edit self, chore: Chore) {
+  spec was = old @field
   spec is_allowed = match chore {
     :swap(a, b) => a != b
-    :ditch(below) => below != 5 and below != 6 and not old @field.ditches.has(below)
+    :ditch(below) => below != 5 and below != 6 and not was.ditches.has(below)
+    :cloth(middle) => old @forecast[@day].sky == :shower and any patch: Patch {
+      (patch - middle).abs() is 0 | 1 | 11 and not was.has_cloth(patch)
+    }
   }
 
   claim succeeds == (old @stage == :night and old @chores.size < 2 and is_allowed)
   claim if fails { self == old self } else { @chores == old @chores + [chore] }
   claim self == Season { ..old self, field: @field, chores: @chores, origins: @origins }
-  claim if succeeds {
-    match chore {
-      :swap(a, b) => is_swapped(old @field.potatoes, @field.potatoes, a, b)
-        and @field.ditches == old @field.ditches
-      :ditch(below) =>
-        @field.potatoes == old @field.potatoes and @field.ditches == old @field.ditches + [below]
-    }
+
+  // Each kind does its own job and no other.
+  claim if succeeds and chore is :swap(a, b) {
+    is_swapped(was.potatoes, @field.potatoes, a, b)
+  } else {
+    @field.potatoes == was.potatoes
+  }
+
+  claim if succeeds and chore is :ditch(below) {
+    @field.ditches == was.ditches + [below]
+  } else {
+    @field.ditches == was.ditches
+  }
+
+  claim if succeeds and chore is :cloth(middle) {
+    @field.cloths == was.cloths + [middle]
+  } else {
+    @field.cloths == was.cloths
   }
 
   if @refusal_of(chore) is some(refusal) { fail refusal }
   match chore {
     :swap(a, b) => @swap(a, b)
     :ditch(below) => @field.dig_ditch(below)
+    :cloth(middle) => @field.lay_cloth(middle)
   }
 
   @chores.push(chore)
@@ -185,6 +222,7 @@ pub fn Season.undo(edit self) -> Chore? {
   match chore {
     :swap(a, b) => @swap(a, b)
     :ditch(_) => @field.fill_last_ditch()
+    :cloth(_) => @field.take_in_last_cloth()
   }
 
   chore
@@ -245,12 +283,13 @@ pub fn Season.advance(edit self, ms: Elapsed) {
   }
 
   claim if is_sunset { @sunset() is not none }
+  claim if is_sunset { @field.cloths.is_empty() } else { @field.cloths == old @field.cloths }
 
   // Each potato gets the sun, wind and rain of each minute that passed, under that day's sky. Only
   // the frost that was forecast for a new night freezes it.
   claim every i, was in old @field.potatoes {
     now = @field.potatoes[i]
-    left = moisture_after(was, old @minute, until, sky)
+    left = moisture_after(was, old @field.has_cloth(was.patch), old @minute, until, sky)
     frost = @forecast[@day].frost
     if @day > old @day and was.grams <= frost.heaviest_frozen {
       now.state() == :frozen
@@ -276,7 +315,8 @@ pub fn Season.advance(edit self, ms: Elapsed) {
   while @spare_ms >= ms_per_minute and @minute < day_length {
     invariant every i, was in old @field.potatoes {
       @field.potatoes[i].has_frozen == was.has_frozen
-        and @field.potatoes[i].moisture() == moisture_after(was, old @minute, @minute, sky)
+        and @field.potatoes[i].moisture()
+          == moisture_after(was, old @field.has_cloth(was.patch), old @minute, @minute, sky)
         and @field.potatoes[i].sun == was.sun + sun_between(was.spot, old @minute, @minute, sky)
     }
 
@@ -293,6 +333,7 @@ fn Season.end_day(edit self) {
 
   @is_resting = false
   @spare_ms = 0
+  @field.take_in_cloths()
   if @day == day_count - 1 {
     @stage = :sorting(Harvest(@field.potatoes))
     return
@@ -313,16 +354,21 @@ spec fn gathers(before: Stage, after: Stage, patch: Patch) -> Bool {
   }
 }
 
-// By day, a press treads the patch underfoot. In the sorting, it gathers that patch.
+// By day, a press treads the patch underfoot, unless it's covered. In the sorting, it gathers that
+// patch.
 pub fn Season.press(edit self) -> Press {
+  spec is_covered = old @is_covered(@walker.patch())
+
+  claim if is_covered { result == :nothing and self == old self }
   claim is_same_crop(@field.potatoes, old @field.potatoes)
   claim (@number, @forecast, @day, @time()) == old (@number, @forecast, @day, @time())
-  claim @field.ditches == old @field.ditches and @chores == old @chores
+  claim (@field.ditches, @field.cloths, @chores) == old (@field.ditches, @field.cloths, @chores)
   claim gathers(old @stage, @stage, old @walker.patch())
-  claim (result is :trod(_, _)) == (old @stage == :day)
+  claim (result is :trod(_, _)) == (old @stage == :day and not is_covered)
   claim every i, was in old @field.potatoes {
     (@field.potatoes[i].water < was.water)
       == (old @stage == :day
+        and not is_covered
         and was.patch == old @walker.patch()
         and was.has_frozen
         and was.state() == :thawed
@@ -382,6 +428,7 @@ pub fn Season.press(edit self) -> Press {
   }
 
   patch = @walker.patch()
+  if @is_covered(patch) { return :nothing }
   if @stage == :day { return :trod(patch, @tread(patch)) }
   if not @gather(patch) { return :nothing }
   @walker.stamp()

@@ -1,10 +1,10 @@
 // The badge beside each patch, which says whether to tread it.
 import browser
 import math { pi, tau }
-import ../rules/condition { Condition, condition_of }
-import ../rules/field { Field }
+import ../rules/condition { Condition }
 import ../rules/layout { angle_of }
 import ../rules/potato { Patch, patch_count }
+import ../rules/season { Season }
 import ./camera { Camera }
 import ./paint { Pen, Point, disc, label, line, stroke }
 
@@ -15,10 +15,10 @@ pub fn place_of(camera: Camera, patch: Patch) -> Point {
   (x + 70.0 * angle_of(patch).sin(), y - 70.0 * angle_of(patch).cos())
 }
 
-pub fn draw(pen: Pen, camera: Camera, field: Field, underfoot: Patch?) {
+pub fn draw(pen: Pen, camera: Camera, season: Season, underfoot: Patch?) {
   // Each patch gets one badge, which is its own.
   claim before draw_badge(_, condition) {
-    draw_badge.calls.size < patch_count and condition == condition_of(field, draw_badge.calls.size)
+    draw_badge.calls.size < patch_count and condition == season.condition(draw_badge.calls.size)
   }
 
   claim draw_badge.calls.size == patch_count
@@ -29,7 +29,7 @@ pub fn draw(pen: Pen, camera: Camera, field: Field, underfoot: Patch?) {
     pen.save()
     pen.translate(x, y)
     pen.scale(size, size)
-    draw_badge(pen, condition_of(field, patch))
+    draw_badge(pen, season.condition(patch))
     pen.restore()
   }
 }
@@ -40,6 +40,7 @@ pub table color_of(condition: Condition) -> Str {
   :frozen(_) => "#24508f"
   :soft(_)   => "#ffd23f"
   :wrung     => "#40362f"
+  :covered   => "#7b3fb0"
 }
 
 // A badge has a radius of 20.
@@ -62,7 +63,16 @@ fn draw_badge(pen: Pen, condition: Condition) {
     }
     :soft(steps) => label(pen, "{steps}", (0.0, 1.5), 27.0, ink)
     :wrung => line(pen, [(-8.0, 0.5), (-2.5, 6.0), (8.0, -6.0)], 3.5, "#d9cdb8")
+    :covered => draw_umbrella(pen)
   }
+}
+
+fn draw_umbrella(pen: Pen) {
+  pen.fill_style = "white"
+  pen.begin_path()
+  pen.arc(0, 0, 11.5, pi, tau)
+  pen.fill()
+  line(pen, [(0.0, 0.0), (0.0, 10.0), (2.5, 12.0), (5.0, 10.0)], 2.5, "white")
 }
 
 fn draw_snowflake(pen: Pen) {

@@ -40,7 +40,7 @@ pub fn Animation.advance(edit self, seconds: F64, stage: Stage) {
 
 pub fn draw(canvas: HTMLCanvasElement, pen: Pen, season: Season, animation: Animation) {
   // The badges, the shadows and the weather are those of the season's own field, time and sky.
-  claim before badges.draw(field: field) { field == season.field }
+  claim before badges.draw(season: drawn) { drawn == season }
   claim before light.draw_shadows(light: drawn) { is_light_of(drawn, season) }
   claim before weather.draw(light: drawn) { is_light_of(drawn, season) }
 
@@ -93,7 +93,7 @@ fn draw_treading(pen: Pen, camera: Camera, season: Season, hour: Light, steps: [
   weather.draw(pen, camera, hour)
   if season.stage == :night { numbers.draw(pen, camera) }
   underfoot = if season.stage == :day { some(season.walker.patch()) } else { none }
-  badges.draw(pen, camera, season.field, underfoot)
+  badges.draw(pen, camera, season, underfoot)
   if steps.last() is some(step) { effects.draw_word(pen, camera, step, hour.seconds) }
 }
 
