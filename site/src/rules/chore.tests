@@ -1,7 +1,7 @@
 // The code counts patches from 0, so the page's patch 8 is 7 here.
 import ./condition { condition_of }
 import ./daylight { clock }
-import ./season { Season }
+import ./season { Number, Season }
 import ./survey { survey_of }
 
 fn run_for(edit season: Season, seconds: Int) {
@@ -149,4 +149,91 @@ test "a press on a covered patch doesn't even end a rest, and runoff still gets 
   dry = season.field.patch(7)
   expect season.is_covered(7) and season.press() is :trod(8, _)
   for i, potato in season.field.patch(7) { expect potato.water > dry[i].water }
+}
+
+// A plain model of the nights, from the rules' own words. It knows nothing of the days, so it takes
+// the potatoes from the season at each sunset.
+data Model {
+  // Each patch's potatoes, by their weight, water, loose water, damage, frost and sun.
+  beds: List<List<(Int, Int, Int, Int, Bool, Int)>>,
+  ditched: List<Bool> = List.filled(12, false),
+  clothed: List<Bool> = List.filled(12, false),
+  time: Int = 2,
+}
+
+fn beds_of(season: Season) -> List<List<(Int, Int, Int, Int, Bool, Int)>> {
+  List.filled_by(12, patch => season.field.patch(patch).map(it => {
+    (Int(it.grams), Int(it.water), Int(it.loose), Int(it.damage), it.has_frozen, Int(it.sun))
+  }))
+}
+
+fn Model.after(self, chore: Chore, is_shower_next: Bool) -> Model? {
+  if @time == 0 { return none }
+  var next = Model { ..self, time: @time - 1 }
+  match chore {
+    :swap(a, b) => {
+      if a == b { return none }
+      next.beds[a] = @beds[b]
+      next.beds[b] = @beds[a]
+    }
+    :ditch(below) => {
+      if below + 1 is 6 | 7 or @ditched[below] { return none }
+      next.ditched[below] = true
+    }
+    :cloth(middle) => {
+      for step in -1..=1 { next.clothed[(middle + step).floor_mod(12)] = true }
+      if not is_shower_next or next.clothed == @clothed { return none }
+    }
+  }
+
+  next
+}
+
+type Move = chore(Chore) | undo | reload
+type Moves = List<Move> where it.size <= 7
+
+test "any five nights of chores, undoing and reloads agree with the model" (
+  number: Number,
+  nights: [Moves; 5],
+) {
+  var season = Season(number), model = Model { beds: beds_of(season) }
+  places = season.field.potatoes.map(it => (it.patch, it.spot))
+  for day, moves in nights {
+    var earlier = List<(Model, Season)>()
+    kept = season.sunset()
+    for move in moves {
+      was = copy season
+      match move {
+        :chore(chore) => if model.after(chore, season.forecast[day].sky == :shower) is some(next) {
+          season.do_chore(chore)
+          earlier.push((replace(edit model, next), was))
+        } else {
+          expect season.do_chore(chore) fails _
+          expect season == was
+        }
+        :undo => {
+          expect (season.undo() is none) == earlier.is_empty()
+          (before, expected) = earlier.pop() else (copy model, was)
+          model = before
+          expect season == expected
+        }
+        :reload => if kept is some(sunset) {
+          season = Season.resume(sunset) else panic("a real sunset is taken up")
+          if earlier.first() is some((before, _)) { model = copy before }
+          earlier.clear()
+        }
+      }
+
+      expect beds_of(season) == model.beds and season.chores_left() == model.time
+      expect season.field.potatoes.map(it => (it.patch, it.spot)) == places
+      for patch in 0..12 {
+        expect season.field.ditches.has(patch) == model.ditched[patch]
+        expect season.field.has_cloth(patch) == model.clothed[patch]
+      }
+    }
+
+    step_twice(edit season)
+    rest_through_the_day(edit season)
+    model = Model { beds: beds_of(season), ditched: model.ditched }
+  }
 }
