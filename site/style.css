@@ -130,6 +130,29 @@ button kbd { padding: 0 0.35em; border: 1px solid; background: none; color: inhe
 .mark.wrung { background: #40362f; }
 .mark.covered { background: #7b3fb0; }
 
+/* The chores */
+
+.chores { display: grid; gap: 0.25rem; }
+.chores-left { font-size: 0.9rem; font-weight: 700; }
+canvas.picking { cursor: pointer; }
+
+/* This is on the sky, which stays in view however far the panel is scrolled. */
+.notice {
+  position: absolute;
+  inset: 0.6rem 0.6rem auto;
+  width: fit-content;
+  margin-inline: auto;
+  border-radius: 0.5rem;
+  background: var(--cream);
+  color: var(--earth);
+  font-weight: 700;
+  text-align: center;
+  pointer-events: none;
+}
+
+.notice:not(:empty) { padding: 0.4rem 0.8rem; }
+.notice.refused { background: #ff9d80; }
+
 /* The patches */
 
 .patches { flex: none; margin-inline: 0; padding-inline: 0; overflow: visible; --row-background: var(--earth); }
@@ -198,7 +221,8 @@ dialog.help { width: 36rem; }
   h1 { font-size: 1.2rem; }
   .forecast li { gap: 0; padding: 0.15rem 0 0.3rem; }
   aside { padding-top: 0.7rem; }
-  .begin { order: -2; }
+  .begin, .chores { order: -2; }
+  .chores .controls svg { display: none; }
   .how { order: -1; }
   .heading, button kbd { display: none; }
 }

@@ -8,17 +8,26 @@ import ./panel/forecast { Forecast }
 import ./panel/night { Night }
 import ./panel/patches { Patches }
 import ./panel/sorting { Sorting }
+import ./picking
+import ./scene/camera { Camera }
+import ./scene/crop
 import ./scene/scene
 
 fn animate(canvas: HTMLCanvasElement) {
   pen = canvas.get_context("2d") else return
   var last_frame = await Window.next_frame()
   loop {
-    scene.draw(canvas, pen, game.season, game.animation)
+    scene.draw(canvas, pen, game.season, game.animation, picking.marked)
     now = await Window.next_frame()
     game.pass_time(now - last_frame)
     last_frame = now
   }
+}
+
+// This acts as the pointer lifts, so that a pinch to zoom picks nothing.
+fn pick_at(event: PointerEvent) {
+  camera = Camera(event.width, event.height)
+  if crop.patch_at(camera, event.x, event.y) is some(patch) { picking.pick(patch) }
 }
 
 view Page() {
@@ -33,7 +42,12 @@ view Page() {
         aria-label="A ring of twelve patches of potatoes, on a slope below the mountains"
         on.mount={await animate(element)}
         on.pointerdown={if event.button == 0 { game.press() }}
+        on.pointerup={if event.button == 0 { pick_at(event) }}
+        class.picking={picking.job is not none}
       ></canvas>
+      <p class="notice" class.refused={picking.step is :refused(_)} role="status">
+        {picking.notice}
+      </p>
       if game.is_paused { <p class="paused">"Paused"</p> }
     </div>
     <aside on.scroll={controls.note_scroll()}>
@@ -41,7 +55,7 @@ view Page() {
         <Sorting harvest={harvest}/>
       } else {
         if game.season.stage == :night { <Night key={game.season.number}/> } else { <Day/> }
-        if game.has_work_to_lose { <Totals/> }
+        if game.has_begun { <Totals/> }
         if game.season.stage == :night { <Patches/> }
         <Legend/>
       }

@@ -1,5 +1,7 @@
 // The game in progress, and all that the player can do to it.
 import ./kept
+import ./picking
+import ./rules/chore { Chore }
 import ./rules/potato { Patch, patch_count }
 import ./rules/season { Number, Season }
 import ./saved
@@ -24,7 +26,8 @@ var spare_ms = 0.0
 pub live can_begin_day = @season.stage == :night and @animation.night == 1.0
 
 pub live is_playing = @season.is_under_way() and not @is_paused
-pub live has_work_to_lose = @season.is_under_way() or (@season.stage == :night and @season.day > 0)
+pub live has_begun = @season.is_under_way() or (@season.stage == :night and @season.day > 0)
+pub live has_work_to_lose = @has_begun or not @season.chores.is_empty()
 
 pub fn restart() { start(@season.number) }
 
@@ -32,6 +35,7 @@ pub fn start_next_season() { start(Number.of(@season.number + 1) else 1) }
 
 pub fn start(number: Number) {
   kept.drop()
+  picking.drop()
   @season = Season(number)
   @animation = Animation {}
   @is_paused = false
@@ -55,8 +59,13 @@ pub fn pass_time(frame_ms: F64) {
   }
 }
 
+pub fn do_chore(chore: Chore) { @season.do_chore(chore) }
+
+pub fn undo() -> Chore? { @season.undo() }
+
 pub fn begin_day() {
   if not @can_begin_day { return }
+  picking.drop()
   @season.begin_day()
   sound.sunrise()
 }

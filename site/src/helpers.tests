@@ -1,4 +1,5 @@
 // What the page tests share. They play season 1, whose first day is clear after a light frost.
+import math { tau }
 import test_tabs { BrowserTab, TestColor, css, open_tab, wait }
 import ./rules/potato { Patch }
 import ./scene/badges
@@ -51,6 +52,33 @@ pub fn camera_of(tab: BrowserTab) -> Camera {
   Camera(box.width, box.height)
 }
 
+// The middle of a bed, in pixels of the canvas. The patch is numbered from 1.
+pub fn middle_of(tab: BrowserTab, number: Int) -> Point {
+  camera = camera_of(tab)
+  (x, y) = camera.around((F64(number) - 0.5) * tau / 12.0, 750.0)
+  ((x + camera.right) * camera.scale, (y - camera.top) * camera.scale)
+}
+
+// Chooses a chore by its button, and then clicks these patches on the field.
+pub fn chore(tab: BrowserTab, job: Str, numbers: [Int]) {
+  tab.click(job)
+  for number in numbers {
+    (x, y) = middle_of(tab, number)
+    tab.point_at(css("canvas"), x, y)
+    tab.pointer_down()
+    tab.pointer_up()
+  }
+}
+
+pub fn notice(tab: BrowserTab) -> Text { tab.texts(css(".notice")).join("|") }
+
+pub fn chores_left(tab: BrowserTab) -> Text { tab.texts(css(".chores-left")).join("|") }
+
+pub fn start_over(tab: BrowserTab) {
+  tab.click("Restart")
+  tab.click("Start again")
+}
+
 pub fn color_at(tab: BrowserTab, point: Point) -> TestColor {
   camera = camera_of(tab)
   (x, y) = (point.0 + camera.right, point.1 - camera.top)
@@ -66,6 +94,7 @@ pub fn badge(tab: BrowserTab, patch: Patch) -> Text {
     (0x24, 0x50, 0x8f) => "frozen"
     (0xff, 0xd2, 0x3f) => "soft"
     (0x40, 0x36, 0x2f) => "wrung"
+    (0x7b, 0x3f, 0xb0) => "covered"
     else => "{color}"
   }
 }

@@ -1,17 +1,12 @@
 import test_tabs { BrowserTab, css, wait }
 import ./helpers {
   open_game, reach_a_soft_patch, reload, rest_through, rest_until_morning, rest_until_the_sorting,
-  totals,
+  start_over, totals,
 }
 
 with test_tabs
 
 fn heading(tab: BrowserTab) -> Text { tab.texts(css("aside h2")).join("|") }
-
-fn restart(tab: BrowserTab) {
-  tab.click("Restart")
-  tab.click("Start again")
-}
 
 test "a reload opens on the last sunset's night, until the season is restarted" {
   set_time_limit(120s)
@@ -28,7 +23,7 @@ test "a reload opens on the last sunset's night, until the season is restarted" 
     expect totals(tab)[1] == "1%"
   }
 
-  restart(tab)
+  start_over(tab)
   reload(tab)
   expect tab.is_visible("Begin day 1")
 }
@@ -60,10 +55,10 @@ test "of two tabs that play alike, only the one with the later sunset drops it" 
   set_time_limit(120s)
   (first, second) = (open_game(), open_game())
   for tab in [first, second] { rest_through(tab, 1) }
-  restart(first)
+  start_over(first)
   reload(first)
   expect heading(first) == "Day 1 is done"
-  restart(second)
+  start_over(second)
   reload(first)
   expect first.is_visible("Begin day 1")
 }
@@ -89,7 +84,7 @@ test "a tab that hasn't heard of another's sunset doesn't drop it" {
   sunset = other.sunset() else panic("the sun has set")
   text = json.encode(Kept { id: "another tab's", sunset })
   tab.store(:local, storage_key, text, is_heard: false)
-  restart(tab)
+  start_over(tab)
   reload(tab)
   expect heading(tab) == "Day 1 is done" and tab.texts(css(".season")) == ["Season 2"]
 }
@@ -123,7 +118,7 @@ test "if a sunset can't be stored the game goes on, and Restart still drops the 
   tab.set_storage_full(true)
   rest_through(tab, 2)
   expect heading(tab) == "Day 2 is done" and tab.has_text(css("body"), "couldn't be saved")
-  restart(tab)
+  start_over(tab)
   reload(tab)
   expect tab.is_visible("Begin day 1")
 }

@@ -1,8 +1,10 @@
-// What the page says about the weather, the patches and the day's work.
+// What the page says about the weather, the patches, the chores and the day's work.
+import ./rules/chore { Chore, Job, Refusal }
 import ./rules/condition { Condition }
 import ./rules/field { Footfall }
 import ./rules/harvest { Grade, fine_damage, fine_water, good_water, whole_damage }
-import ./rules/potato { Frost }
+import ./rules/layout { with_neighbors }
+import ./rules/potato { Frost, Patch }
 import ./rules/season { Tally }
 import ./rules/weather { Sky, Weather }
 
@@ -55,6 +57,41 @@ pub fn report(tally: Tally) -> Text {
   }
 
   "You trod out {milliliters(tally.squeezed)}, with {harm}."
+}
+
+pub fn chores_left(count: Int) -> Text {
+  "{if count == 0 { "No chores" } else { count.with_noun("chore", "chores") }} left tonight"
+}
+
+// What to do next for a chore that's half picked.
+pub fn prompt(job: Job, first: Patch?) -> Text {
+  match (job, first) {
+    (:swap, none) => "Pick two patches to swap."
+    (:swap, some(patch)) => "Pick the patch to swap with {patch + 1}."
+    (:ditch, _) => "Pick a patch to dig a ditch below."
+    (:cloth, _) => "Pick a patch to cover, with its two neighbors."
+  }
+}
+
+pub fn deed(chore: Chore) -> Text {
+  match chore {
+    :swap(a, b) => "the swap of {a + 1} and {b + 1}"
+    :ditch(below) => "the ditch below {below + 1}"
+    :cloth(middle) => {
+      numbers = with_neighbors(middle).map(patch => patch + 1)
+      "the cloth for {numbers[0]}, {numbers[1]} and {numbers[2]}"
+    }
+  }
+}
+
+pub table reason(refusal: Refusal) -> Str {
+  :not_night     => "Chores are done only at night."
+  :no_time       => "A night has time for only two chores."
+  :same_patch    => "A swap needs two different patches."
+  :nothing_below => "Patches 6 and 7 are the lowest, so they can't have a ditch."
+  :has_ditch     => "That patch already has a ditch."
+  :no_shower     => "A cloth can be laid out only on the night before the shower."
+  :nothing_new   => "That cloth would cover nothing new."
 }
 
 pub fn limits(grade: Grade) -> Text {

@@ -2,6 +2,7 @@
 import icons { Icon }
 import ../game
 import ../words
+import ./chores { Chores }
 import ./forecast { SkyIcon }
 
 pub view Night() {
@@ -40,5 +41,6 @@ pub view Night() {
     >
       "Begin day {@day + 1}"
     </button>
+    <Chores/>
   </section>
 }

@@ -70,7 +70,8 @@ pub spec fn is_same(a: Potato, b: Potato) -> Bool {
 // This potato, just as it is, but lying where the other does.
 pub fn Potato.in_place_of(self, other: Potato) -> Potato {
   claim (result.patch, result.spot) == (other.patch, other.spot)
-  claim (result.grams, result.water, result.loose, result.damage) == (@grams, @water, @loose, @damage)
+  claim (result.grams, result.water, result.loose, result.damage)
+    == (@grams, @water, @loose, @damage)
   claim (result.has_frozen, result.sun) == (@has_frozen, @sun)
 
   Potato { ..self, patch: other.patch, spot: other.spot }

@@ -1,7 +1,7 @@
 // A whole game: five nights and days, and then the sorting.
 import json { Json }
 import random
-import ./chore { Chore, Refusal, chores_a_night }
+import ./chore { Chore, Job, Refusal, chores_a_night }
 import ./condition { Condition, condition_of }
 import ./daylight { Minute, day_length, is_raining, sun_between, sun_since_sunrise }
 import ./field {
@@ -150,14 +150,19 @@ pub fn Season.chores_left(self) -> Int {
   if @stage == :night { chores_a_night - @chores.size } else { 0 }
 }
 
-fn Season.refusal_of(self, chore: Chore) -> Refusal? {
+// Why this job can't be done now, whichever patches are picked.
+pub fn Season.refusal_of_any(self, job: Job) -> Refusal? {
   if @stage != :night { return :not_night }
-  if @chores_left() == 0 { return :no_time }
+  if job == :cloth and @weather().sky != :shower { return :no_shower }
+  if @chores_left() == 0 { :no_time } else { none }
+}
+
+fn Season.refusal_of(self, chore: Chore) -> Refusal? {
+  if @refusal_of_any(chore.job()) is some(refusal) { return refusal }
   match chore {
     :swap(a, b) if a == b => :same_patch
     :ditch(below) if layout.downhill(below) is none => :nothing_below
     :ditch(below) if @field.ditches.has(below) => :has_ditch
-    :cloth(_) if @weather().sky != :shower => :no_shower
     :cloth(middle) if layout.with_neighbors(middle).all(it => @field.has_cloth(it)) => :nothing_new
     else => none
   }

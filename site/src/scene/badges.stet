@@ -70,9 +70,9 @@ fn draw_badge(pen: Pen, condition: Condition) {
 fn draw_umbrella(pen: Pen) {
   pen.fill_style = "white"
   pen.begin_path()
-  pen.arc(0, 0, 11.5, pi, tau)
+  pen.arc(0, -1.5, 11.5, pi, tau)
   pen.fill()
-  line(pen, [(0.0, 0.0), (0.0, 10.0), (2.5, 12.0), (5.0, 10.0)], 2.5, "white")
+  line(pen, [(0.0, -2.0), (0.0, 9.0), (2.5, 11.5), (5.0, 9.0)], 2.5, "white")
 }
 
 fn draw_snowflake(pen: Pen) {

@@ -22,6 +22,14 @@ pub fn trace_bed(pen: Pen, camera: Camera, patch: Patch) {
   pen.close_path()
 }
 
+// The patch at this pixel of the canvas. Its badge counts too, and so does a near miss.
+pub fn patch_at(camera: Camera, left: F64, top: F64) -> Patch? {
+  x = left / camera.scale - camera.right
+  y = (top / camera.scale + camera.top) / camera.foreshortening
+  if not (inner_radius - 70.0 < x.hypot(y) < outer_radius + 340.0) { return none }
+  (x.atan2(-y) / tau * F64(patch_count)).floor().to_int_clamped().floor_mod(patch_count)
+}
+
 pub fn draw_beds(pen: Pen, camera: Camera) {
   for patch in 0..patch_count {
     trace_bed(pen, camera, patch)

@@ -1,6 +1,7 @@
 // Draws one frame, from the back to the front.
 import browser
 import ../rules/harvest { Harvest }
+import ../rules/potato { Patch }
 import ../rules/season { Season, Stage }
 import ./badges
 import ./camera { Camera }
@@ -38,7 +39,13 @@ pub fn Animation.advance(edit self, seconds: F64, stage: Stage) {
   @steps.retain(step => now - step.at < effects.lifetime)
 }
 
-pub fn draw(canvas: HTMLCanvasElement, pen: Pen, season: Season, animation: Animation) {
+pub fn draw(
+  canvas: HTMLCanvasElement,
+  pen: Pen,
+  season: Season,
+  animation: Animation,
+  picked: [Patch],
+) {
   // The badges, the shadows and the weather are those of the season's own field, time and sky.
   claim before badges.draw(season: drawn) { drawn == season }
   claim before light.draw_shadows(light: drawn) { is_light_of(drawn, season) }
@@ -48,6 +55,7 @@ pub fn draw(canvas: HTMLCanvasElement, pen: Pen, season: Season, animation: Anim
   hour = light_of(season, animation)
   draw_landscape(pen, camera, hour, has_rime: season.stage is not :sorting(_))
   if season.is_under_way() { mark_underfoot(pen, camera, season) }
+  for patch in picked { mark_bed(pen, camera, patch) }
   if season.stage is :sorting(harvest) {
     crop.draw_potatoes(pen, camera, harvest.on_the_ground(), hour)
     draw_sorting(pen, camera, season, harvest, animation)
@@ -125,7 +133,11 @@ fn draw_sorting(pen: Pen, camera: Camera, season: Season, harvest: Harvest, anim
 fn mark_underfoot(pen: Pen, camera: Camera, season: Season) {
   claim before crop.trace_bed(patch: marked) { marked == season.walker.patch() }
 
-  crop.trace_bed(pen, camera, season.walker.patch())
+  mark_bed(pen, camera, season.walker.patch())
+}
+
+fn mark_bed(pen: Pen, camera: Camera, patch: Patch) {
+  crop.trace_bed(pen, camera, patch)
   pen.fill_style = "rgb(255 255 255 / 0.3)"
   pen.fill()
   paint.stroke(pen, 12.0, "white")
