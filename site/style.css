@@ -112,7 +112,7 @@ button kbd { padding: 0 0.35em; border: 1px solid; background: none; color: inhe
 .underfoot.soft { color: var(--gold); font-weight: 700; }
 .controls { display: flex; gap: 0.4rem; }
 .controls button { flex: 1 1 auto; gap: 0.35rem; padding-inline: 0.4rem; }
-.controls [aria-pressed="true"] { background: var(--cream); color: var(--earth); }
+:is(.controls, .picker) [aria-pressed="true"] { background: var(--cream); color: var(--earth); }
 
 .totals { display: grid; grid-template-columns: 1fr 1fr; gap: 1.2rem; }
 .totals > div { display: grid; grid-template-columns: 1fr auto; gap: 0.25rem; }
@@ -133,7 +133,9 @@ button kbd { padding: 0 0.35em; border: 1px solid; background: none; color: inhe
 /* The chores */
 
 .chores { display: grid; gap: 0.25rem; }
-.chores-left { font-size: 0.9rem; font-weight: 700; }
+.chores-left { margin: 0; font-size: 0.9rem; font-weight: 700; }
+.picker { display: grid; grid-template-columns: repeat(6, 1fr); gap: 0.3rem; margin-top: 0.3rem; }
+.picker button { min-width: 0; padding-inline: 0; }
 canvas.picking { cursor: pointer; }
 
 /* This is on the sky, which stays in view however far the panel is scrolled. */
@@ -222,6 +224,8 @@ dialog.help { width: 36rem; }
   .forecast li { gap: 0; padding: 0.15rem 0 0.3rem; }
   aside { padding-top: 0.7rem; }
   .begin, .chores { order: -2; }
+  aside .stack:has(.chores) { --gap: 0.4rem; }
+  aside .stack:has(.chores) h2 { font-size: 1.1rem; }
   .chores .controls svg { display: none; }
   .how { order: -1; }
   .heading, button kbd { display: none; }

@@ -31,6 +31,13 @@ fn pick_at(event: PointerEvent) {
 }
 
 view Page() {
+  // The night's panel is long, and Begin and Step are near the top.
+  task scroll_back {
+    restart on game.season.stage == :night
+
+    Window.scroll("panel", 0, 0)
+  }
+
   <main class="dark" on.keydown={keys.key_down(event)} on.keyup={keys.key_up(event)}>
     <header>
       <h1>"Frost, Sun and Footsteps"</h1>
@@ -50,7 +57,7 @@ view Page() {
       </p>
       if game.is_paused { <p class="paused">"Paused"</p> }
     </div>
-    <aside on.scroll={controls.note_scroll()}>
+    <aside id="panel" on.scroll={controls.note_scroll()}>
       if game.season.stage is :sorting(harvest) {
         <Sorting harvest={harvest}/>
       } else {

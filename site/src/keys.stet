@@ -1,14 +1,16 @@
 // The keyboard.
 import widgets/shortcuts { Command }
 import ./game
+import ./picking
 
-pub type Action = press | turn | rest | pause
+pub type Action = press | turn | rest | pause | drop
 
 pub const commands = [
   Command { id: Action.press, label: "Step, or gather a patch", keys: "space" },
   Command { id: Action.turn, label: "Turn around", keys: "t" },
   Command { id: Action.rest, label: "Rest, or get up", keys: "r" },
   Command { id: Action.pause, label: "Pause, or go on", keys: "p" },
+  Command { id: Action.drop, label: "Drop a half-picked chore", keys: "escape" },
 ]
 
 var listener = shortcuts.Listener()
@@ -28,6 +30,7 @@ pub fn key_down(event: KeyEvent) {
     :turn => game.turn()
     :rest => game.toggle_rest()
     :pause => game.toggle_pause()
+    :drop => picking.drop()
   }
 }
 

@@ -15,8 +15,17 @@ pub var step = Step.idle
 
 pub live job = if @step is :choosing(job, _) { some(job) } else { none }
 
+// The patch whose numbered button has the focus.
+var focused: Patch? = none
+
+pub live first = if @step is :choosing(_, first) { first } else { none }
+
 // The patches to outline on the field.
-pub live marked: List<Patch> = if @step is :choosing(_, some(first)) { [first] } else { [] }
+pub live marked: List<Patch> = if @job is none {
+  []
+} else {
+  [@first, @focused].filter_map(patch => patch)
+}
 
 pub live notice: Text = match @step {
   :idle => ""
@@ -28,6 +37,7 @@ pub live notice: Text = match @step {
 
 // Choosing the same job again drops it.
 pub fn choose(chosen: Job) {
+  @focused = none
   @step = if @job == chosen {
     :idle
   } else if game.season.refusal_of_any(chosen) is some(refusal) {
@@ -36,6 +46,8 @@ pub fn choose(chosen: Job) {
     :choosing(chosen, none)
   }
 }
+
+pub fn focus(patch: Patch?) { @focused = patch }
 
 pub fn pick(patch: Patch) {
   match copy @step {

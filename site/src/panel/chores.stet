@@ -1,20 +1,34 @@
 // The buttons for the night's chores.
 import icons { Icon }
+import widgets/list_keys
 import ../game
 import ../picking
 import ../rules/chore { Job }
+import ../rules/potato { Patch, patch_count }
 import ../words
 
 // Begin takes the focus once it's dark. These wait for that, so that it can't do so in mid-pick.
 pub view Chores() {
-  <div class="chores" role="group" aria-label="Chores">
+  // An Enter that's held down would go on to pick patches by itself.
+  <div
+    class="chores"
+    role="group"
+    aria-label="Chores"
+    on.keydown.enter={if event.repeat { event.prevent_default() }}
+  >
     <p class="chores-left" aria-live="polite">{words.chores_left(game.season.chores_left())}</p>
     <div class="controls">
       for job in Job.all {
         <button
+          id="job-{job.name}"
           aria-pressed={picking.job == job}
           disabled={not game.can_begin_day}
-          on.click={picking.choose(job)}
+          on.click={
+            picking.choose(job)
+
+            // A click that has no count came from the keyboard or a screen reader.
+            if event.click_count == 0 and picking.job == job { Window.focus("pick-0") }
+          }
         >
           <JobIcon job={job}/>{job.label}
         </button>
@@ -24,6 +38,45 @@ pub view Chores() {
         <Icon name={icons.undo_2}/>"Undo"
       </button>
     </div>
+    if picking.job is some(job) { <Picker job={job}/> }
+  </div>
+}
+
+// A button for each patch, for someone who can't point at the field.
+view Picker(job: Job) {
+  // These buttons go when the chore is over, so the focus goes back to where it came from.
+  fn go_back() { Window.focus("job-{job.name}") }
+
+  fn step_from(patch: Patch, event: KeyEvent) {
+    // They're in two rows, so up and down both lead to the other one.
+    next = if event.key is "ArrowUp" | "ArrowDown" {
+      (patch + patch_count / 2) % patch_count
+    } else {
+      move = list_keys.move_for(event.key, :row) else return
+      list_keys.item_after(move, patch, patch_count, :wrap, _ => true) else return
+    }
+
+    event.prevent_default()
+    Window.focus("pick-{next}")
+  }
+
+  <div class="picker" on.keydown.escape={go_back()}>
+    for patch in 0..patch_count {
+      <button
+        id="pick-{patch}"
+        aria-label="Patch {patch + 1}"
+        aria-pressed={picking.first == patch}
+        on.focus={picking.focus(patch)}
+        on.blur={picking.focus(none)}
+        on.keydown={step_from(patch, event)}
+        on.click={
+          picking.pick(patch)
+          if picking.job is none { go_back() }
+        }
+      >
+        "{patch + 1}"
+      </button>
+    }
   </div>
 }
 

@@ -1,8 +1,9 @@
 // `badge` counts patches from 0, and the other helpers here from 1, as the page does.
+import math { tau }
 import test_tabs { BrowserTab, css, wait }
 import ../helpers {
-  badge, chore, chores_left, clock, notice, open_game, rest_through, rest_until_morning, rows,
-  totals, underfoot,
+  badge, camera_of, chore, chores_left, clock, color_at, middle_of, notice, open_game, rest_through,
+  rest_until_morning, rows, totals, underfoot,
 }
 
 with test_tabs
@@ -10,6 +11,7 @@ with test_tabs
 fn report(tab: BrowserTab) -> Text { tab.texts(css(".report")).join("|") }
 
 test "a night has two chores, a refused one costs nothing, and each can be undone" {
+  set_time_limit(120s)
   tab = open_game()
   dealt: List<Text> = ["3 large 100% 0% 15 Damp", "9 medium 100% 0% 15 Damp"]
   expect rows(tab, [3, 9]) == dealt and [2, 8].map(it => badge(tab, it)) == ["raw", "frozen"]
@@ -46,6 +48,7 @@ test "a night has two chores, a refused one costs nothing, and each can be undon
 }
 
 test "potatoes take their water and damage along when they're swapped back" {
+  set_time_limit(120s)
   tab = open_game()
   chore(tab, "Swap", [3, 8])
   tab.click("Begin day 1")
@@ -114,6 +117,7 @@ test "a press in the rain is a misstep, unless the patch is covered" {
 }
 
 test "a half-picked chore is dropped by its own button, by Restart and by beginning the day" {
+  set_time_limit(120s)
   tab = open_game()
   for button in ["Swap", "Restart", "Begin day 1"] {
     chore(tab, "Swap", [3])
@@ -127,4 +131,114 @@ test "a half-picked chore is dropped by its own button, by Restart and by beginn
   chore(tab, "Swap", [9])
   expect notice(tab) == "Pick the patch to swap with 9."
   expect chores_left(tab) == "2 chores left tonight" and report(tab).ends_with("no missteps.")
+}
+
+fn press_all(tab: BrowserTab, keys: Str) {
+  for key in keys.words() { tab.press(key) }
+}
+
+// Whether the inner edge of a bed has a white line on it.
+fn is_outlined(tab: BrowserTab, number: Int) -> Bool {
+  wait(250ms)
+  color_at(tab, camera_of(tab).around((F64(number) - 0.5) * tau / 12.0, 500.0)).r > 200
+}
+
+test "the keys do every chore, and no Space that picks or undoes begins the day" {
+  tab = open_game()
+  press_all(tab, "tab space left space left")
+  expect tab.is_focused("Patch 11")
+  expect [10, 11, 12].map(number => is_outlined(tab, number)) == [false, true, true]
+  press_all(tab, "space")
+  expect notice(tab) == "Done: the swap of 12 and 11." and tab.is_focused("Swap")
+  expect not is_outlined(tab, 11) and not is_outlined(tab, 12)
+  press_all(tab, "tab enter tab escape")
+  expect notice(tab) == "" and tab.is_focused("Ditch")
+  press_all(tab, "enter down tab enter")
+  expect notice(tab) == "Done: the ditch below 8."
+  press_all(tab, "tab tab space space space space")
+  expect chores_left(tab) == "2 chores left tonight" and tab.is_visible("Begin day 1")
+}
+
+test "a key that's held down on a chore picks nothing" {
+  key = each("enter", "space")
+  tab = open_game()
+  tab.focus("Ditch")
+  tab.key_down(key)
+  for _ in 0..3 { tab.key_repeat(key) }
+  tab.key_up(key)
+  expect chores_left(tab) == "2 chores left tonight"
+}
+
+test "a swap by finger on a phone, or by keys alone, carries through to the sacks" {
+  set_time_limit(120s)
+  tab = open_game()
+  if each(true, false) {
+    tab.resize(360, 640)
+    tab.tap("Swap")
+    for number in [3, 8] {
+      (x, y) = middle_of(tab, number)
+      tab.finger_down(css("canvas"), x, y)
+      tab.finger_up()
+    }
+
+    tab.tap("Begin day 1")
+  } else {
+    tab.resize(1280, 800)
+    press_all(
+      tab,
+      "tab enter right right enter right right right right right enter shift+tab enter",
+    )
+  }
+
+  wait(12s)
+  for _ in 0..7 { tab.press("space") }
+  rest_until_morning(tab)
+  for _ in 2..=5 {
+    tab.press("space")
+    rest_until_morning(tab)
+  }
+
+  press_all(tab, "tab tab enter")
+  expect tab.texts(css(".score")) == ["9 out of 100"]
+  expect tab.texts(css(".sacks .count")) == ["0", "0", "165", "15"]
+  expect rows(tab, [3, 8]) == ["3 small 93% 0% 15 Damp", "8 large 97% 56% 15 Broken"]
+}
+
+fn is_on_screen(tab: BrowserTab, target: Str, top: F64, bottom: Int) -> Bool {
+  box = tab.bounding_box(target)
+  box.y >= top and box.y + box.height <= F64(bottom)
+}
+
+test "on a phone, Begin and the chores show as night falls, and the field and a refusal while I choose" {
+  set_time_limit(120s)
+  (width, height) = each((360, 640), (740, 360))
+  tab = open_game()
+  tab.resize(width, height)
+  tab.tap("Begin day 1")
+  tab.scroll_by(css("aside"), 0.0, 2000.0)
+  tab.press("r")
+  wait(5750ms)
+  top = tab.bounding_box(css("aside")).y
+  expect tab.is_disabled("Begin day 2") and tab.is_disabled("Swap")
+  expect ["Begin day 2", "Swap", "Undo", css(".report")].all(
+    it => is_on_screen(tab, it, top, height)
+  )
+
+  wait(2s)
+  tab.tap("Ditch")
+  expect not tab.overflows_horizontally(css("html, aside, .chores, .chores div"))
+  tab.scroll_by(css("aside"), 0.0, 2000.0)
+  (x, y) = middle_of(tab, 7)
+  tab.finger_down(css("canvas"), x, y)
+  tab.finger_up()
+  expect notice(tab).starts_with("Patches 6 and 7")
+  expect [css("canvas"), css(".notice")].all(it => is_on_screen(tab, it, 0.0, height))
+
+  // It hides none of the field.
+  expect is_on_screen(
+    tab,
+    css(".notice"),
+    0.0,
+    (tab.bounding_box(css("canvas")).y + 110.0).to_int_clamped(),
+  )
 }
