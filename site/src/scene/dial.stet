@@ -2,7 +2,8 @@
 import browser
 import math { pi, tau }
 import ../rules/daylight { day_length }
-import ../rules/layout { angle_of, downhill }
+import ../rules/field { Field }
+import ../rules/layout { angle_of }
 import ../rules/potato { patch_count }
 import ../rules/season { Season }
 import ./camera { Camera }
@@ -26,7 +27,7 @@ pub fn draw(pen: Pen, camera: Camera, season: Season) {
 
   claim label.calls.size == 2
 
-  draw_arrows(pen, camera)
+  draw_arrows(pen, camera, season.field)
 
   // The dial's sun keeps pace with the real one, from the east over to the west.
   tall = radius * camera.foreshortening
@@ -58,10 +59,10 @@ pub fn draw(pen: Pen, camera: Camera, season: Season) {
   label(pen, note, (0.0, 92.0), camera.legible(44.0, 11.0), cream, halo: halo)
 }
 
-// There's an arrow between each patch and the one below it.
-fn draw_arrows(pen: Pen, camera: Camera) {
+// There's an arrow between each patch and the one that it wets.
+fn draw_arrows(pen: Pen, camera: Camera, field: Field) {
   for patch in 0..patch_count {
-    lower = downhill(patch) else continue
+    lower = field.runs_onto(patch) else continue
     border = (angle_of(patch) + angle_of(lower)) / 2.0
     tail = border - F64(lower - patch) * tau / 90.0
     points = [camera.around(tail, 385.0), camera.around(border, 412.0), camera.around(tail, 439.0)]

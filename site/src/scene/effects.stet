@@ -2,7 +2,7 @@
 import browser
 import math { tau }
 import ../rules/condition { Condition }
-import ../rules/field { Footfall }
+import ../rules/field { Field, Footfall }
 import ../rules/layout { angle_of, downhill }
 import ../rules/potato { Patch }
 import ../words
@@ -26,21 +26,22 @@ pub data Step {
 }
 
 // This goes under the potatoes.
-pub fn draw_runoff(pen: Pen, camera: Camera, step: Step, seconds: F64) {
+pub fn draw_runoff(pen: Pen, camera: Camera, field: Field, step: Step, seconds: F64) {
   if step.footfall.squeezed == 0 { return }
   age = seconds - step.at
-  lower = downhill(step.patch)
-  if lower is some(patch) {
+  if field.runs_onto(step.patch) is some(patch) {
     crop.trace_bed(pen, camera, patch)
     pen.fill_style = hex(0x2f9fd0).css(0.3 * ramp(age, 0.2, 0.6) * ramp(age, lifetime, 0.7))
     pen.fill()
   }
 
+  // A ditch is halfway to the next patch.
+  reach = if field.ditches.has(step.patch) { 0.5 } else { 1.0 }
   for rill in 0..5 {
     pen.begin_path()
     for point in 0..6 {
       along = ramp(age - 0.05 * F64(point) - 0.2 * noise(rill, step.patch), 0.0, 0.8)
-      (x, y) = rill_point(camera, step.patch, rill, along)
+      (x, y) = rill_point(camera, step.patch, rill, reach * along)
       pen.line_to(x + 5.0 * (along * 19.0).sin(), y)
     }
 

@@ -16,6 +16,7 @@ import ./paint { Pen }
 import ./sacks { Gathering }
 import ./sky
 import ./weather
+import ./works
 
 // What the picture needs to know that the rules don't.
 pub data Animation {
@@ -58,6 +59,7 @@ pub fn draw(
   for patch in picked { mark_bed(pen, camera, patch) }
   if season.stage is :sorting(harvest) {
     crop.draw_potatoes(pen, camera, harvest.on_the_ground(), hour)
+    works.draw_ditches(pen, camera, season.field)
     draw_sorting(pen, camera, season, harvest, animation)
   } else {
     draw_treading(pen, camera, season, hour, animation.steps)
@@ -94,8 +96,10 @@ fn draw_landscape(pen: Pen, camera: Camera, hour: Light, has_rime: Bool) {
 
 fn draw_treading(pen: Pen, camera: Camera, season: Season, hour: Light, steps: [Step]) {
   dial.draw(pen, camera, season)
-  for step in steps { effects.draw_runoff(pen, camera, step, hour.seconds) }
+  for step in steps { effects.draw_runoff(pen, camera, season.field, step, hour.seconds) }
   crop.draw_potatoes(pen, camera, season.field.potatoes, hour)
+  works.draw_ditches(pen, camera, season.field)
+  works.draw_cloths(pen, camera, season)
   figure.draw(pen, figure.place_of(camera, season.walker), season.walker, pose_in(season))
   for step in steps { effects.draw_splash(pen, camera, step, hour.seconds) }
   weather.draw(pen, camera, hour)
