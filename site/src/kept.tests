@@ -1,7 +1,7 @@
 import test_tabs { BrowserTab, css, wait }
 import ./helpers {
-  open_game, reach_a_soft_patch, reload, rest_through, rest_until_morning, rest_until_the_sorting,
-  start_over, totals,
+  chore, chores_left, notice, open_game, reach_a_soft_patch, reload, rest_through,
+  rest_until_morning, rest_until_the_sorting, rows, start_over, totals,
 }
 
 with test_tabs
@@ -121,4 +121,40 @@ test "if a sunset can't be stored the game goes on, and Restart still drops the 
   start_over(tab)
   reload(tab)
   expect tab.is_visible("Begin day 1")
+}
+
+test "a reload keeps the swaps and ditches of earlier nights, and gives tonight's time back" {
+  set_time_limit(120s)
+  tab = open_game()
+  chore(tab, "Ditch", [8])
+  chore(tab, "Swap", [3, 9])
+  rest_through(tab, 1)
+  chore(tab, "Swap", [1, 4])
+  expect rows(tab, [1])[0].starts_with("1 large")
+  reload(tab)
+  expect heading(tab) == "Day 1 is done" and chores_left(tab) == "2 chores left tonight"
+  expect tab.is_disabled("Undo")
+  expect rows(tab, [9])[0].starts_with("9 large") and rows(tab, [1])[0].starts_with("1 small")
+  chore(tab, "Ditch", [8])
+  expect notice(tab) == "That patch already has a ditch."
+}
+
+// The page wrote this before it had chores, after two steps on patch 8.
+const before_chores: Str = embed "sunset-before-chores.json"
+
+test "a season that was kept before there were chores still opens" {
+  tab = open_game()
+  tab.store(:local, storage_key, before_chores)
+  reload(tab)
+  expect heading(tab) == "Day 1 is done" and chores_left(tab) == "2 chores left tonight"
+  expect rows(tab, [7, 8]) == ["7 large 102% 0% 15 Damp", "8 small 72% 0% 15 Damp"]
+}
+
+test "that season is the very one that the same play, with no chores, gives now" {
+  var season = Season(1)
+  season.begin_day()
+  for _ in 0..12 { season.advance(1000) }
+  for _ in 0..2 { _ = season.press() }
+  while season.stage == :day { season.advance(1000) }
+  expect Season.resume(json.decode<Kept>(before_chores).sunset) == season
 }

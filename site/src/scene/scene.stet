@@ -96,7 +96,10 @@ fn draw_landscape(pen: Pen, camera: Camera, hour: Light, has_rime: Bool) {
 
 fn draw_treading(pen: Pen, camera: Camera, season: Season, hour: Light, steps: [Step]) {
   dial.draw(pen, camera, season)
-  for step in steps { effects.draw_runoff(pen, camera, season.field, step, hour.seconds) }
+  for step in steps {
+    effects.draw_runoff(pen, camera, season.field, step, hour.seconds)
+  }
+
   crop.draw_potatoes(pen, camera, season.field.potatoes, hour)
   works.draw_ditches(pen, camera, season.field)
   works.draw_cloths(pen, camera, season)
