@@ -22,7 +22,7 @@ pub table about_sky(sky: Sky) -> Str {
   :clouds => "Patches will thaw slowly while a cloud is over them."
   :haze   => "The sun will be weak, so the thaw will come late."
   :wind   => "Whatever you wring out early will dry twice as fast."
-  :shower => "Rain at 12:30 will wet everything again."
+  :shower => "Rain at 12:30 will wet whatever has no cloth."
 }
 
 pub fn advice(condition: Condition) -> Text {

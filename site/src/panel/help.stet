@@ -33,7 +33,7 @@ pub view Help(on.close) {
         </li>
         <li>
           <strong>"Count your steps. "</strong>
-          "A step on anything but a yellow badge does damage, which never heals."
+          "A step on anything but a yellow badge or a cloth does damage, which never heals."
         </li>
         <li>
           <strong>"Finish early. "</strong>
@@ -44,6 +44,29 @@ pub view Help(on.close) {
         "A potato is fine chuño if it ends with at most {fine_water}% of its water and "
         "{fine_damage}% damage. Rest hurries the sun, and Slow makes the whole game gentler."
       </p>
+      <section class="about-chores">
+        <h3>"The night's chores"</h3>
+        <p>
+          "Each night has time for two chores, and unused ones are lost. Choose one, and pick its "
+          "patches on the field, or with the arrow keys and Enter. Until the day begins, you can undo "
+          "them. The table of patches shows where you're losing points."
+        </p>
+        <ul>
+          <li>
+            <strong>"Swap. "</strong>
+            "Two patches' potatoes trade places. Large ones need the early sun on the left."
+          </li>
+          <li>
+            <strong>"Ditch. "</strong>
+            "For the rest of the season, that patch's steps wet no other. Patches 6 and 7 can't have one."
+          </li>
+          <li>
+            <strong>"Cloth. "</strong>
+            "On the night before the shower, lay one out for a patch and its two neighbors. It keeps "
+            "the rain off them, but not runoff, and you can't tread them while it rains."
+          </li>
+        </ul>
+      </section>
       <shortcuts.Sheet commands={keys.commands}/>
       <button class="primary" on.click={on.close()}>"Close"</button>
     </div>

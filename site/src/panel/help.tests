@@ -36,3 +36,10 @@ test "Help's forecast is that of the season being played, with the days that are
     "Day 5: Light frost, then midday shower",
   ]
 }
+
+test "Help explains each chore" {
+  tab = open_game()
+  tab.click("Help")
+  expect tab.texts(css(".about-chores strong")) == ["Swap.", "Ditch.", "Cloth."]
+  expect tab.has_text(css(".about-chores"), "two chores")
+}
