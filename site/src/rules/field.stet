@@ -81,6 +81,11 @@ pub fn Field.swap(edit self, a: Patch, b: Patch) {
   claim is_swapped(old @potatoes, @potatoes, a, b)
 
   for place in 0..patch_size {
+    invariant every i, was in old @potatoes {
+      @potatoes[i]
+        == if i % 15 < place { (old @potatoes)[opposite(i, a, b)].in_place_of(was) } else { was }
+    }
+
     (i, j) = (patch_size * a + place, patch_size * b + place)
     (@potatoes[i], @potatoes[j]) =
       (@potatoes[j].in_place_of(@potatoes[i]), @potatoes[i].in_place_of(@potatoes[j]))
