@@ -75,10 +75,16 @@ pub spec fn is_swapped(before: [Potato], after: [Potato], a: Patch, b: Patch) ->
     and every i in 0..180 { after[i] == before[opposite(i, a, b)].in_place_of(before[i]) }
 }
 
+// Whether these are the very same potatoes, each as often and in the same state, wherever they lie.
+pub spec fn has_same_potatoes(a: [Potato], b: [Potato]) -> Bool {
+  is_permutation(a.map(it => it.body()), b.map(it => it.body()))
+}
+
 pub fn Field.swap(edit self, a: Patch, b: Patch) {
   proved require is_spread(@potatoes)
   claim self == Field { ..old self, potatoes: @potatoes }
   claim is_swapped(old @potatoes, @potatoes, a, b)
+  claim has_same_potatoes(@potatoes, old @potatoes)
 
   for place in 0..patch_size {
     invariant every i, was in old @potatoes {
@@ -86,9 +92,14 @@ pub fn Field.swap(edit self, a: Patch, b: Patch) {
         == if i % 15 < place { (old @potatoes)[opposite(i, a, b)].in_place_of(was) } else { was }
     }
 
+    invariant has_same_potatoes(@potatoes, old @potatoes)
+
+    spec bodies = @potatoes.map(it => it.body())
     (i, j) = (patch_size * a + place, patch_size * b + place)
     (@potatoes[i], @potatoes[j]) =
       (@potatoes[j].in_place_of(@potatoes[i]), @potatoes[i].in_place_of(@potatoes[j]))
+    prove @potatoes.map(it => it.body()) == bodies.swapped(i, j)
+    proof permutation_swapped(bodies, i, j)
   }
 }
 

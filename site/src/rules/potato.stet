@@ -63,18 +63,21 @@ pub fn Potato.new(grams: Grams, patch: Patch, spot: Spot) -> Potato {
 
 // Whether these are one potato at two times, with no swap between. Nothing else moves it, and
 // nothing changes its size.
-pub spec fn is_same(a: Potato, b: Potato) -> Bool {
+pub fn is_same(a: Potato, b: Potato) -> Bool {
   a.grams == b.grams and a.patch == b.patch and a.spot == b.spot
 }
 
 // This potato, just as it is, but lying where the other does.
 pub fn Potato.in_place_of(self, other: Potato) -> Potato {
   claim (result.patch, result.spot) == (other.patch, other.spot)
-  claim (result.grams, result.water, result.loose, result.damage)
-    == (@grams, @water, @loose, @damage)
-  claim (result.has_frozen, result.sun) == (@has_frozen, @sun)
+  claim result.body() == @body()
 
   Potato { ..self, patch: other.patch, spot: other.spot }
+}
+
+// All that there is to a potato, apart from where it lies.
+pub spec fn Potato.body(self) -> (Grams, Milligrams, Milligrams, Percent, Bool, Size) {
+  (@grams, @water, @loose, @damage, @has_frozen, @sun)
 }
 
 pub spec data Moisture { water: Int, loose: Int }

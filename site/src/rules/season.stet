@@ -5,12 +5,12 @@ import ./chore { Chore, Job, Refusal, chores_a_night }
 import ./condition { Condition, condition_of }
 import ./daylight { Minute, day_length, is_raining, sun_between, sun_since_sunrise }
 import ./field {
-  Field, Footfall, has_soaked_up, is_harmed_where_nothing_came, is_same_crop, is_swapped,
-  moisture_after, number_harmed,
+  Field, Footfall, has_same_potatoes, has_soaked_up, is_harmed_where_nothing_came, is_same_crop,
+  is_swapped, moisture_after, number_harmed,
 }
 import ./harvest { Harvest }
 import ./layout { patch_size }
-import ./potato { Patch, Potato, loosened, patch_count }
+import ./potato { Patch, Potato, is_same, loosened, patch_count }
 import ./walker { Walker }
 import ./weather { Weather, day_count }
 
@@ -111,7 +111,7 @@ fn dealt(number: Number) -> (List<Weather>, List<Potato>) {
 
 // Whether these are the crop's own places and its own potatoes, each just once, where each patch
 // holds those that were spread in its origin.
-fn is_rearranged(potatoes: [Potato], crop: [Potato], origins: [Patch]) -> Bool {
+spec fn is_rearranged(potatoes: [Potato], crop: [Potato], origins: [Patch]) -> Bool {
   origins.size == patch_count
     and every i in 0..patch_count {
       every earlier in 0..i { origins[earlier] != origins[i] }
@@ -182,6 +182,9 @@ pub fn Season.do_chore(edit self, chore: Chore) {
   claim if fails { self == old self } else { @chores == old @chores + [chore] }
   claim self == Season { ..old self, field: @field, chores: @chores, origins: @origins }
 
+  // No chore adds or loses a potato, or changes its weight, water, damage or thaw.
+  claim has_same_potatoes(@field.potatoes, was.potatoes)
+
   // Each kind does its own job and no other.
   claim if succeeds and chore is :swap(a, b) {
     is_swapped(was.potatoes, @field.potatoes, a, b)
@@ -221,7 +224,8 @@ fn Season.swap(edit self, a: Patch, b: Patch) {
 // Takes back tonight's latest chore, and returns it.
 pub fn Season.undo(edit self) -> Chore? {
   claim result == old @chores.last()
-  claim if result is none { self == old self }
+  claim if result is some(latest) { @chores + [latest] == old @chores } else { self == old self }
+  claim has_same_potatoes(@field.potatoes, old @field.potatoes)
 
   chore = try @chores.pop()
   match chore {
@@ -504,14 +508,21 @@ pub fn Season.resume(sunset: Sunset) -> Season? {
 
   Sunset { number, days_done, potatoes, tallies, walker, ditches, origins } = sunset
   (forecast, crop) = dealt(number)
-  if tallies.size != day_count or not is_rearranged(potatoes, crop, origins) { return none }
+  if tallies.size != day_count or potatoes.size != crop.size { return none }
+  if origins.size != patch_count { return none }
+  for i, origin in origins {
+    if origins[..i].has(origin) { return none }
+  }
+
   for i, patch in ditches {
     if layout.downhill(patch) is none or ditches[..i].has(patch) { return none }
   }
 
   is_sorting = days_done == day_count
   (day, minute) = if is_sorting { (day_count - 1, day_length) } else { (days_done, 0) }
-  for potato in potatoes {
+  for i, potato in potatoes {
+    dug = crop[patch_size * origins[crop[i].patch] + i % patch_size]
+    if not is_same(potato, dug.in_place_of(crop[i])) { return none }
     if potato.grams > forecast[day].frost.heaviest_frozen { continue }
     if not potato.has_frozen
         or potato.sun != sun_since_sunrise(potato.spot, minute, forecast[day].sky) {
