@@ -99,7 +99,6 @@ pub fn Field.swap(edit self, a: Patch, b: Patch) {
     (@potatoes[i], @potatoes[j]) =
       (@potatoes[j].in_place_of(@potatoes[i]), @potatoes[i].in_place_of(@potatoes[j]))
     prove @potatoes.map(it => it.body()) == bodies.swapped(i, j)
-    proof permutation_swapped(bodies, i, j)
   }
 }
 

@@ -70,14 +70,13 @@ pub fn spread(edit rng: random.Rng) -> List<Potato> {
 
   var potatoes = List<Potato>()
   for patch, kind in kinds {
+    // Each patch adds fifteen of its own.
     invariant potatoes.size == 15 * patch and every i, potato in potatoes { potato.patch == i / 15 }
 
     for row, (radius, count) in rows {
       invariant potatoes.size == 15 * patch + rows[..row].sum(it => it.1)
-      invariant every i, potato in potatoes { potato.patch == i / 15 }
 
       for place in 0..count {
-        invariant potatoes.size == 15 * patch + rows[..row].sum(it => it.1) + place
         invariant every i, potato in potatoes { potato.patch == i / 15 }
 
         across = (F64(place) + 0.5) / F64(count) - 0.5

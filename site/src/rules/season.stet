@@ -67,7 +67,7 @@ pub type Season {
   claim every i, patch in @field.ditches {
     patch != 5 and patch != 6 and every earlier in 0..i { @field.ditches[earlier] != patch }
   }
-  // A cloth is out only for the day of the shower.
+  // A cloth is out only for the day of the shower, so any that's out at night is one of tonight's.
   claim @field.cloths.is_empty()
     or (@forecast[@day].sky == :shower
       and @stage is not :sorting(_)
