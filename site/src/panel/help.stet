@@ -33,7 +33,7 @@ pub view Help(on.close) {
         </li>
         <li>
           <strong>"Count your steps. "</strong>
-          "A step on anything but a yellow badge or a cloth does damage, which never heals."
+          "A step on anything but a yellow badge or a covered patch does damage, which never heals."
         </li>
         <li>
           <strong>"Finish early. "</strong>
@@ -48,8 +48,8 @@ pub view Help(on.close) {
         <h3>"The night's chores"</h3>
         <p>
           "Each night has time for two chores, and unused ones are lost. Choose one, and pick its "
-          "patches on the field, or with the arrow keys and Enter. Until the day begins, you can undo "
-          "them. The table of patches shows where you're losing points."
+          "patches on the field, or with Tab, the arrows and Enter. Until the day begins, you can "
+          "undo them. The table of patches shows where you're losing points."
         </p>
         <ul>
           <li>

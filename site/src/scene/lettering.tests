@@ -2,7 +2,9 @@
 // font has: the closed loops in their letters, and the tails that hang below the line.
 import math { tau }
 import test_tabs { BrowserTab, css, wait }
-import ../helpers { camera_of, color_at, open_game, reach_a_soft_patch, rest_until_the_sorting }
+import ../helpers {
+  camera_of, chore, color_at, open_game, reach_a_soft_patch, rest_until_the_sorting,
+}
 import ../rules/layout { angle_of }
 import ./figure { path_radius }
 import ./numbers
@@ -88,6 +90,18 @@ test "a step floats up Cracked! on a frozen patch, and 27 ml on a soft one" {
   // She walks a lap in nine seconds, and the word has risen for one frame when it's read.
   (x, y) = camera_of(tab).around(angle_of(11) - F64(seconds) * tau / 9.0, path_radius)
   expect shape_of(tab, (x, y - 360.0 - 70.0 * 0.25), 58.0, 5, ink) == word
+}
+
+test "a step floats up Bruised! on large potatoes that were swapped into her way" {
+  set_time_limit(120s)
+  tab = open_game()
+  chore(tab, "Swap", [3, 8])
+  tab.click("Begin day 1")
+  wait(12s)
+  tab.press("space")
+  tab.resize(2800, 2000)
+  (x, y) = camera_of(tab).around(angle_of(7), path_radius)
+  expect shape_of(tab, (x, y - 360.0 - 70.0 * 0.25), 58.0, 5, 0xff9d80) == Shape { loops: 4 }
 }
 
 test "twelve seconds into the day, the dial reads 9:20" {
