@@ -6,8 +6,9 @@ across them. Tread each patch after it softens and before the next frost, and th
 into sacks. A season takes about four minutes.
 
 - **Step** with Space, or by tapping the field. A yellow badge says how many steps a patch wants.
-  A step on any other patch does damage. A finger on the Step or Gather button acts as it lifts, and
-  not at all if it scrolled the panel. A mouse, a key and a tap on the field act as they go down.
+  A step on any other patch does damage, unless a cloth is covering it. A finger on the Step or
+  Gather button acts as it lifts, and not at all if it scrolled the panel. A mouse, a key and a tap
+  on the field act as they go down.
 - **Turn** around with T, **rest** with R to hurry the sun, and **pause** with P. Slow makes the
   whole game gentler.
 - Work downhill, since a quarter of each step's water runs into the patch below.
@@ -106,18 +107,18 @@ a wrung patch soft again.
 
 ## What's proved
 
-These hold for every field, and for `Season.advance`, `Season.press` and `Season.gather`, which are
-what the page calls.
+These hold for every field, and for `Season.advance`, `Season.press`, `Season.gather`,
+`Season.do_chore` and `Season.undo`, which are what the page calls.
 
 **Treading**
-- A press takes water from a potato exactly when it's daytime, and the potato is underfoot, has
-  frozen, has thawed and has loose water.
+- A press takes water from a potato exactly when it's daytime, and the potato is underfoot, isn't
+  covered, has frozen, has thawed and has loose water. A press on a covered patch changes nothing.
 - A step damages exactly the potatoes underfoot that give nothing, unless their damage is already
   100%. It counts as a misstep exactly when there's a potato that gave nothing. Nothing else
   changes a potato's damage.
 - A step wets only the next patch down, whose potatoes share a quarter of its water by weight, each
-  to within a milligram unless it's sodden. The crop loses just what was squeezed out, less what
-  soaked back in, and no other patch changes.
+  to within a milligram unless it's sodden. Above a ditch it wets nothing. The crop loses just what
+  was squeezed out, less what soaked back in, and no other patch changes.
 
 **Frost and sun**
 - A season starts with a fresh crop and its first frost. After that, only the frost that was
@@ -130,14 +131,27 @@ what the page calls.
   haze, and otherwise all of it.
 - Between steps, only the weather changes a potato's water. The sun dries it once it has thawed,
   four times as fast if none is loose and twice as fast in wind, rounded down to a milligram each
-  minute. A shower wets it from 12:30 to 13:30.
+  minute. A shower wets it from 12:30 to 13:30, unless its patch has a cloth.
 - No time is lost between calls, however it's divided among them, until sunset. That brings the
   next night, or after the fifth day the sorting.
+
+**Chores**
+- A chore is done exactly when it's night, fewer than two have been done that night, and the table
+  of chores doesn't refuse it. One that's refused changes nothing.
+- No chore, and no undoing of one, adds or loses a potato, or changes its weight, water, damage or
+  thaw. Undoing a chore leaves the season exactly as it was before it.
+- A swap trades the potatoes of just those two patches, each with the one that has the same place in
+  the other's list. That the lists go row by row and clockwise is only tested.
+- Only its own chore, or undoing, adds or removes a ditch. The same goes for a cloth, until sunset
+  takes it in. A patch is covered exactly from 12:30 to 13:30, if it or a neighbor was picked.
+- The water, damage and sacks that are worked out for a patch are those of its own potatoes, with
+  water and damage rounded up. Its size is only tested.
 
 **Badges**
 - Each patch has the condition that the table of badges gives. A step on a soft patch harms no
   potato and takes one off its number, and the last step leaves it wrung out. A step on any other
-  patch of potatoes harms at least one, unless those that it would harm are at 100% already.
+  uncovered patch of potatoes harms at least one, unless those that it would harm are at 100%
+  already.
 - The number that's written on a badge is that of its own patch, in the season that's being drawn.
   Until the sorting, the shadows on the ground are worked out from that season's own time and sky.
 
@@ -150,15 +164,18 @@ what the page calls.
 
 **Keeping**
 - Every sunset gives a record of the season. Written as JSON, read back and taken up, it gives that
-  very season again, with every potato, each day's report and the walker as they were.
-- A record is taken up only if its potatoes are those of the season that it names.
+  very season again, with every potato, swap and ditch, each day's report and the walker as they
+  were.
+- A record is taken up only if its potatoes are those of the season that it names, each just once,
+  and no patch has two ditches, nor 6 or 7 one.
 - Finishing a season reaches the next, up to 9,999, and keeps the higher of its two scores. Nothing
   that can be done to a `Progress` lowers a best score or the furthest season.
 
 **Words on the canvas**
-- Each sack is given its own grade's name, the floating word is the one for the step that it's drawn
-  for, and by day the dial is given the season's own time. Which word a step gets, and how a time is
-  written, are only tested.
+- Each sack is given its own grade's name, which is drawn after the walker and the sacks. Each bed
+  is given its own number, the floating word is the one for the step that it's drawn for, and by day
+  the dial is given the season's own time. Which word a step gets, and how a time is written, are
+  only tested.
 
 ### Where the proofs stop
 
@@ -167,7 +184,7 @@ what the page calls.
 - They take the shapes of the shadows, and the patch that the walker is on, from the code.
 - The claims in scene/ say what's handed to a function that draws, and not where or whether it
   shows. They also assume that Stet's experimental pages behave as its model says.
-- Nothing in game.stet, keys.stet, kept.stet, saved.stet or panel/ is proved.
+- Nothing in game.stet, picking.stet, keys.stet, kept.stet, saved.stet or panel/ is proved.
 
 ## What's only tested
 
@@ -181,11 +198,16 @@ what the page calls.
   either, which has only been tried by hand. A pen is treated as a finger, and hasn't been tried.
 - That the page stores each sunset, score and setting, opens on the right season, and drops a kept
   one just when the rules say, with two tabs too. That an older tab loses no season or score.
+- Picking chores by mouse, finger and keys, which reason a refusal gives, and that the chores fit a
+  phone. Random nights of chores, undoing and reloads are compared with a plain model.
+- That a season which was kept before there were chores still opens, from a save that the older
+  page wrote.
 - Choosing a season, the forecast in Help, and that the end of a season fits a phone.
 - What the page shows. Its tests read back the panel's figures, and from the canvas the badges'
   colors, numbers and rings, the edges of the mountains' shadows, a cloud's shadow, the dark of a
-  shower, the ice, the arrows, the runoff and the heights of the sacks. They tell the dial's time,
-  the floating word and the sacks' names and numbers by the loops and tails of their letters.
+  shower, the ice, the arrows, the runoff, the ditches, the cloths and the heights of the sacks.
+  They tell the dial's time, the floating word, the beds' numbers and the sacks' names and numbers
+  by the loops and tails of their letters.
 
 The rest of the picture has only been looked at. Nobody has listened to the sound, and the tests
 check only that it doesn't stop the game.
@@ -193,9 +215,11 @@ check only that it doesn't stop the game.
 ## The code
 
 In site/src, rules/ has the game itself, with no vars or views. game.stet holds the season in
-progress, scene/ draws it on the canvas, and panel/ has the views beside it. kept.stet stores the
-last sunset, and saved.stet the scores and settings.
+progress, and picking.stet the chore that's half picked. scene/ draws them on the canvas, and panel/
+has the views beside it. kept.stet stores the last sunset, and saved.stet the scores and settings.
 
-The page uses Stet's look, icons, dialog, shortcuts, tooltips and data_table. It leaves out toasts,
-since the word for a step has to appear beside the walker, where the player is looking. It leaves
-out combobox, since the seasons and their scores read best as a table.
+The page uses Stet's look, icons, dialog, shortcuts, list_keys, tooltips and data_table. It leaves
+out toasts, since the word for a step has to appear beside the walker, where the player is looking,
+and a chore's prompt has to stay above the field until it's answered. It leaves out combobox, since
+the seasons and their scores read best as a table, and extra/undo, since undoing a chore is one of
+the season's own proved rules.
