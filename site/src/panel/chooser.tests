@@ -94,7 +94,11 @@ test "opening the choice pauses the day, and keys pressed in it don't reach the 
 
 test "the keyboard alone chooses a season" {
   tab = open_with(two_scores)
-  for key in ["tab", "enter"] { tab.press(key) }
+
+  // The chores' four buttons and the table of patches come between Begin and Choose season.
+  for _ in 0..6 { tab.press("tab") }
+  expect tab.is_focused("Choose season")
+  tab.press("enter")
   for _ in 0..10 {
     if not tab.is_focused(role(:button, "Season 2")) { tab.press("tab") }
   }
