@@ -6,9 +6,9 @@ across them. Tread each patch after it softens and before the next frost, and th
 into sacks. A season takes about four minutes.
 
 - **Step** with Space, or by tapping the field. A yellow badge says how many steps a patch wants.
-  A step on any other patch does damage, unless a cloth is covering it. A finger on the Step or
-  Gather button acts as it lifts, and not at all if it scrolled the panel. A mouse, a key and a tap
-  on the field act as they go down.
+  A step on any other patch does damage, unless it's nearly soft or a cloth is covering it. A finger
+  on the Step or Gather button acts as it lifts, and not at all if it scrolled the panel. A mouse, a
+  key and a tap on the field act as they go down.
 - **Turn** around with T, **rest** with R to hurry the sun, and **pause** with P. Slow makes the
   whole game gentler.
 - Work downhill, since a quarter of each step's water runs into the patch below.
@@ -27,7 +27,8 @@ It's written in Stet, whose pages are experimental. It has been tried only in Ch
 ## The rules
 
 1. **A step squeezes water only from thawed potatoes that have frozen before.** A light frost
-   doesn't reach those over 60 grams. A step that gets nothing from a potato damages it, up to 100%.
+   doesn't reach those over 60 grams. A step that gets nothing from a potato damages it, up to 100%,
+   unless its press was forgiven.
 2. **Each potato thaws by its size and the sun that it has had.** It needs two minutes of full sun
    for each gram. It gets none in a mountain's shadow or in rain, and less under cloud or haze.
 3. **Every potato ends in exactly one sack,** the first of these that it fits. Water is measured
@@ -96,6 +97,7 @@ frost has freed from the cells, or rain or runoff has added, and it's all that a
 |-|-|-|
 | Purple umbrella, covered | It's raining, and the patch is under a cloth. | does nothing |
 | Red cross, never frozen | At least one potato has never frozen. | bruises those |
+| Pale snowflake, nearly soft | It's daytime, at least one is still frozen, and the ring is at least 90% full. | is forgiven |
 | Blue snowflake, frozen | At least one is still frozen. The ring shows the thaw of the one that's furthest behind. | cracks those |
 | Dark tick, wrung out | All have thawed, and at least one has no loose water left. | crushes those |
 | Yellow number, soft | All have thawed and have loose water. The number is the steps until the first runs out. | harms none |
@@ -104,6 +106,27 @@ A step under a warning still squeezes any potato there that has water to give. S
 that another step would do harm, and not that the whole patch is dry. Nearly all of it may still
 have loose water, and only a potato that has none dries four times as fast. Rain or runoff can turn
 a wrung patch soft again.
+
+## A press that comes a moment early
+
+A press on a nearly soft patch is forgiven. It ends a rest, and she stands with her foot raised
+while the day goes on. She brings it down in the minute that the snowflake goes, or when the clock
+reads 20 minutes later than it did at the press, if that's sooner.
+
+- That's a good step, with the usual runoff, and she then lingers as after any other. It harms no
+  potato and is no misstep. Its milliliters float up, even if it leaves the patch wrung out.
+- **A potato that's still frozen after the 20 minutes gives no water.** The ticket says that the
+  step treads out the patch's water, but rule 1 comes first, so only the thawed ones give theirs.
+  The frozen ones are left as they are, and so is any that has no loose water.
+- While her foot is raised, further presses and Rest do nothing, and aren't saved up. Turn changes
+  the way that she'll walk on, and Pause holds the step along with the clock.
+- If the sun sets or a cloth covers the patch, the step is dropped, even in the minute that it's
+  due, and she walks on at once.
+
+Two things must always hold:
+- A forgiven press gives one step at most, on the patch that was pressed, and never harms a potato
+  or counts as a misstep.
+- A season with no press on a nearly soft patch plays just as it did before presses were forgiven.
 
 ## What's proved
 
