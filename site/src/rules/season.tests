@@ -230,3 +230,36 @@ test "a sunset that has one patch's potatoes twice isn't taken up" {
 
   expect Season.resume(kept) is none
 }
+
+// Plays a season at random, with missteps, turns, rests and chores, and with frames of any length.
+// It never presses where the ring is 90% full. Returns a checksum of all five sunsets.
+fn play_at_random(number: Number) -> Int {
+  var season = Season(number), rng = random.new(number), checksum = 0
+  for day in 0..5 {
+    season.do_chore(:swap(day, 11 - day))
+    if season.weather().sky == :shower { season.do_chore(:cloth(rng.below(12))) }
+    season.begin_day()
+    while season.stage == :day {
+      is_early = condition_of(season.field, season.walker.patch()) is :frozen(90..=99)
+      match rng.below(20) {
+        0 => season.turn()
+        1 => season.toggle_rest()
+        2..=5 if not is_early => _ = season.press()
+        else => season.advance(rng.below(251))
+      }
+    }
+
+    for byte in json.encode(season.sunset()).bytes {
+      checksum = (31 * checksum + byte) % 1_000_000_007
+    }
+  }
+
+  checksum
+}
+
+// These checksums come from the rules as they were before any press was forgiven.
+test "a season with no press on a nearly soft patch plays as it always has" {
+  (number, checksum) =
+    each((1, 150_118_856), (2, 779_847_664), (3, 813_603_074), (9999, 521_031_154))
+  expect play_at_random(number) == checksum
+}
