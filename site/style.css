@@ -125,6 +125,7 @@ button kbd { padding: 0 0.35em; border: 1px solid; background: none; color: inhe
 /* The colors are those of the badges, in src/scene/badges.stet. */
 .mark { display: grid; flex: none; place-items: center; width: 1.6rem; height: 1.6rem; border-radius: 50%; font-weight: 700; }
 .mark.soft { background: var(--gold); color: var(--earth); }
+.mark.nearly-soft { background: #c4f5e4; color: #24508f; }
 .mark.frozen { background: #24508f; }
 .mark.raw { background: #b5502f; }
 .mark.wrung { background: #40362f; }

@@ -92,6 +92,7 @@ pub fn badge(tab: BrowserTab, patch: Patch) -> Text {
   match (color.r, color.g, color.b) {
     (0xb5, 0x50, 0x2f) => "raw"
     (0x24, 0x50, 0x8f) => "frozen"
+    (0xc4, 0xf5, 0xe4) => "nearly soft"
     (0xff, 0xd2, 0x3f) => "soft"
     (0x40, 0x36, 0x2f) => "wrung"
     (0x7b, 0x3f, 0xb0) => "covered"

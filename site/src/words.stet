@@ -28,7 +28,7 @@ pub table about_sky(sky: Sky) -> Str {
 pub fn advice(condition: Condition) -> Text {
   match condition {
     :raw => "Never frozen. Walk on."
-    :frozen(_) => "Still frozen. Wait for the sun."
+    :frozen(_) | :nearly_soft(_) => "Still frozen. Wait for the sun."
     :soft(steps) => "Soft! {steps.with_noun("step", "steps")} to go."
     :wrung => "Wrung out. Let it dry."
     :covered => "Under a cloth. Walk on."
@@ -39,7 +39,7 @@ pub fn advice(condition: Condition) -> Text {
 pub fn outcome(was: Condition, footfall: Footfall) -> Text {
   match was {
     :raw => "Bruised!"
-    :frozen(_) => "Cracked!"
+    :frozen(_) | :nearly_soft(_) => "Cracked!"
     :soft(1) => "Wrung out!"
     :soft(_) => milliliters(footfall.squeezed)
     :wrung => "Crushed!"

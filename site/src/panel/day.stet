@@ -52,6 +52,10 @@ pub view Legend() {
       <span class="mark soft">"2"</span><p><strong>"Soft. "</strong>"Step this many times."</p>
     </li>
     <li>
+      <span class="mark nearly-soft"><Icon name={icons.snowflake}/></span>
+      <p><strong>"Nearly soft. "</strong>"The ring is at least 90% full."</p>
+    </li>
+    <li>
       <span class="mark frozen"><Icon name={icons.snowflake}/></span>
       <p><strong>"Frozen. "</strong>"A step cracks them."</p>
     </li>

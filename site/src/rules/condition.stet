@@ -6,6 +6,9 @@ pub type Condition =
   | raw
   // The progress is that of the potato that's furthest from thawing.
   | frozen(progress: Percent)
+  // It's frozen, but so nearly thawed that a press is forgiven. That's by day, so only a season
+  // gives this.
+  | nearly_soft(progress: Percent)
   | soft(steps: Int)
   | wrung
   // It's raining, and a cloth is over it. That takes the time of day, so only a season gives this.

@@ -19,6 +19,9 @@ const ms_per_minute = 60
 // The day passes this many times faster while the walker rests.
 const resting_speed = 8
 
+// A frozen patch is nearly soft once its ring is this full.
+const nearly_soft_percent = 90
+
 pub const last_number = 9999
 
 // The same number always gives the same field and the same weather.
@@ -135,9 +138,18 @@ pub fn Season.is_covered(self, patch: Patch) -> Bool {
 
 pub fn Season.condition(self, patch: Patch) -> Condition {
   claim (result == :covered) == @is_covered(patch)
-  claim result == :covered or result == condition_of(@field, patch)
+  claim result == :covered
+    or result == match condition_of(@field, patch) {
+      :frozen(progress) if @stage == :day and progress >= 90 => Condition.nearly_soft(progress)
+      other => other
+    }
 
-  if @is_covered(patch) { :covered } else { condition_of(@field, patch) }
+  if @is_covered(patch) { return :covered }
+  match condition_of(@field, patch) {
+    :frozen(progress) if @stage == :day and progress >= nearly_soft_percent =>
+      :nearly_soft(progress)
+    other => other
+  }
 }
 
 pub fn Season.underfoot(self) -> Condition { @condition(@walker.patch()) }

@@ -141,6 +141,23 @@ test "resting holds the walker and hurries the sun, until she steps" {
   expect season.press() is :trod(11, _) and not season.is_resting
 }
 
+// At 9:11 on the first day, she's on patch 8, which will be soft at 9:21.
+fn a_moment_early() -> Season {
+  var season = Season(1)
+  season.begin_day()
+  run_for(edit season, 11)
+  season.advance(500)
+  season
+}
+
+// No season that was tried has a patch that thaws this late, so the night is brought on by hand.
+test "a patch is nearly soft only by day" {
+  var season = a_moment_early()
+  :nearly_soft(progress) = season.underfoot() else panic("its ring is 90% full")
+  season.stage = :night
+  expect season.underfoot() == :frozen(progress)
+}
+
 type Move = wait(Elapsed) | press | turn | rest | begin
 
 test "however it's played, all 180 potatoes end in the sacks" (number: Number, moves: List<Move>) {

@@ -36,11 +36,12 @@ pub fn draw(pen: Pen, camera: Camera, season: Season, underfoot: Patch?) {
 
 // The colors are those of the legend, in style.css.
 pub table color_of(condition: Condition) -> Str {
-  :raw       => "#b5502f"
-  :frozen(_) => "#24508f"
-  :soft(_)   => "#ffd23f"
-  :wrung     => "#40362f"
-  :covered   => "#7b3fb0"
+  :raw            => "#b5502f"
+  :frozen(_)      => "#24508f"
+  :nearly_soft(_) => "#c4f5e4"
+  :soft(_)        => "#ffd23f"
+  :wrung          => "#40362f"
+  :covered        => "#7b3fb0"
 }
 
 // A badge has a radius of 20.
@@ -48,7 +49,9 @@ fn draw_badge(pen: Pen, condition: Condition) {
   // A soft patch's badge says just how many steps are safe, and no other badge has a number.
   claim before label(_, text) { condition is :soft(steps) and text == "{steps}" }
   claim label.calls.size == Int(condition is :soft(_))
-  claim before draw_progress(_, percent) { condition == :frozen(percent) }
+  claim before draw_progress(_, percent) {
+    condition == :frozen(percent) or condition == :nearly_soft(percent)
+  }
 
   disc(pen, (0.0, 0.0), 22.0, ink)
   disc(pen, (0.0, 0.0), 20.0, color_of(condition))
@@ -58,8 +61,12 @@ fn draw_badge(pen: Pen, condition: Condition) {
       line(pen, [(6.0, -6.0), (-6.0, 6.0)], 3.5, "white")
     }
     :frozen(progress) => {
-      draw_snowflake(pen)
+      draw_snowflake(pen, "#e6f3ff")
       if progress > 0 { draw_progress(pen, progress) }
+    }
+    :nearly_soft(progress) => {
+      draw_snowflake(pen, color_of(:frozen(progress)))
+      draw_progress(pen, progress)
     }
     :soft(steps) => label(pen, "{steps}", (0.0, 1.5), 27.0, ink)
     :wrung => line(pen, [(-8.0, 0.5), (-2.5, 6.0), (8.0, -6.0)], 3.5, "#d9cdb8")
@@ -75,7 +82,7 @@ fn draw_umbrella(pen: Pen) {
   line(pen, [(0.0, -2.0), (0.0, 9.0), (2.5, 11.5), (5.0, 9.0)], 2.5, "white")
 }
 
-fn draw_snowflake(pen: Pen) {
+fn draw_snowflake(pen: Pen, color: Str) {
   pen.begin_path()
   for _ in 0..6 {
     pen.move_to(0, 0)
@@ -86,7 +93,7 @@ fn draw_snowflake(pen: Pen) {
     pen.rotate(tau / 6.0)
   }
 
-  stroke(pen, 1.7, "#e6f3ff")
+  stroke(pen, 1.7, color)
 }
 
 fn draw_progress(pen: Pen, percent: Int) {

@@ -45,6 +45,20 @@ test "a frozen badge's ring fills clockwise as the patch thaws" with test_tabs {
   }
 }
 
+test "a badge turns pale for the last tenth of its ring, and keeps the ring" with test_tabs {
+  tab = open_game()
+  tab.click("Begin day 1")
+  wait(11_250ms)
+  expect badge(tab, 8) == "frozen"
+  wait(750ms)
+  expect badge(tab, 8) == "nearly soft"
+  (x, y) = place_of(camera_of(tab), 8)
+  ring = color_at(tab, (x, y + 43.0))
+  expect (ring.r, ring.g, ring.b) == (0xff, 0xd2, 0x3f)
+  wait(250ms)
+  expect badge(tab, 8) == "soft"
+}
+
 test "each badge is nearer to its own patch than to any other" {
   (width, height) = each((816.0, 760.0), (360.0, 400.0), (1600.0, 700.0))
   camera = Camera(width, height)
