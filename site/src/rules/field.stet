@@ -119,6 +119,10 @@ pub spec fn is_harmed_where_nothing_came(before: [Potato], after: [Potato], patc
   }
 }
 
+pub spec fn is_unharmed(before: [Potato], after: [Potato]) -> Bool {
+  before.size == after.size and every i, was in before { after[i].damage == was.damage }
+}
+
 spec fn weight_of(potatoes: [Potato], patch: Patch) -> Int {
   potatoes.sum(it => if it.patch == patch { Int(it.grams) } else { 0 })
 }
@@ -255,7 +259,8 @@ pub fn Field.pass_minute(edit self, minute: Minute, sky: Sky) {
   }
 }
 
-pub fn Field.tread(edit self, patch: Patch) -> Footfall {
+// A forgiven step spares the potatoes that have no water to give.
+pub fn Field.tread(edit self, patch: Patch, is_forgiven: Bool = false) -> Footfall {
   claim self == Field { ..old self, potatoes: @potatoes }
   claim is_same_crop(@potatoes, old @potatoes)
 
@@ -274,11 +279,15 @@ pub fn Field.tread(edit self, patch: Patch) -> Footfall {
       and @potatoes[i].sun == was.sun
   }
 
-  // A step that gets nothing from a potato damages it, and says so.
-  claim is_harmed_where_nothing_came(old @potatoes, @potatoes, patch)
-  claim result.harmed == number_harmed(old @potatoes, @potatoes, patch)
-  claim (result.harmed == 0)
-    == every i, was in old @potatoes { was.patch != patch or @potatoes[i].water < was.water }
+  // A step that gets nothing from a potato damages it, and says so, unless it's forgiven.
+  claim if is_forgiven {
+    result.harmed == 0 and is_unharmed(old @potatoes, @potatoes)
+  } else {
+    is_harmed_where_nothing_came(old @potatoes, @potatoes, patch)
+      and result.harmed == number_harmed(old @potatoes, @potatoes, patch)
+      and (result.harmed == 0)
+        == every i, was in old @potatoes { was.patch != patch or @potatoes[i].water < was.water }
+  }
 
   // The rest of the field is left just as it was.
   claim every i, was in old @potatoes {
@@ -299,15 +308,20 @@ pub fn Field.tread(edit self, patch: Patch) -> Footfall {
   claim @water() == old @water() - result.squeezed + result.soaked
   claim 0 <= 4 * result.soaked <= result.squeezed
 
-  harmed = @potatoes.count(potato => potato.patch == patch and potato.steps_left() == 0)
-  squeezed = @squeeze(patch)
+  unready = @potatoes.count(potato => potato.patch == patch and potato.steps_left() == 0)
+  squeezed = @squeeze(patch, is_forgiven)
   soaked = if @runs_onto(patch) is some(lower) { @wet(lower, squeezed / runoff_divisor) } else { 0 }
-  Footfall { squeezed, soaked, harmed }
+  Footfall { squeezed, soaked, harmed: if is_forgiven { 0 } else { unready } }
 }
 
-fn Field.squeeze(edit self, patch: Patch) -> Int {
+fn Field.squeeze(edit self, patch: Patch, is_forgiven: Bool) -> Int {
   claim result >= 0 and @water() == old @water() - result
-  claim is_harmed_where_nothing_came(old @potatoes, @potatoes, patch)
+  claim if is_forgiven {
+    is_unharmed(old @potatoes, @potatoes)
+  } else {
+    is_harmed_where_nothing_came(old @potatoes, @potatoes, patch)
+  }
+
   claim is_same_crop(@potatoes, old @potatoes)
   claim every i, was in old @potatoes {
     now = @potatoes[i]
@@ -324,7 +338,8 @@ fn Field.squeeze(edit self, patch: Patch) -> Int {
 
   var squeezed = 0
   for edit potato in @potatoes {
-    if potato.patch == patch { squeezed += potato.tread() }
+    is_spared = is_forgiven and potato.steps_left() == 0
+    if potato.patch == patch and not is_spared { squeezed += potato.tread() }
   }
 
   squeezed

@@ -28,6 +28,19 @@ test "a step squeezes the thawed, and harms the frozen and the raw beside them" 
   expect (field.water_percent(), field.damage_percent()) == (99, 7)
 }
 
+test "a forgiven step squeezes the thawed, and leaves the frozen, the raw and the wrung alone" {
+  crop = [lying(30, 9, -700), lying(60, 9, -700), lying(80, 9, -700), lying(40, 8, -700)]
+  var field = morning(crop, :light, 146)
+  spared = field.potatoes[1..3].list()
+  for _ in 0..2 {
+    expect field.tread(9, is_forgiven: true) == Footfall { squeezed: 1920, soaked: 480, harmed: 0 }
+  }
+
+  wrung = copy field
+  expect field.tread(9, is_forgiven: true) == Footfall { squeezed: 0, soaked: 0, harmed: 0 }
+  expect field == wrung and field.patch(9)[1..] == spared and field.damage_percent() == 0
+}
+
 test "a step on a potato that's past harming still counts against it" {
   var field = Field([lying(80, 6, 0), lying(80, 5, 0)])
   for _ in 0..12 { _ = field.tread(6) }
