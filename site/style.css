@@ -110,6 +110,7 @@ button kbd { padding: 0 0.35em; border: 1px solid; background: none; color: inhe
 .clock { font-size: 1.2rem; font-variant-numeric: tabular-nums; }
 .underfoot { padding: 0.55rem; border-radius: 0.5rem; background: var(--raised); text-align: center; }
 .underfoot.soft { color: var(--gold); font-weight: 700; }
+.underfoot.nearly-soft { color: #c4f5e4; font-weight: 700; }
 .controls { display: flex; gap: 0.4rem; }
 .controls button { flex: 1 1 auto; gap: 0.35rem; padding-inline: 0.4rem; }
 :is(.controls, .picker) [aria-pressed="true"] { background: var(--cream); color: var(--earth); }

@@ -3,7 +3,7 @@ import ./kept
 import ./picking
 import ./rules/chore { Chore }
 import ./rules/potato { Patch, patch_count }
-import ./rules/season { Number, Season }
+import ./rules/season { Landing, Number, Season }
 import ./saved
 import ./scene/effects { Step }
 import ./scene/sacks { Gathering }
@@ -50,7 +50,13 @@ pub fn pass_time(frame_ms: F64) {
   whole_ms = @spare_ms.floor()
   @spare_ms -= whole_ms
   was_day = @season.stage == :day
-  @season.advance(whole_ms.to_int_clamped(0, 1000))
+
+  // She stands still until a forgiven step lands, and sunset may move her afterward.
+  (underfoot, angle) = (@season.underfoot(), @season.walker.angle())
+  if @season.advance(whole_ms.to_int_clamped(0, 1000)) is some(Landing { patch, footfall, .. }) {
+    note_step(Step { patch, was: underfoot, footfall, angle, at: @animation.seconds })
+  }
+
   if was_day and @season.sunset() is some(sunset) {
     // The fraction goes, since a season that's taken up after a reload wouldn't have it.
     @spare_ms = 0.0
@@ -75,13 +81,15 @@ pub fn press() {
   was = @season.underfoot()
   at = @animation.seconds
   match @season.press() {
-    :trod(patch, footfall) => {
-      @animation.steps.push(Step { patch, was, footfall, angle: @season.walker.angle(), at })
-      sound.step(patch, was)
-    }
+    :trod(patch, footfall) => note_step(Step { patch, was, footfall, angle: @season.walker.angle(), at })
     :gathered(patch) => note_gathering(patch, at)
-    :nothing => return
+    :forgiven | :nothing => return
   }
+}
+
+fn note_step(step: Step) {
+  @animation.steps.push(step)
+  sound.step(step.patch, step.was)
 }
 
 // The patches are all sorted at once, but are seen to go one after another.

@@ -80,7 +80,7 @@ test "a tab that hasn't heard of another's sunset doesn't drop it" {
   rest_through(tab, 1)
   var other = Season(2)
   other.begin_day()
-  while other.stage == :day { other.advance(1000) }
+  while other.stage == :day { _ = other.advance(1000) }
   sunset = other.sunset() else panic("the sun has set")
   text = json.encode(Kept { id: "another tab's", sunset })
   tab.store(:local, storage_key, text, is_heard: false)
@@ -153,8 +153,8 @@ test "a season that was kept before there were chores still opens" {
 test "that season is the very one that the same play, with no chores, gives now" {
   var season = Season(1)
   season.begin_day()
-  for _ in 0..12 { season.advance(1000) }
+  for _ in 0..12 { _ = season.advance(1000) }
   for _ in 0..2 { _ = season.press() }
-  while season.stage == :day { season.advance(1000) }
+  while season.stage == :day { _ = season.advance(1000) }
   expect Season.resume(json.decode<Kept>(before_chores).sunset) == season
 }

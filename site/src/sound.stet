@@ -14,7 +14,8 @@ pub fn step(patch: Patch, was: Condition) {
   drum(120.0)
   match was {
     :soft(steps) => pipe(patch % 5 + 4 - min(steps, 4))
-    :frozen(_) | :nearly_soft(_) => play(:square, 1900.0, 700.0, volume: 0.05, seconds: 0.08)
+    :nearly_soft(_) => pipe(patch % 5)
+    :frozen(_) => play(:square, 1900.0, 700.0, volume: 0.05, seconds: 0.08)
     :raw | :wrung => play(:sawtooth, 130.0, 70.0, volume: 0.12, seconds: 0.2)
     :covered => panic("a press on a cloth is no step")
   }

@@ -28,7 +28,8 @@ pub table about_sky(sky: Sky) -> Str {
 pub fn advice(condition: Condition) -> Text {
   match condition {
     :raw => "Never frozen. Walk on."
-    :frozen(_) | :nearly_soft(_) => "Still frozen. Wait for the sun."
+    :frozen(_) => "Still frozen. Wait for the sun."
+    :nearly_soft(_) => "Nearly soft. Press now."
     :soft(steps) => "Soft! {steps.with_noun("step", "steps")} to go."
     :wrung => "Wrung out. Let it dry."
     :covered => "Under a cloth. Walk on."
@@ -39,9 +40,9 @@ pub fn advice(condition: Condition) -> Text {
 pub fn outcome(was: Condition, footfall: Footfall) -> Text {
   match was {
     :raw => "Bruised!"
-    :frozen(_) | :nearly_soft(_) => "Cracked!"
+    :frozen(_) => "Cracked!"
     :soft(1) => "Wrung out!"
-    :soft(_) => milliliters(footfall.squeezed)
+    :soft(_) | :nearly_soft(_) => milliliters(footfall.squeezed)
     :wrung => "Crushed!"
     :covered => panic("a press on a cloth is no step")
   }
@@ -117,6 +118,7 @@ expect report(Tally { squeezed: 1_234_500, missteps: 1 })
 expect report(Tally {}) == "You trod out 0 ml, with no missteps."
 expect outcome(:soft(2), Footfall { squeezed: 27_328, soaked: 6832, harmed: 0 }) == "27 ml"
 expect outcome(:frozen(90), Footfall { squeezed: 27_328, soaked: 0, harmed: 1 }) == "Cracked!"
+expect outcome(:nearly_soft(99), Footfall { squeezed: 48_896, soaked: 0, harmed: 0 }) == "49 ml"
 expect outcome(:soft(1), Footfall { squeezed: 27_328, soaked: 0, harmed: 0 }) == "Wrung out!"
 expect outcome(:wrung, Footfall { squeezed: 900, soaked: 0, harmed: 1 }) == "Crushed!"
 expect outcome(:raw, Footfall { squeezed: 0, soaked: 0, harmed: 15 }) == "Bruised!"

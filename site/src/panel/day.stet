@@ -9,13 +9,14 @@ pub view Day() {
   live time = daylight.clock(game.season.minute)
   live underfoot = words.advice(game.season.underfoot())
   live is_soft = game.season.underfoot() is :soft(_)
+  live is_nearly_soft = game.season.underfoot() is :nearly_soft(_)
 
   <section class="stack">
     <div class="heading">
       <h2>"Day {game.season.day + 1}"</h2>
       <span class="clock">{@time}</span>
     </div>
-    <p class="underfoot" class.soft={@is_soft}>{@underfoot}</p>
+    <p class="underfoot" class.soft={@is_soft} class.nearly-soft={@is_nearly_soft}>{@underfoot}</p>
     <Controls verb="Step">
       <button
         aria-pressed={game.season.is_resting}

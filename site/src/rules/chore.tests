@@ -5,13 +5,13 @@ import ./season { Number, Season }
 import ./survey { survey_of }
 
 fn run_for(edit season: Season, seconds: Int) {
-  for _ in 0..seconds { season.advance(1000) }
+  for _ in 0..seconds { _ = season.advance(1000) }
 }
 
 fn rest_through_the_day(edit season: Season) {
   season.begin_day()
   season.toggle_rest()
-  while season.stage == :day { season.advance(1000) }
+  while season.stage == :day { _ = season.advance(1000) }
 }
 
 // Twelve seconds into the day, she's on patch 7.
@@ -80,7 +80,7 @@ test "each night has time for two chores, however many the last one left" {
 
 fn softens_at(take season: Season, patch: Patch) -> Text {
   season.begin_day()
-  while condition_of(season.field, patch) is :frozen(_) { season.advance(60) }
+  while condition_of(season.field, patch) is :frozen(_) { _ = season.advance(60) }
   clock(season.minute)
 }
 
@@ -128,7 +128,7 @@ test "cloths may overlap, stay put through a swap, and cover for just the hour o
       expect (season.condition(patch) == :covered) == (is_wet and under.has(patch))
     }
 
-    season.advance(60)
+    _ = season.advance(60)
   }
 }
 

@@ -22,6 +22,9 @@ const resting_speed = 8
 // A frozen patch is nearly soft once its ring is this full.
 const nearly_soft_percent = 90
 
+// The most minutes for which a forgiven step waits for the thaw.
+const longest_wait = 20
+
 pub const last_number = 9999
 
 // The same number always gives the same field and the same weather.
@@ -39,7 +42,14 @@ const unswapped: List<Patch> = [0, 1, 2, 3, 4, 5, 6, 7, 8, 9, 10, 11]
 pub data Tally { squeezed: Int = 0, missteps: Int = 0 }
 
 // What a press did.
-pub type Press = nothing | trod(patch: Patch, footfall: Footfall) | gathered(patch: Patch)
+pub type Press =
+  | nothing
+  | trod(patch: Patch, footfall: Footfall)
+  | forgiven
+  | gathered(patch: Patch)
+
+// The step that came of a forgiven press.
+pub data Landing { patch: Patch, minute: Minute, footfall: Footfall }
 
 pub type Season {
   pub readonly number: Number,
@@ -50,6 +60,8 @@ pub type Season {
   pub readonly day: Day = 0,
   pub readonly minute: Minute = 0,
   pub readonly is_resting: Bool = false,
+  // The minute of a forgiven press, for as long as her foot is raised.
+  pub readonly raised_at: Minute? = none,
   // There's one for each day.
   pub readonly tallies: List<Tally> = List.filled(day_count, Tally {}),
   // Those that have been done tonight, in order.
@@ -153,6 +165,8 @@ pub fn Season.condition(self, patch: Patch) -> Condition {
 }
 
 pub fn Season.underfoot(self) -> Condition { @condition(@walker.patch()) }
+
+pub fn Season.has_foot_raised(self) -> Bool { @raised_at is not none }
 
 pub fn Season.is_over(self) -> Bool { @stage is :sorting(harvest) and harvest.is_finished() }
 
@@ -277,13 +291,14 @@ pub fn Season.turn(edit self) {
 pub fn Season.toggle_rest(edit self) {
   claim self == Season { ..old self, is_resting: @is_resting }
 
-  if @stage == :day { @is_resting = not @is_resting }
+  if @stage == :day and not @has_foot_raised() { @is_resting = not @is_resting }
 }
 
 // The game's milliseconds since sunrise.
 spec fn Season.time(self) -> Int { 60 * @minute + @spare_ms }
 
-pub fn Season.advance(edit self, ms: Elapsed) {
+// Returns the forgiven step, if one lands in this time.
+pub fn Season.advance(edit self, ms: Elapsed) -> Landing? {
   spec passed = if old @stage != :day { 0 } else if old @is_resting { 8 * ms } else { ms }
   spec until = min((old @time() + passed) / 60, 720)
   spec is_sunset = old @stage == :day and until == 720
@@ -327,13 +342,14 @@ pub fn Season.advance(edit self, ms: Elapsed) {
   // Only a step does damage.
   claim every i, was in old @field.potatoes { @field.potatoes[i].damage == was.damage }
 
-  if not @is_under_way() { return }
-  if not @is_resting { @walker.walk(ms) }
-  if @stage != :day { return }
+  if not @is_under_way() { return none }
+  if not @is_resting and not @has_foot_raised() { @walker.walk(ms) }
+  if @stage != :day { return none }
 
   today = @weather()
-  @spare_ms += if @is_resting { ms * resting_speed } else { ms }
-  while @spare_ms >= ms_per_minute and @minute < day_length {
+  var landing: Landing? = none
+  var ms_left = @spare_ms + if @is_resting { ms * resting_speed } else { ms }
+  while ms_left >= ms_per_minute and @minute < day_length {
     invariant every i, was in old @field.potatoes {
       @field.potatoes[i].has_frozen == was.has_frozen
         and @field.potatoes[i].moisture()
@@ -343,10 +359,28 @@ pub fn Season.advance(edit self, ms: Elapsed) {
 
     @field.pass_minute(@minute, today.sky)
     @minute += 1
-    @spare_ms -= ms_per_minute
+    ms_left -= ms_per_minute
+    if @raised_at.take() is some(pressed_at) {
+      landing = @land_drop_or_wait(pressed_at)
+      if not @has_foot_raised() { @walker.walk(ms_left) }
+    }
   }
 
+  @spare_ms = ms_left
   if @minute == day_length { @end_day() }
+  landing
+}
+
+// Decides what becomes of a forgiven press, as a new minute begins.
+fn Season.land_drop_or_wait(edit self, pressed_at: Minute) -> Landing? {
+  patch = @walker.patch()
+  if @minute == day_length or @is_covered(patch) { return none }
+  if @underfoot() is :nearly_soft(_) and @minute < pressed_at + longest_wait {
+    @raised_at = pressed_at
+    return none
+  }
+
+  Landing { patch, minute: @minute, footfall: @tread(patch, is_forgiven: true) }
 }
 
 fn Season.end_day(edit self) {
@@ -375,8 +409,9 @@ spec fn gathers(before: Stage, after: Stage, patch: Patch) -> Bool {
   }
 }
 
-// By day, a press treads the patch underfoot, unless it's covered. In the sorting, it gathers that
-// patch.
+// By day, a press treads the patch underfoot, unless it's covered or her foot is raised already. If
+// it's nearly soft, she raises her foot, and `advance` brings it down. In the sorting, a press
+// gathers that patch.
 pub fn Season.press(edit self) -> Press {
   spec is_covered = old @is_covered(@walker.patch())
 
@@ -449,17 +484,24 @@ pub fn Season.press(edit self) -> Press {
   }
 
   patch = @walker.patch()
-  if @is_covered(patch) { return :nothing }
+  if @is_covered(patch) or @has_foot_raised() { return :nothing }
+  if @underfoot() is :nearly_soft(_) {
+    @raised_at = @minute
+    @is_resting = false
+    @walker.stop_lingering()
+    return :forgiven
+  }
+
   if @stage == :day { return :trod(patch, @tread(patch)) }
   if not @gather(patch) { return :nothing }
   @walker.stamp()
   :gathered(patch)
 }
 
-fn Season.tread(edit self, patch: Patch) -> Footfall {
+fn Season.tread(edit self, patch: Patch, is_forgiven: Bool = false) -> Footfall {
   proved require @stage == :day
 
-  footfall = @field.tread(patch)
+  footfall = @field.tread(patch, is_forgiven: is_forgiven)
   @is_resting = false
   @walker.stamp()
   @tallies[@day].squeezed += footfall.squeezed

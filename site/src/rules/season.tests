@@ -21,12 +21,12 @@ fn play(number: Number, player: Player) -> Harvest {
 
     if presses or season.stage != :day { _ = season.press() }
     was_soft = is_soft
-    season.advance(250)
+    _ = season.advance(250)
   }
 }
 
 fn run_for(edit season: Season, seconds: Int) {
-  for _ in 0..seconds { season.advance(1000) }
+  for _ in 0..seconds { _ = season.advance(1000) }
 }
 
 test "care and good timing are what pay" {
@@ -44,7 +44,7 @@ test "a patch is called wrung out as soon as one of its potatoes is" {
   while (season.day, season.minute) < (3, 325) {
     season.begin_day()
     if season.underfoot() is :soft(_) { _ = season.press() }
-    season.advance(250)
+    _ = season.advance(250)
   }
 
   expect season.minute == 325 and season.press() is :trod(10, _)
@@ -57,7 +57,7 @@ fn left_until(number: Number, sky: Sky, minute: Minute) -> Season {
   var season = Season(number)
   while season.forecast[season.day].sky != sky or season.minute < minute {
     season.begin_day()
-    season.advance(60)
+    _ = season.advance(60)
   }
 
   season
@@ -82,7 +82,7 @@ test "each potato thaws in the very minute that its own day's sun is enough" {
         suns[i] = suns[i].map(sun => sun + sun_at(potato.spot, minute, weather.sky))
       }
 
-      season.advance(60)
+      _ = season.advance(60)
     }
   }
 }
@@ -91,7 +91,7 @@ test "the rain and the wind come on the days that they're forecast for" {
   sky = each(Sky.clear, Sky.shower, Sky.wind)
   var season = left_until(1, sky, 420)
   was = copy season.field.potatoes[0]
-  season.advance(60)
+  _ = season.advance(60)
 
   // With 17 or 18 grams of water in it, full sun takes one part in 8,760 a minute, rounded down.
   expect was.grams == 23 and was.water is 16_900..=18_000
@@ -115,10 +115,10 @@ test "a day lasts 43.2 seconds, and the next frost follows it" {
   var season = Season(1)
   season.begin_day()
   run_for(edit season, 43)
-  season.advance(199)
+  _ = season.advance(199)
   expect (season.stage, season.day, season.minute) == (:day, 0, 719)
   expect season.field.potatoes.count(it => it.state() == :thawed) == 120
-  season.advance(1)
+  _ = season.advance(1)
   expect (season.stage, season.day, season.minute) == (:night, 1, 0)
   expect season.field.potatoes.all(it => it.state() == :frozen)
 }
@@ -128,7 +128,7 @@ test "the frame rate makes no difference" {
   slow.begin_day()
   fast.begin_day()
   run_for(edit slow, 20)
-  for _ in 0..2500 { fast.advance(8) }
+  for _ in 0..2500 { _ = fast.advance(8) }
   expect slow == fast
 }
 
@@ -146,7 +146,7 @@ fn a_moment_early() -> Season {
   var season = Season(1)
   season.begin_day()
   run_for(edit season, 11)
-  season.advance(500)
+  _ = season.advance(500)
   season
 }
 
@@ -158,13 +158,34 @@ test "a patch is nearly soft only by day" {
   expect season.underfoot() == :frozen(progress)
 }
 
+// The clock is put on by hand too, to when the evening's shadow has stopped her patch's thaw.
+test "a step that's due at sunset or after is dropped, and one that's due a minute before lands" {
+  (day, minute) = (each(0, 4), each(699, 700, 719))
+  var season = a_moment_early()
+  (season.day, season.minute) = (day, minute)
+  expect season.press() == :forgiven
+  var landed = List<Int>()
+  while season.stage == :day {
+    if season.advance(250) is some(landing) { landed.push(landing.minute) }
+  }
+
+  expect landed == if minute == 699 { [719].list() } else { [] }
+  expect (season.tallies[day].squeezed > 0) == (minute == 699) and not season.has_foot_raised()
+
+  // Nothing is left over for the next day, or for the sorting.
+  was = copy season
+  season.begin_day()
+  expect season.advance(1000) is none and season.walker != was.walker
+  expect season.tallies == was.tallies and season.field.damage_percent() == 0
+}
+
 type Move = wait(Elapsed) | press | turn | rest | begin
 
 test "however it's played, all 180 potatoes end in the sacks" (number: Number, moves: List<Move>) {
   var season = Season(number)
   for move in moves {
     match move {
-      :wait(ms) => season.advance(ms)
+      :wait(ms) => _ = season.advance(ms)
       :press => _ = season.press()
       :turn => season.turn()
       :rest => season.toggle_rest()
@@ -176,8 +197,8 @@ test "however it's played, all 180 potatoes end in the sacks" (number: Number, m
     season.begin_day()
     _ = season.press()
     season.toggle_rest()
-    season.advance(1000)
-    if season.stage != :day { season.advance(200) }
+    _ = season.advance(1000)
+    if season.stage != :day { _ = season.advance(200) }
   }
 
   :sorting(harvest) = season.stage else panic("the season is over")
@@ -190,7 +211,7 @@ fn play_a_day(edit season: Season) {
   season.turn()
   while season.stage == :day {
     if season.underfoot() is :soft(_) or season.minute == 0 { _ = season.press() }
-    season.advance(250)
+    _ = season.advance(250)
   }
 }
 
@@ -262,7 +283,7 @@ fn play_at_random(number: Number) -> Int {
         0 => season.turn()
         1 => season.toggle_rest()
         2..=5 if not is_early => _ = season.press()
-        else => season.advance(rng.below(251))
+        else => _ = season.advance(rng.below(251))
       }
     }
 

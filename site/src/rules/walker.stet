@@ -31,6 +31,8 @@ pub fn Walker.turn(edit self) { @is_clockwise = not @is_clockwise }
 
 pub fn Walker.stamp(edit self) { @pause = ms_per_step }
 
+pub fn Walker.stop_lingering(edit self) { @pause = 0 }
+
 pub fn Walker.walk(edit self, ms: Size) {
   waited = min(ms, @pause)
   @pause -= waited

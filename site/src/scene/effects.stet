@@ -16,7 +16,7 @@ pub const lifetime = 1.6
 
 pub data Step {
   patch: Patch,
-  // What the patch was like before the step.
+  // What the patch was like before the step. That's nearly soft for just the forgiven ones.
   was: Condition,
   footfall: Footfall,
   // Where the walker stood.
