@@ -81,7 +81,8 @@ pub fn press() {
   was = @season.underfoot()
   at = @animation.seconds
   match @season.press() {
-    :trod(patch, footfall) => note_step(Step { patch, was, footfall, angle: @season.walker.angle(), at })
+    :trod(patch, footfall) =>
+      note_step(Step { patch, was, footfall, angle: @season.walker.angle(), at })
     :gathered(patch) => note_gathering(patch, at)
     :forgiven | :nothing => return
   }

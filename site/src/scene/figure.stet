@@ -9,7 +9,7 @@ pub const path_radius = 760.0
 const skin = "#b9764a"
 const hair = "#1d1416"
 
-pub type Pose = standing | walking | sitting | admiring
+pub type Pose = standing | walking | poised | sitting | admiring
 
 pub fn place_of(camera: Camera, walker: Walker) -> Point {
   camera.around(walker.angle(), path_radius)
@@ -29,7 +29,13 @@ pub fn draw(pen: Pen, place: Point, walker: Walker, pose: Pose) {
   pen.save()
   pen.translate(x, y)
   pen.scale(if faces_east { 1.1 } else { -1.1 }, 1.1)
-  if pose != :sitting {
+  if pose == :poised {
+    draw_leg(pen, -14.0, 0.0, 0.0)
+    draw_raised_leg(pen)
+
+    // She leans back to keep her balance.
+    pen.rotate(-0.14)
+  } else if pose != :sitting {
     draw_leg(pen, -14.0, -26.0 * stride, 0.0)
     draw_leg(pen, 16.0, 26.0 * stride + 16.0 * lift, 34.0 * lift)
   }
@@ -48,6 +54,13 @@ fn draw_leg(pen: Pen, hip: F64, reach: F64, lift: F64) {
     15.0,
     skin,
   )
+}
+
+// This has an outline, since her skin is the color of the potatoes behind it.
+fn draw_raised_leg(pen: Pen) {
+  leg = [(10.0, -90.0), (84.0, -116.0), (92.0, -62.0), (114.0, -66.0)]
+  line(pen, leg, 25.0, hair)
+  line(pen, leg, 15.0, skin)
 }
 
 fn draw_skirt(pen: Pen, flare: F64, swing: F64) {

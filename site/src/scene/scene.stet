@@ -151,6 +151,7 @@ fn mark_bed(pen: Pen, camera: Camera, patch: Patch) {
 }
 
 fn pose_in(season: Season) -> figure.Pose {
+  if season.has_foot_raised() { return :poised }
   if season.is_resting { :sitting } else if season.is_under_way() { :walking } else { :standing }
 }
 
