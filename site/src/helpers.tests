@@ -38,6 +38,8 @@ pub fn underfoot(tab: BrowserTab) -> Text { tab.texts(css(".underfoot")).join("|
 
 pub fn clock(tab: BrowserTab) -> Text { tab.texts(css(".clock")).join("|") }
 
+pub fn report(tab: BrowserTab) -> Text { tab.texts(css(".report")).join("|") }
+
 // The water that's left, and the damage.
 pub fn totals(tab: BrowserTab) -> List<Text> { tab.texts(css(".totals dd:not(.bar)")) }
 

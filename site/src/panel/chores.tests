@@ -2,13 +2,11 @@
 import math { tau }
 import test_tabs { BrowserTab, css, wait }
 import ../helpers {
-  badge, camera_of, chore, chores_left, clock, color_at, middle_of, notice, open_game, rest_through,
+  badge, camera_of, chore, chores_left, clock, color_at, middle_of, notice, open_game, report, rest_through,
   rest_until_morning, rows, totals, underfoot,
 }
 
 with test_tabs
-
-fn report(tab: BrowserTab) -> Text { tab.texts(css(".report")).join("|") }
 
 test "a night has two chores, a refused one costs nothing, and each can be undone" {
   set_time_limit(120s)

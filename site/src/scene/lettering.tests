@@ -104,6 +104,20 @@ test "a step floats up Bruised! on large potatoes that were swapped into her way
   expect shape_of(tab, (x, y - 360.0 - 70.0 * 0.25), 58.0, 5, 0xff9d80) == Shape { loops: 4 }
 }
 
+test "a forgiven step floats up 49 ml as it lands, and a press just too early Cracked! at once" {
+  set_time_limit(120s)
+  (ms, delay, age, ink, loops) =
+    each((11_500, 500ms, 0.0, 0xbfeeff, 2), (11_250, 0ms, 0.25, 0xff9d80, 3))
+  tab = open_game()
+  tab.click("Begin day 1")
+  wait(Duration.from_ms(ms))
+  tab.press("space")
+  wait(delay)
+  tab.resize(2800, 2000)
+  (x, y) = camera_of(tab).around(angle_of(11) - F64(ms) * tau / 9000.0, path_radius)
+  expect shape_of(tab, (x, y - 360.0 - 70.0 * age), 58.0, 5, ink) == Shape { loops }
+}
+
 test "twelve seconds into the day, the dial reads 9:20" {
   set_time_limit(120s)
   tab = reach_a_soft_patch()
