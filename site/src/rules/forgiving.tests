@@ -1,9 +1,13 @@
 // Presses that come a moment early. The code counts patches from 0, so the page's patch 9 is 8
 // here.
+import random
 import ./condition { condition_of }
 import ./daylight { clock }
+import ./field { Field }
 import ./potato { Patch }
-import ./season { Landing, Season, Tally }
+import ./season { Landing, Number, Season, Tally }
+import ./walker { Walker }
+import ./weather { Sky }
 
 fn run_for(edit season: Season, ms: Int) {
   for _ in 0..ms / 10 { _ = season.advance(10) }
@@ -136,4 +140,92 @@ test "a cloth drops the step, even in the minute that it's due, and she walks on
   expect (season.walker.angle() == angle) == lands
   expect landings_in(edit season, 10_000).is_empty()
   expect (season.tallies[2] == Tally {}) == not lands
+}
+
+// A plain model of one day, from the rules' own words. It goes a millisecond at a time, and leaves
+// what the weather and a step do to the field.
+data Model {
+  field: Field,
+  sky: Sky,
+  walker: Walker = Walker(),
+  ms: Int = 0,
+  is_resting: Bool = false,
+  // The minutes that are left for a raised foot to wait.
+  patience: Int? = none,
+  tally: Tally = Tally {},
+}
+
+fn Model.is_covered(self) -> Bool { @field.has_cloth(@walker.patch()) and 390 <= @ms / 60 < 450 }
+
+// This is none unless the patch underfoot has the snowflake.
+fn Model.ring(self) -> Int? {
+  if condition_of(@field, @walker.patch()) is :frozen(percent) { Int(percent) } else { none }
+}
+
+fn Model.step(edit self, is_forgiven: Bool) {
+  footfall = @field.tread(@walker.patch(), is_forgiven: is_forgiven)
+  @tally.squeezed += footfall.squeezed
+  if footfall.harmed > 0 and not is_forgiven { @tally.missteps += 1 }
+  @walker.stamp()
+}
+
+fn Model.press(edit self) {
+  if @patience is not none or @is_covered() { return }
+  @is_resting = false
+  if (@ring() else 0) < 90 { return @step(false) }
+  @patience = 20
+  @walker.stop_lingering()
+}
+
+fn Model.pass_millisecond(edit self) {
+  if not @is_resting and @patience is none { @walker.walk(1) }
+  for _ in 0..if @is_resting { 8 } else { 1 } {
+    @ms += 1
+    if @ms % 60 != 0 or @ms > 43_200 { continue }
+    @field.pass_minute(@ms / 60 - 1, @sky)
+    minutes = @patience else continue
+    @patience = none
+    if @ms == 43_200 or @is_covered() { continue }
+    if minutes == 1 or @ring() is none { @step(true) } else { @patience = minutes - 1 }
+  }
+}
+
+test "any season of early presses, turns and rests agrees with the model" (number: Number) {
+  set_time_limit(120s)
+  var season = Season(number), rng = random.new(number)
+  for day in 0..5 {
+    season.do_chore(:swap(rng.below(6), 6 + rng.below(6)))
+    if season.weather().sky == :shower { season.do_chore(:cloth(rng.below(6))) }
+    var model = Model { field: season.field, sky: season.weather().sky }
+    season.begin_day()
+    while season.stage == :day {
+      expect (season.field, season.walker) == (model.field, model.walker)
+      expect season.is_resting == model.is_resting
+      expect season.has_foot_raised() == (model.patience is not none)
+
+      // She mostly waits on a patch whose ring is closing, so that many presses are early.
+      is_closing = (model.ring() else 0) >= 85
+      match rng.below(if is_closing { 8 } else { 30 }) {
+        0 => {
+          season.turn()
+          model.walker.turn()
+        }
+        1 => {
+          season.toggle_rest()
+          if model.patience is none { model.is_resting = not model.is_resting }
+        }
+        2..=4 => {
+          _ = season.press()
+          model.press()
+        }
+        else => {
+          ms = rng.below(if is_closing { 400 } else { 1001 })
+          _ = season.advance(ms)
+          for _ in 0..ms { model.pass_millisecond() }
+        }
+      }
+
+      expect season.tallies[day] == model.tally
+    }
+  }
 }
