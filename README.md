@@ -97,7 +97,7 @@ frost has freed from the cells, or rain or runoff has added, and it's all that a
 |-|-|-|
 | Purple umbrella, covered | It's raining, and the patch is under a cloth. | does nothing |
 | Red cross, never frozen | At least one potato has never frozen. | bruises those |
-| Pale snowflake, nearly soft | It's daytime, at least one is still frozen, and the ring is at least 90% full. | is forgiven |
+| Snowflake on pale green, nearly soft | It's daytime, at least one is still frozen, and the ring is at least 90% full. | is forgiven |
 | Blue snowflake, frozen | At least one is still frozen. The ring shows the thaw of the one that's furthest behind. | cracks those |
 | Dark tick, wrung out | All have thawed, and at least one has no loose water left. | crushes those |
 | Yellow number, soft | All have thawed and have loose water. The number is the steps until the first runs out. | harms none |

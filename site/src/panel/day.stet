@@ -54,7 +54,7 @@ pub view Legend() {
     </li>
     <li>
       <span class="mark nearly-soft"><Icon name={icons.snowflake}/></span>
-      <p><strong>"Nearly soft. "</strong>"The ring is at least 90% full."</p>
+      <p><strong>"Nearly soft. "</strong>"Press, and she waits for the thaw."</p>
     </li>
     <li>
       <span class="mark frozen"><Icon name={icons.snowflake}/></span>

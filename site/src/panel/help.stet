@@ -33,7 +33,15 @@ pub view Help(on.close) {
         </li>
         <li>
           <strong>"Count your steps. "</strong>
-          "A step on anything but a yellow badge or a covered patch does damage, which never heals."
+          "A step on anything but a yellow badge, a nearly soft patch or a covered one does "
+          "damage, which never heals."
+        </li>
+        <li class="about-forgiving">
+          <strong>"A moment early is fine. "</strong>
+          "Once its ring is 90% full, a patch is nearly soft, and its badge turns pale green. "
+          "Press, and she waits with her foot raised until the snowflake goes, or for 20 minutes "
+          "on the clock at most. That step harms nothing. Meanwhile you can turn or pause, but "
+          "not step or rest, and sunset or a cloth drops the step."
         </li>
         <li>
           <strong>"Finish early. "</strong>

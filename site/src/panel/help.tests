@@ -43,3 +43,13 @@ test "Help explains each chore" {
   expect tab.texts(css(".about-chores strong")) == ["Swap.", "Ditch.", "Cloth."]
   expect tab.has_text(css(".about-chores"), "two chores")
 }
+
+test "Help and the list of badges explain a nearly soft patch" {
+  tab = open_game()
+  expect tab.texts(css(".legend li:has(.nearly-soft)"))
+    == ["Nearly soft. Press, and she waits for the thaw."]
+  tab.click("Help")
+  for words in ["90% full", "nearly soft", "foot raised", "20 minutes", "harms nothing"] {
+    expect tab.has_text(css(".about-forgiving"), words)
+  }
+}
