@@ -2,8 +2,8 @@
 import math { tau }
 import test_tabs { BrowserTab, css, wait }
 import ../helpers {
-  badge, camera_of, chore, chores_left, clock, color_at, middle_of, notice, open_game, report, rest_through,
-  rest_until_morning, rows, totals, underfoot,
+  badge, camera_of, chore, chores_left, clock, color_at, middle_of, notice, open_game, report,
+  rest_through, rest_until_morning, rows, totals, underfoot,
 }
 
 with test_tabs

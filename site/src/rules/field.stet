@@ -119,10 +119,6 @@ pub spec fn is_harmed_where_nothing_came(before: [Potato], after: [Potato], patc
   }
 }
 
-pub spec fn is_unharmed(before: [Potato], after: [Potato]) -> Bool {
-  before.size == after.size and every i, was in before { after[i].damage == was.damage }
-}
-
 spec fn weight_of(potatoes: [Potato], patch: Patch) -> Int {
   potatoes.sum(it => if it.patch == patch { Int(it.grams) } else { 0 })
 }
@@ -172,7 +168,7 @@ spec fn weathered(
 }
 
 // What's in a potato that has been left alone from one minute until another.
-pub spec fn moisture_after(
+spec fn moisture_after(
   potato: Potato,
   has_cloth: Bool,
   from: Minute,
@@ -192,6 +188,64 @@ pub spec fn moisture_after(
     last,
     sky,
   )
+}
+
+// Whether the crop has had just the weather from one minute until another, and then any frost.
+pub spec fn has_weathered(
+  before: Field,
+  after: Field,
+  from: Minute,
+  until: Minute,
+  sky: Sky,
+  night: Frost?,
+) -> Bool {
+  is_same_crop(after.potatoes, before.potatoes)
+    and after.ditches == before.ditches
+    and every i, was in before.potatoes {
+      now = after.potatoes[i]
+      left = moisture_after(was, before.has_cloth(was.patch), from, until, sky)
+      if night is some(frost) and was.grams <= frost.heaviest_frozen {
+        now.state() == :frozen
+          and now.sun == 0
+          and now.water == left.water
+          and now.loose == loosened(now, frost)
+      } else {
+        now.has_frozen == was.has_frozen
+          and now.moisture() == left
+          and now.sun == was.sun + sun_between(was.spot, from, until, sky)
+      }
+    }
+}
+
+// Whether one step was taken from each potato of this patch that had one to give, with the usual
+// runoff, and nothing else has changed.
+pub spec fn is_forgiven_step(
+  before: Field,
+  after: Field,
+  patch: Patch,
+  footfall: Footfall,
+) -> Bool {
+  (after.ditches, after.cloths) == (before.ditches, before.cloths)
+    and is_same_crop(after.potatoes, before.potatoes)
+    and footfall.harmed == 0
+    and after.water() == before.water() - footfall.squeezed + footfall.soaked
+    and (if before.runs_onto(patch) is some(lower) {
+      has_soaked_up(before.potatoes, after.potatoes, lower, footfall.squeezed / 4)
+    } else {
+      footfall.soaked == 0
+    })
+    and every i, was in before.potatoes {
+      now = after.potatoes[i]
+      if was.patch == patch and was.has_frozen and was.state() == :thawed and was.loose > 0 {
+        now.water < was.water
+          and now.steps_left() == was.steps_left() - 1
+          and (now.has_frozen, now.sun, now.damage) == (was.has_frozen, was.sun, was.damage)
+      } else if before.runs_onto(patch) == was.patch {
+        (now.has_frozen, now.sun, now.damage) == (was.has_frozen, was.sun, was.damage)
+      } else {
+        now == was
+      }
+    }
 }
 
 pub spec fn Field.water(self) -> Int { @potatoes.sum(potato => potato.water) }
@@ -281,7 +335,7 @@ pub fn Field.tread(edit self, patch: Patch, is_forgiven: Bool = false) -> Footfa
 
   // A step that gets nothing from a potato damages it, and says so, unless it's forgiven.
   claim if is_forgiven {
-    result.harmed == 0 and is_unharmed(old @potatoes, @potatoes)
+    is_forgiven_step(old self, self, patch, result)
   } else {
     is_harmed_where_nothing_came(old @potatoes, @potatoes, patch)
       and result.harmed == number_harmed(old @potatoes, @potatoes, patch)
@@ -317,7 +371,7 @@ pub fn Field.tread(edit self, patch: Patch, is_forgiven: Bool = false) -> Footfa
 fn Field.squeeze(edit self, patch: Patch, is_forgiven: Bool) -> Int {
   claim result >= 0 and @water() == old @water() - result
   claim if is_forgiven {
-    is_unharmed(old @potatoes, @potatoes)
+    every i, was in old @potatoes { was.steps_left() > 0 or @potatoes[i] == was }
   } else {
     is_harmed_where_nothing_came(old @potatoes, @potatoes, patch)
   }

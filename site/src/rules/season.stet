@@ -5,12 +5,12 @@ import ./chore { Chore, Job, Refusal, chores_a_night }
 import ./condition { Condition, condition_of }
 import ./daylight { Minute, day_length, is_raining, sun_between, sun_since_sunrise }
 import ./field {
-  Field, Footfall, has_same_potatoes, has_soaked_up, is_harmed_where_nothing_came, is_same_crop,
-  is_swapped, moisture_after, number_harmed,
+  Field, Footfall, has_same_potatoes, has_soaked_up, has_weathered, is_forgiven_step,
+  is_harmed_where_nothing_came, is_same_crop, is_swapped, number_harmed,
 }
 import ./harvest { Harvest }
 import ./layout { patch_size }
-import ./potato { Patch, Potato, is_same, loosened, patch_count }
+import ./potato { Patch, Potato, is_same, patch_count }
 import ./walker { Walker }
 import ./weather { Weather, day_count }
 
@@ -89,6 +89,10 @@ pub type Season {
       and (@stage == :day or @field.cloths.size <= @chores.count(it => it is :cloth(_))))
   // Neither a rest nor part of a minute lasts past sunset.
   claim @stage == :day or (not @is_resting and @spare_ms == 0)
+  // Her foot is raised only by day, and for less than 20 minutes. She doesn't rest meanwhile.
+  claim if @raised_at is some(pressed_at) {
+    @stage == :day and not @is_resting and pressed_at <= @minute < pressed_at + 20
+  }
   // What's sorted is the field, just as the last day left it.
   claim if @stage is :sorting(harvest) { harvest.crop == @field.potatoes }
   claim @spare_ms >= 0 and (@spare_ms < ms_per_minute or @minute == day_length)
@@ -290,6 +294,8 @@ pub fn Season.turn(edit self) {
 
 pub fn Season.toggle_rest(edit self) {
   claim self == Season { ..old self, is_resting: @is_resting }
+  claim @is_resting
+    == if @stage == :day and @raised_at is none { not old @is_resting } else { false }
 
   if @stage == :day and not @has_foot_raised() { @is_resting = not @is_resting }
 }
@@ -297,15 +303,46 @@ pub fn Season.toggle_rest(edit self) {
 // The game's milliseconds since sunrise.
 spec fn Season.time(self) -> Int { 60 * @minute + @spare_ms }
 
+// Whether the sun has set by this later minute of the day, or a cloth covers the patch underfoot.
+spec fn Season.drops_step_at(self, minute: Minute) -> Bool {
+  minute == 720 or (@field.has_cloth(@walker.patch()) and 390 <= minute < 450)
+}
+
+// Whether the patch underfoot will have the snowflake at this later minute of the day.
+spec fn Season.has_snowflake_at(self, minute: Minute) -> Bool {
+  (patch, sky) = (@walker.patch(), @forecast[@day].sky)
+  every it in @field.potatoes { it.patch != patch or it.has_frozen } and any it in @field.potatoes {
+    it.patch == patch and it.sun + sun_between(it.spot, @minute, minute, sky) < 20 * it.grams
+  }
+}
+
+// Whether her foot is raised, and has cause to stay so in every minute up to this one.
+spec fn Season.waits_through(self, last: Minute) -> Bool {
+  @raised_at is some(pressed_at) and every minute: Minute {
+    if @minute < minute <= last {
+      @has_snowflake_at(minute) and minute < pressed_at + 20 and not @drops_step_at(minute)
+    }
+  }
+}
+
+// Whether this is the minute in which her wait ends, and the step isn't dropped.
+spec fn Season.lands_at(self, minute: Minute) -> Bool {
+  minute > @minute
+    and @waits_through(minute - 1)
+    and not @waits_through(minute)
+    and not @drops_step_at(minute)
+}
+
 // Returns the forgiven step, if one lands in this time.
 pub fn Season.advance(edit self, ms: Elapsed) -> Landing? {
   spec passed = if old @stage != :day { 0 } else if old @is_resting { 8 * ms } else { ms }
   spec until = min((old @time() + passed) / 60, 720)
   spec is_sunset = old @stage == :day and until == 720
   spec sky = old @forecast[@day].sky
+  spec frost = if is_sunset and old @day < 4 { some(old @forecast[@day + 1].frost) } else { none }
 
   claim is_same_crop(@field.potatoes, old @field.potatoes)
-  claim (@number, @forecast, @tallies) == old (@number, @forecast, @tallies)
+  claim (@number, @forecast) == old (@number, @forecast)
   claim @field.ditches == old @field.ditches and @chores == old @chores
   claim terminates
 
@@ -321,26 +358,40 @@ pub fn Season.advance(edit self, ms: Elapsed) -> Landing? {
   claim if is_sunset { @sunset() is not none }
   claim if is_sunset { @field.cloths.is_empty() } else { @field.cloths == old @field.cloths }
 
-  // Each potato gets the sun, wind and rain of each minute that passed, under that day's sky. Only
-  // the frost that was forecast for a new night freezes it.
-  claim every i, was in old @field.potatoes {
-    now = @field.potatoes[i]
-    left = moisture_after(was, old @field.has_cloth(was.patch), old @minute, until, sky)
-    frost = @forecast[@day].frost
-    if @day > old @day and was.grams <= frost.heaviest_frozen {
-      now.state() == :frozen
-        and now.sun == 0
-        and now.water == left.water
-        and now.loose == loosened(now, frost)
-    } else {
-      now.has_frozen == was.has_frozen
-        and now.moisture() == left
-        and now.sun == was.sun + sun_between(was.spot, old @minute, until, sky)
-    }
+  // She stands still while her foot is raised. Time never raises it, so a press lands once at most.
+  claim @has_foot_raised() == (not is_sunset and (old self).waits_through(until))
+  claim if @has_foot_raised() {
+    (@raised_at, @walker) == old (@raised_at, @walker) and result is none
   }
 
-  // Only a step does damage.
+  claim every minute: Minute {
+    (result?.minute == minute) == (minute <= until and (old self).lands_at(minute))
+  }
+
+  // Each potato gets the sun, wind and rain of each minute that passed, under that day's sky. Only
+  // the frost that was forecast for a new night freezes it. All else is the work of a forgiven
+  // step, on the patch where she stood.
+  claim if result is some(Landing { patch, minute, footfall }) {
+    patch == old @walker.patch() and any before: Field {
+      any after: Field {
+        has_weathered(old @field, before, old @minute, minute, sky, none)
+          and is_forgiven_step(before, after, patch, footfall)
+          and has_weathered(after, @field, minute, until, sky, frost)
+      }
+    }
+  } else {
+    has_weathered(old @field, @field, old @minute, until, sky, frost)
+  }
+
+  // Its water goes in that day's tally.
+  claim every day: Day {
+    squeezed = if day == old @day and result is some(it) { it.footfall.squeezed } else { 0 }
+    @tallies[day].squeezed == old @tallies[day].squeezed + squeezed
+  }
+
+  // Neither the weather nor a forgiven step does any damage, or counts as a misstep.
   claim every i, was in old @field.potatoes { @field.potatoes[i].damage == was.damage }
+  claim every day: Day { @tallies[day].missteps == old @tallies[day].missteps }
 
   if not @is_under_way() { return none }
   if not @is_resting and not @has_foot_raised() { @walker.walk(ms) }
@@ -349,19 +400,50 @@ pub fn Season.advance(edit self, ms: Elapsed) -> Landing? {
   today = @weather()
   var landing: Landing? = none
   var ms_left = @spare_ms + if @is_resting { ms * resting_speed } else { ms }
+  spec var before_step = @field
+  spec var after_step = @field
   while ms_left >= ms_per_minute and @minute < day_length {
-    invariant every i, was in old @field.potatoes {
-      @field.potatoes[i].has_frozen == was.has_frozen
-        and @field.potatoes[i].moisture()
-          == moisture_after(was, old @field.has_cloth(was.patch), old @minute, @minute, sky)
-        and @field.potatoes[i].sun == was.sun + sun_between(was.spot, old @minute, @minute, sky)
+    invariant @field.cloths == old @field.cloths
+    invariant if landing is some(it) { it.minute <= @minute and after_step.cloths == @field.cloths }
+    invariant @has_foot_raised() == (old self).waits_through(@minute)
+    invariant if @has_foot_raised() {
+      (@raised_at, @walker) == old (@raised_at, @walker) and landing is none
+    }
+
+    invariant every minute: Minute {
+      (landing?.minute == minute) == (minute <= @minute and (old self).lands_at(minute))
+    }
+
+    invariant if landing is some(Landing { patch, minute, footfall }) {
+      patch == old @walker.patch()
+        and has_weathered(old @field, before_step, old @minute, minute, sky, none)
+        and is_forgiven_step(before_step, after_step, patch, footfall)
+        and has_weathered(after_step, @field, minute, @minute, sky, none)
+    } else {
+      has_weathered(old @field, @field, old @minute, @minute, sky, none)
+    }
+
+    invariant every day: Day {
+      squeezed = if day == @day and landing is some(it) { it.footfall.squeezed } else { 0 }
+      @tallies[day].missteps == old @tallies[day].missteps
+        and @tallies[day].squeezed == old @tallies[day].squeezed + squeezed
     }
 
     @field.pass_minute(@minute, today.sky)
     @minute += 1
     ms_left -= ms_per_minute
+    prove if landing is some(it) {
+      has_weathered(after_step, @field, it.minute, @minute, sky, none)
+    } else {
+      has_weathered(old @field, @field, old @minute, @minute, sky, none)
+    }
+
     if @raised_at.take() is some(pressed_at) {
+      prove (condition_of(@field, @walker.patch()) is :frozen(_))
+        == (old self).has_snowflake_at(@minute)
+      spec before_step = @field
       landing = @land_drop_or_wait(pressed_at)
+      spec after_step = @field
       if not @has_foot_raised() { @walker.walk(ms_left) }
     }
   }
@@ -373,9 +455,11 @@ pub fn Season.advance(edit self, ms: Elapsed) -> Landing? {
 
 // Decides what becomes of a forgiven press, as a new minute begins.
 fn Season.land_drop_or_wait(edit self, pressed_at: Minute) -> Landing? {
+  proved require @stage == :day and not @is_resting and @raised_at is none and pressed_at < @minute
+
   patch = @walker.patch()
   if @minute == day_length or @is_covered(patch) { return none }
-  if @underfoot() is :nearly_soft(_) and @minute < pressed_at + longest_wait {
+  if condition_of(@field, patch) is :frozen(_) and @minute < pressed_at + longest_wait {
     @raised_at = pressed_at
     return none
   }
@@ -387,6 +471,7 @@ fn Season.end_day(edit self) {
   proved require @minute == day_length
 
   @is_resting = false
+  @raised_at = none
   @spare_ms = 0
   @field.take_in_cloths()
   if @day == day_count - 1 {
@@ -413,18 +498,29 @@ spec fn gathers(before: Stage, after: Stage, patch: Patch) -> Bool {
 // it's nearly soft, she raises her foot, and `advance` brings it down. In the sorting, a press
 // gathers that patch.
 pub fn Season.press(edit self) -> Press {
-  spec is_covered = old @is_covered(@walker.patch())
+  spec is_ignored = old @is_covered(@walker.patch()) or old @has_foot_raised()
+  spec is_forgiven = not is_ignored and old @underfoot() is :nearly_soft(_)
+  spec is_step = old @stage == :day and not is_ignored and not is_forgiven
 
-  claim if is_covered { result == :nothing and self == old self }
+  claim if is_ignored { result == :nothing and self == old self }
+
+  // Only a press on a nearly soft patch raises her foot, and that does no more than end a rest.
+  claim (result == :forgiven) == is_forgiven
+  claim if is_forgiven {
+    self == Season { ..old self, raised_at: @minute, is_resting: false, walker: @walker }
+      and @walker.patch() == old @walker.patch()
+  } else {
+    @raised_at == old @raised_at
+  }
+
   claim is_same_crop(@field.potatoes, old @field.potatoes)
   claim (@number, @forecast, @day, @time()) == old (@number, @forecast, @day, @time())
   claim (@field.ditches, @field.cloths, @chores) == old (@field.ditches, @field.cloths, @chores)
   claim gathers(old @stage, @stage, old @walker.patch())
-  claim (result is :trod(_, _)) == (old @stage == :day and not is_covered)
+  claim (result is :trod(_, _)) == is_step
   claim every i, was in old @field.potatoes {
     (@field.potatoes[i].water < was.water)
-      == (old @stage == :day
-        and not is_covered
+      == (is_step
         and was.patch == old @walker.patch()
         and was.has_frozen
         and was.state() == :thawed
@@ -478,8 +574,8 @@ pub fn Season.press(edit self) -> Press {
     has_soaked_up(old @field.potatoes, @field.potatoes, lower, footfall.squeezed / 4)
   }
 
-  // Whoever presses only when the panel says that it's soft never does any harm.
-  claim if old @underfoot() is :soft(_) {
+  // Whoever presses only when the panel says that it's soft, or nearly, never does any harm.
+  claim if old @underfoot() is :soft(_) | :nearly_soft(_) {
     every i, was in old @field.potatoes { @field.potatoes[i].damage == was.damage }
   }
 
