@@ -84,11 +84,7 @@ pub fn sun_since_sunrise(spot: Spot, until: Minute, sky: Sky) -> Int {
   claim result == sun_between(spot, 0, until, sky)
 
   var sun = 0
-  for minute in 0..until {
-    invariant sun == sun_between(spot, 0, minute, sky)
-
-    sun += sun_at(spot, minute, sky)
-  }
+  for minute in 0..until { sun += sun_at(spot, minute, sky) }
 
   sun
 }

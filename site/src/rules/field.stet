@@ -92,6 +92,7 @@ pub fn Field.swap(edit self, a: Patch, b: Patch) {
         == if i % 15 < place { (old @potatoes)[opposite(i, a, b)].in_place_of(was) } else { was }
     }
 
+    // Each turn of the loop only exchanges two potatoes.
     invariant has_same_potatoes(@potatoes, old @potatoes)
 
     spec bodies = @potatoes.map(it => it.body())

@@ -405,6 +405,8 @@ pub fn Season.advance(edit self, ms: Elapsed) -> Landing? {
   while ms_left >= ms_per_minute and @minute < day_length {
     invariant @field.cloths == old @field.cloths
     invariant if landing is some(it) { it.minute <= @minute and after_step.cloths == @field.cloths }
+
+    // Her wait has gone by the rules so far.
     invariant @has_foot_raised() == (old self).waits_through(@minute)
     invariant if @has_foot_raised() {
       (@raised_at, @walker) == old (@raised_at, @walker) and landing is none
@@ -414,6 +416,7 @@ pub fn Season.advance(edit self, ms: Elapsed) -> Landing? {
       (landing?.minute == minute) == (minute <= @minute and (old self).lands_at(minute))
     }
 
+    // Once a step has landed, the weather counts from the field as that left it.
     invariant if landing is some(Landing { patch, minute, footfall }) {
       patch == old @walker.patch()
         and has_weathered(old @field, before_step, old @minute, minute, sky, none)
