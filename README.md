@@ -134,14 +134,25 @@ These hold for every field, and for `Season.advance`, `Season.press`, `Season.ga
 `Season.do_chore` and `Season.undo`, which are what the page calls.
 
 **Treading**
-- A press takes water from a potato exactly when it's daytime, and the potato is underfoot, isn't
-  covered, has frozen, has thawed and has loose water. A press on a covered patch changes nothing.
-- A step damages exactly the potatoes underfoot that give nothing, unless their damage is already
-  100%. It counts as a misstep exactly when there's a potato that gave nothing. Nothing else
-  changes a potato's damage.
+- By day a press is a step at once, unless the patch is covered or nearly soft, or her foot is
+  raised. On a covered patch, or with her foot raised, it changes nothing.
+- A step takes water from a potato exactly when the potato is underfoot, has frozen, has thawed and
+  has loose water. That goes for a forgiven step too.
+- A step that isn't forgiven damages exactly the potatoes underfoot that give nothing, unless their
+  damage is already 100%. It counts as a misstep exactly when there's a potato that gave nothing.
+  Nothing else changes a potato's damage.
 - A step wets only the next patch down, whose potatoes share a quarter of its water by weight, each
   to within a milligram unless it's sodden. Above a ditch it wets nothing. The crop loses just what
   was squeezed out, less what soaked back in, and no other patch changes.
+
+**Forgiving**
+- Only a press on a nearly soft patch raises her foot, and one always does, if it's not raised yet.
+  That ends a rest, and changes neither the crop nor the report. She then stays on that patch, and
+  doesn't rest, for as long as her foot is raised.
+- The step lands in just the first minute in which the snowflake has gone or 20 minutes have passed,
+  unless the sun has set or a cloth has covered the patch by then, which drops it.
+- A forgiven press gives one step at most, on the patch where it was made. Its water goes in that
+  day's report. It never harms a potato or counts as a misstep.
 
 **Frost and sun**
 - A season starts with a fresh crop and its first frost. After that, only the frost that was
@@ -172,9 +183,9 @@ These hold for every field, and for `Season.advance`, `Season.press`, `Season.ga
 
 **Badges**
 - Each patch has the condition that the table of badges gives. A step on a soft patch harms no
-  potato and takes one off its number, and the last step leaves it wrung out. A step on any other
-  uncovered patch of potatoes harms at least one, unless those that it would harm are at 100%
-  already.
+  potato and takes one off its number, and the last step leaves it wrung out. A step on a patch of
+  potatoes that's frozen, never frozen or wrung out harms at least one, unless it's forgiven, or
+  those that it would harm are at 100% already.
 - The number that's written on a badge is that of its own patch, in the season that's being drawn.
   Until the sorting, the shadows on the ground are worked out from that season's own time and sky.
 
@@ -214,6 +225,11 @@ These hold for every field, and for `Season.advance`, `Season.press`, `Season.ga
 - Where the shadows fall, how the crop is laid out, which weather a season gets, and how the walker
   moves.
 - How much water a step squeezes, and how much damage a misstep does.
+- That a season with no press on a nearly soft patch plays just as it used to. Four seasons of
+  random play are compared with what the older rules gave.
+- That she lingers after a forgiven step and walks on after a dropped one, and what Turn and Pause
+  do meanwhile. Random seasons of early presses are compared with a plain model. No season that was
+  tried has a nearly soft patch at sunset, so the test of that sets the clock by hand.
 - That a season comes to an end, and that careful play beats late or heavy treading.
 - That frames, keys, a mouse and a finger reach the rules, and that a double press on Begin or Go on
   takes no step. The page's tests play whole seasons.
@@ -228,9 +244,9 @@ These hold for every field, and for `Season.advance`, `Season.press`, `Season.ga
 - Choosing a season, the forecast in Help, and that the end of a season fits a phone.
 - What the page shows. Its tests read back the panel's figures, and from the canvas the badges'
   colors, numbers and rings, the edges of the mountains' shadows, a cloud's shadow, the dark of a
-  shower, the ice, the arrows, the runoff, the ditches, the cloths and the heights of the sacks.
-  They tell the dial's time, the floating word, the beds' numbers and the sacks' names and numbers
-  by the loops and tails of their letters.
+  shower, the ice, the arrows, the runoff, the ditches, the cloths, her raised foot and the heights
+  of the sacks. They tell the dial's time, the floating word, the beds' numbers and the sacks' names
+  and numbers by the loops and tails of their letters.
 
 The rest of the picture has only been looked at. Nobody has listened to the sound, and the tests
 check only that it doesn't stop the game.
