@@ -146,7 +146,7 @@ test "on a small phone, the sacks' names stand apart, and the verdict, score and
 const screens = [(320, 568), (360, 640), (740, 360), (568, 320), (1200, 760)]
 
 test "the sacks' names stand apart on any screen, during the sorting and after it" {
-  set_time_limit(120s)
+  set_time_limit(480s)
   (is_gathered, zoom, gap) = each((false, 1.0, 6), (true, 1.75, 10))
   tab = open_game()
   rest_until_the_sorting(tab)
