@@ -130,8 +130,8 @@ Two things must always hold:
 
 ## What's proved
 
-These hold for every field, and for `Season.advance`, `Season.press`, `Season.gather`,
-`Season.do_chore` and `Season.undo`, which are what the page calls.
+These hold in every season, however it's played. They're proved of the game's rules and of a little
+of its drawing. The page around them, with its controls, panel and storage, is only tested.
 
 **Treading**
 - By day a press is a step at once, unless the patch is covered or nearly soft, or her foot is
@@ -146,11 +146,11 @@ These hold for every field, and for `Season.advance`, `Season.press`, `Season.ga
   was squeezed out, less what soaked back in, and no other patch changes.
 
 **Forgiving**
-- Only a press on a nearly soft patch raises her foot, and one always does, if it's not raised yet.
-  That ends a rest, and changes neither the crop nor the report. She then stays on that patch, and
-  doesn't rest, for as long as her foot is raised.
-- The step lands in just the first minute in which the snowflake has gone or 20 minutes have passed,
-  unless the sun has set or a cloth has covered the patch by then, which drops it.
+- A press on a nearly soft patch raises her foot, and nothing else does. That ends a rest, and
+  changes neither the crop nor the report. Until her foot comes down, she stays on that patch and
+  doesn't rest.
+- The step lands in the minute that the snowflake goes, or after 20 minutes if that's sooner. It's
+  dropped if the sun has set or a cloth has covered the patch by then.
 - A forgiven press gives one step at most, on the patch where it was made. Its water goes in that
   day's report. It never harms a potato or counts as a misstep.
 
@@ -166,59 +166,63 @@ These hold for every field, and for `Season.advance`, `Season.press`, `Season.ga
 - Between steps, only the weather changes a potato's water. The sun dries it once it has thawed,
   four times as fast if none is loose and twice as fast in wind, rounded down to a milligram each
   minute. A shower wets it from 12:30 to 13:30, unless its patch has a cloth.
-- No time is lost between calls, however it's divided among them, until sunset. That brings the
-  next night, or after the fifth day the sorting.
+- The clock counts all the time that the page gives it, eight times over during a rest. Sunset
+  brings the next night, or after the fifth day the sorting.
 
 **Chores**
 - A chore is done exactly when it's night, fewer than two have been done that night, and the table
   of chores doesn't refuse it. One that's refused changes nothing.
 - No chore, and no undoing of one, adds or loses a potato, or changes its weight, water, damage or
   thaw. Undoing a chore leaves the season exactly as it was before it.
-- A swap trades the potatoes of just those two patches, each with the one that has the same place in
-  the other's list. That the lists go row by row and clockwise is only tested.
+- A swap trades all the potatoes of those two patches, one for one, and moves no others. That each
+  lands at the same place in the same row is only tested.
 - Only its own chore, or undoing, adds or removes a ditch. The same goes for a cloth, until sunset
-  takes it in. A patch is covered exactly from 12:30 to 13:30, if it or a neighbor was picked.
+  takes it in. A cloth covers its patch and both neighbors, from 12:30 to 13:30 only.
 - The water, damage and sacks that are worked out for a patch are those of its own potatoes, with
   water and damage rounded up. Its size is only tested.
 
 **Badges**
-- Each patch has the condition that the table of badges gives. A step on a soft patch harms no
-  potato and takes one off its number, and the last step leaves it wrung out. A step on a patch of
-  potatoes that's frozen, never frozen or wrung out harms at least one, unless it's forgiven, or
-  those that it would harm are at 100% already.
+- A patch counts as covered, never frozen, nearly soft, frozen, wrung out or soft just as the table
+  of badges says. The color and symbol that each gets aren't proved.
+- A step on a soft patch harms no potato and takes one off its number, and the last step leaves it
+  wrung out.
+- A step on a patch that's frozen, never frozen or wrung out harms at least one potato, unless it's
+  forgiven, or those that it would harm are at 100% already.
 - The number that's written on a badge is that of its own patch, in the season that's being drawn.
   Until the sorting, the shadows on the ground are worked out from that season's own time and sky.
 
 **Sorting**
-- No step, minute or night adds, loses or swaps a potato, and what's sorted is the field as it was
-  left. A press then gathers the patch underfoot, and no other. Once it's all gathered, each potato
-  is in the sack that the table gives, and in no other.
+- Neither a step nor the weather adds, loses or moves a potato, and what's sorted is the field as it
+  was left. A press then gathers the patch underfoot, and no other. Once it's all gathered, each
+  potato is in the sack that the table gives, and in no other.
 - Being drier or less damaged never puts a potato in a sack that's worth less.
 - The score is the average worth of a potato, rounded down, and is from 0 to 100.
 
 **Keeping**
-- Every sunset gives a record of the season. Written as JSON, read back and taken up, it gives that
-  very season again, with every potato, swap and ditch, each day's report and the walker as they
-  were.
-- A record is taken up only if its potatoes are those of the season that it names, each just once,
-  and no patch has two ditches, nor 6 or 7 one.
-- Finishing a season reaches the next, up to 9,999, and keeps the higher of its two scores. Nothing
-  that can be done to a `Progress` lowers a best score or the furthest season.
+- Every sunset makes a save that opens as that very season again, with every potato, swap and ditch,
+  each day's report and the walker as they were.
+- A save opens only if it has that season's own potatoes, by weight and place, and only ditches that
+  are allowed. Nothing checks that its water and damage came from real play.
+- Recording a season's score reaches the next season, up to 9,999, and keeps the better of the old
+  score and the new. No score or setting that's recorded lowers a best score or the furthest season.
 
 **Words on the canvas**
-- Each sack is given its own grade's name, which is drawn after the walker and the sacks. Each bed
-  is given its own number, the floating word is the one for the step that it's drawn for, and by day
-  the dial is given the season's own time. Which word a step gets, and how a time is written, are
+- Each sack has its own grade's name, which is drawn over the walker and the sacks. Each bed has its
+  own number, and by day the dial has the season's own time.
+- A step's floating word is made from that step. Which word it gets, and how a time is written, are
   only tested.
 
 ### Where the proofs stop
 
-- They're about calls that return. Nothing proves that the game never panics, and indexes and
-  arithmetic that the compiler couldn't prove safe are checked at run time.
-- They take the shapes of the shadows, and the patch that the walker is on, from the code.
-- The claims in scene/ say what's handed to a function that draws, and not where or whether it
-  shows. They also assume that Stet's experimental pages behave as its model says.
-- Nothing in game.stet, picking.stet, keys.stet, kept.stet, saved.stet or panel/ is proved.
+- Nothing proves that a key, click or tap reaches the rules, that the page gives the clock the right
+  time, or that the panel shows the right figures.
+- Nothing proves that the browser stores a save or a score. Full storage, or two tabs that save at
+  once, can lose one.
+- The proofs about the canvas say what's sent to be drawn, and not where or whether it shows. They
+  also assume that Stet's experimental pages behave as documented.
+- The shapes of the shadows, and the patch that the walker is on, are taken on trust.
+- Nothing proves that the game never stops with an error. Indexes and arithmetic that the compiler
+  couldn't prove safe are checked as it runs.
 
 ## What's only tested
 
