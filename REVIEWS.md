@@ -53,3 +53,55 @@ If that promise was meant only for a mouse and a finger, it's README.md that's w
   season is taken up with whatever damage it's been given.
 
 I didn't try a real phone or another browser, and didn't listen to the sound.
+
+## 2027-01-09, a second look at the same code
+
+I found one more small bug, also in the keyboard, and none in the rules or the score. I played the
+released site in Chromium. Each case starts on season 1 with nothing saved. The code hasn't changed
+since the review above, so its findings are still open.
+
+### Bug: a step that comes just after sunset undoes Slow or Sound
+
+- **Input.** Begin day 1, click Slow with the mouse, and press R. Press Space once, 0.2 seconds
+  after sunset, as someone who's still treading would.
+- **Right answer.** Nothing happens, and Slow stays on. A moment earlier that key was a step, and
+  a late press does nothing for a player who hasn't clicked a setting.
+- **What it did.** Slow went off, and was still off after a reload, so day 2 is played at full
+  speed. Clicking Sound instead, to mute the game, ends with the sound back on. It can happen until
+  it's dark, which takes 1.6 seconds.
+
+### For the owner to decide
+
+1. **Once the notice of full storage is dismissed, later losses are silent.** Fill the storage,
+   click Sound, and dismiss the notice. Rest through the season, and dismiss it again at the first
+   sunset. The other four sunsets and the score then fail to save with no notice, and the page
+   shows "Season 1 · best 10". A reload has none of it. README.md says "If storage is full, the
+   page says so", which holds once for sunsets and once for scores and settings, until a save of
+   that kind works again.
+2. **Restart by night leaves Begin out of sight on a phone.** At 390x664, rest through day 1, scroll
+   to Restart and start again. The panel stays at its foot, with Begin above the top of the screen.
+   On any screen the focus stays on Restart, so Space doesn't begin the day. Restart by day brings
+   Begin into view, with the focus.
+3. **By day, Space on another button is a step.** Two seconds into day 1, Tab to Pause and press
+   Space. The game goes on, and the frozen patch is cracked. It looks deliberate, but Space is
+   how many people press a button.
+4. **Enter twice on Next season begins its first day,** and so loses that night's two chores until
+   it's restarted. The presses were 120 ms apart. It's akin to the first review's bug.
+
+### What I tried
+
+- Nine whole seasons on the page, from 30 to 9,999, beside a model of the rules in Python. They had
+  random chores, undoing, turns, rests, missteps, 49 forgiven presses, uneven frames and reloads.
+  The clock and advice agreed in every frame, and all 180 potatoes to the milligram at every sunset.
+  So did the reports, tables, sacks and scores, which ran from 0 to 85. The model was written after
+  reading the code, so it checks the built page and its wiring more than the rules themselves.
+- A whole season with storage blocked by the browser, storage that was really full, and scores that
+  couldn't be read. Those open on season 1 with no notice, though their text is set aside.
+- Choosing among 9,999 seasons with 9,998 scores, sorted and searched. It opened in 0.13 seconds.
+- Picking each patch by its badge and by the edges of its bed, at three sizes and pixel densities.
+- Escape in each dialog with a swap half picked, and Enter twice on Restart and on a season.
+  Nothing was lost.
+- A second tab, which pauses the day, and leaving and coming Back, which goes on without a pause.
+- Windows from 280x653 to 3840x1080.
+
+I didn't try a real phone, another browser or a screen reader, and didn't listen to the sound.
