@@ -1,0 +1,69 @@
+import test_tabs { BrowserTab, css, wait }
+import ./helpers {
+  chores_left, clock, open_game, report, rest_until_morning, rest_until_the_sorting, rows,
+}
+
+with test_tabs
+
+fn press_quickly(tab: BrowserTab, key: Str, times: Int = 2, gap: Duration = 120ms) {
+  tab.press(key)
+  for _ in 1..times {
+    wait(gap)
+    tab.press(key)
+  }
+}
+
+test "quick presses of the key that begins the day take no step" {
+  set_time_limit(120s)
+  (key, times) = each(("enter", 2), ("space", 2), ("enter", 3), ("space", 3))
+  tab = open_game()
+  press_quickly(tab, key, times: times)
+  rest_until_morning(tab)
+  expect report(tab) == "You trod out 0 ml, with no missteps."
+  expect rows(tab, [12])[0].ends_with(" 0% 15 Damp")
+}
+
+test "a press 750 ms after the one that began the day is a step" {
+  tab = open_game()
+  press_quickly(tab, "space", gap: 750ms)
+  rest_until_morning(tab)
+  expect report(tab) == "You trod out 0 ml, with 1 misstep."
+}
+
+test "Space twice on Go on takes no step" {
+  tab = open_game()
+  tab.click("Begin day 1")
+  wait(2s)
+  tab.press("p")
+  press_quickly(tab, "space", gap: 250ms)
+  expect not tab.is_visible("Paused")
+  rest_until_morning(tab)
+  expect report(tab) == "You trod out 0 ml, with no missteps."
+  expect rows(tab, [9])[0].ends_with(" 0% 15 Damp")
+}
+
+test "two quick presses while she's treading are two steps" {
+  tab = open_game()
+  tab.press("enter")
+  wait(12s)
+  expect clock(tab) == "9:20"
+  press_quickly(tab, "space")
+  rest_until_morning(tab)
+  expect report(tab) == "You trod out 55 ml, with no missteps."
+  expect rows(tab, [8]) == ["8 small 72% 0% 15 Damp"]
+}
+
+test "Enter twice after the harvest leaves the new season's first night" {
+  set_time_limit(120s)
+  (button, line) = each(("Next season", "Season 2"), ("Play this one again", "Season 1 · best 10"))
+  tab = open_game()
+  rest_until_the_sorting(tab)
+  tab.click("Gather all")
+  wait(3s)
+  tab.focus(button)
+  press_quickly(tab, "enter")
+  expect chores_left(tab) == "2 chores left tonight" and tab.texts(css(".season")) == [line]
+  wait(1s)
+  tab.press("enter")
+  expect tab.texts(css("h2")) == ["Day 1"]
+}
