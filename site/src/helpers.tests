@@ -1,7 +1,9 @@
 // What the page tests share. They play season 1, whose first day is clear after a light frost.
+import json
 import math { tau }
 import test_tabs { BrowserTab, TestColor, css, open_tab, wait }
 import ./rules/potato { Patch }
+import ./rules/season { Season }
 import ./scene/badges
 import ./scene/camera { Camera }
 import ./scene/paint { Point }
@@ -139,4 +141,40 @@ pub fn rest_through(tab: BrowserTab, day: Int) {
 
 pub fn rest_until_the_sorting(tab: BrowserTab) {
   for day in 1..=5 { rest_through(tab, day) }
+}
+
+// Opens the page again on a kept season, which is quicker than resting through its days.
+pub fn take_up_after(tab: BrowserTab, days: Int) {
+  var season = Season(1)
+  for _ in 0..days {
+    season.begin_day()
+    while season.stage == :day { _ = season.advance(1000) }
+  }
+
+  sunset = json.encode(season.sunset() else panic("the sun has set"))
+  tab.store(:local, "frost-sun-footsteps-sunset", `{"id":"a test's","sunset":` + sunset + "}")
+  reload(tab)
+}
+
+pub type Means = mouse | finger | enter | space
+
+// Presses a button twice. A pointer stays in one place, which is this share of the way down it.
+pub fn press_twice(tab: BrowserTab, means: Means, label: Str, down: F64 = 0.5) {
+  tab.focus(label)
+  box = tab.bounding_box(label)
+  (x, y) = (box.x + box.width / 2.0, (box.y + down * box.height).floor())
+  match means {
+    :mouse => {
+      tab.point_at(label, x - box.x, y - box.y)
+      tab.double_click(label)
+    }
+    :finger => for _ in 0..2 {
+      tab.finger_down(css("main"), x, y)
+      tab.finger_up()
+    }
+    :enter | :space => for _ in 0..2 {
+      tab.press(means.name)
+      wait(250ms)
+    }
+  }
 }

@@ -1,35 +1,17 @@
 import test_tabs { BrowserTab, css, role, wait }
 import ../helpers {
-  open_game, reach_a_soft_patch, rest_until_morning, rest_until_the_sorting, totals, underfoot,
+  Means, open_game, press_twice, reach_a_soft_patch, rest_until_morning, rest_until_the_sorting, totals, underfoot,
 }
 
 with test_tabs
 
-type Pointer = mouse | finger
-
-// Presses a button twice in one place, which is this share of the way down it.
-fn press_twice(tab: BrowserTab, pointer: Pointer, label: Str, down: F64) {
-  box = tab.bounding_box(label)
-  (x, y) = (box.x + box.width / 2.0, (box.y + down * box.height).floor())
-  if pointer == :mouse {
-    tab.point_at(label, x - box.x, y - box.y)
-    tab.double_click(label)
-    return
-  }
-
-  for _ in 0..2 {
-    tab.finger_down(css("main"), x, y)
-    tab.finger_up()
-  }
-}
-
 test "no double press that starts play takes a step, wherever it lands and on any screen" {
   set_time_limit(120s)
   (pointer, width, height) = each(
-    (Pointer.mouse, 1200, 760),
-    (Pointer.finger, 820, 1180),
-    (Pointer.finger, 360, 640),
-    (Pointer.finger, 740, 360),
+    (Means.mouse, 1200, 760),
+    (Means.finger, 820, 1180),
+    (Means.finger, 360, 640),
+    (Means.finger, 740, 360),
   )
   tab = open_game()
   tab.resize(width, height)

@@ -1,0 +1,74 @@
+// Every button that begins a day, goes on from a pause or starts a season.
+import test_tabs { BrowserTab, css, role, wait }
+import ./helpers { Means, chores_left, open_game, press_twice, take_up_after, totals }
+
+with test_tabs
+
+type Start =
+  | begin
+  | go_on_treading
+  | go_on_sorting
+  | next_season
+  | play_again
+  | restart
+  | restart_by_day
+  | restart_by_night
+  | choose
+  | choose_by_night
+
+// Plays up to the press, and gives its button. Season 2 has been reached.
+fn lead_up_to(tab: BrowserTab, start: Start) -> Text {
+  tab.store(:local, "frost-sun-footsteps", `{"season":2}`)
+  match start {
+    :go_on_sorting | :next_season | :play_again => take_up_after(tab, 5)
+    else => take_up_after(tab, 1)
+  }
+
+  (buttons, last): (List<Text>, Text) = match start {
+    :begin => ([], "Begin day 2")
+    :go_on_treading => (["Begin day 2", role(:button, "Pause")], "Go on")
+    :go_on_sorting => ([role(:button, "Pause")], "Go on")
+    :next_season => (["Gather all"], "Next season")
+    :play_again => (["Gather all"], "Play this one again")
+    :restart => (["Restart", "Start again"], "Restart")
+    :restart_by_day => (["Begin day 2", "Restart"], "Start again")
+    :restart_by_night => (["Restart"], "Start again")
+    :choose => (["Restart", "Start again", "Choose season"], role(:button, "Season 1"))
+    :choose_by_night => (["Choose season", role(:button, "Season 2")], "Start season 2")
+  }
+
+  for button in buttons {
+    tab.click(button)
+    wait(750ms)
+  }
+
+  last
+}
+
+// Whether the game is just where one press would have left it.
+fn has_only_started(tab: BrowserTab, start: Start) -> Bool {
+  if tab.is_visible("Paused") or tab.count(css("dialog")) > 0 { return false }
+  match start {
+    :begin | :go_on_treading => totals(tab)[1] == "0%" and tab.is_visible(role(:button, "Step"))
+    :go_on_sorting => tab.is_visible("180 to go.")
+    else => tab.is_visible("Begin day 1") and chores_left(tab) == "2 chores left tonight"
+  }
+}
+
+test "no double press on a start treads, gathers or skips a night, by key, mouse or finger" {
+  set_time_limit(240s)
+  (means, width, height) = each(
+    (Means.enter, 740, 360),
+    (Means.space, 390, 664),
+    (Means.mouse, 1200, 760),
+    (Means.finger, 390, 664),
+  )
+  tab = open_game()
+  tab.resize(width, height)
+  overshot = Start.all.filter(start => {
+    press_twice(tab, means, lead_up_to(tab, start))
+    not has_only_started(tab, start)
+  })
+
+  expect overshot == []
+}
