@@ -128,6 +128,15 @@ Two things must always hold:
   or counts as a misstep.
 - A season with no press on a nearly soft patch plays just as it did before presses were forgiven.
 
+## Keys, and stray presses
+
+A double press on a button that begins, goes on or starts a season never treads, gathers or skips a
+night, by key, mouse or finger.
+
+- When Enter or Space begins a day, goes on from a pause or starts a season, further presses of that
+  key in the next half second do nothing, and aren't saved up. Other keys act as usual, and two
+  quick presses while she's treading are two steps.
+
 ## What's proved
 
 These hold in every season, however it's played. They're proved of the game's rules and of a little
@@ -235,8 +244,9 @@ of its drawing. The page around them, with its controls, panel and storage, is o
   do meanwhile. Random seasons of early presses are compared with a plain model. No season that was
   tried has a nearly soft patch at sunset, so the test of that sets the clock by hand.
 - That a season comes to an end, and that careful play beats late or heavy treading.
-- That frames, keys, a mouse and a finger reach the rules, and that a double press on Begin or Go on
-  takes no step. The page's tests play whole seasons.
+- That frames, keys, a mouse and a finger reach the rules. The page's tests play whole seasons.
+- That a double press acts once, on each button that begins, goes on or starts a season, by Enter,
+  Space, a mouse and a finger.
 - That no swipe on the panel treads or gathers. A touch that stops a gliding panel takes no step
   either, which has only been tried by hand. A pen is treated as a finger, and hasn't been tried.
 - That the page stores each sunset, score and setting, opens on the right season, and drops a kept
@@ -260,6 +270,7 @@ check only that it doesn't stop the game.
 In site/src, rules/ has the game itself, with no vars or views. game.stet holds the season in
 progress, and picking.stet the chore that's half picked. scene/ draws them on the canvas, and panel/
 has the views beside it. kept.stet stores the last sunset, and saved.stet the scores and settings.
+keys.stet has the shortcuts, and strays.stet stops the presses that mustn't reach them or a button.
 
 The page uses Stet's look, icons, dialog, shortcuts, list_keys, tooltips and data_table. It leaves
 out toasts, since the word for a step has to appear beside the walker, where the player is looking,

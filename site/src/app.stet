@@ -12,6 +12,7 @@ import ./picking
 import ./scene/camera { Camera }
 import ./scene/crop
 import ./scene/scene
+import ./strays
 
 fn animate(canvas: HTMLCanvasElement) {
   pen = canvas.get_context("2d") else return
@@ -38,7 +39,7 @@ view Page() {
     Window.scroll("panel", 0, 0)
   }
 
-  <main class="dark" on.keydown={keys.key_down(event)} on.keyup={keys.key_up(event)}>
+  <main class="dark" on.mount={strays.listen()} on.keydown={keys.key_down(event)} on.keyup={keys.key_up(event)}>
     <header>
       <h1>"Frost, Sun and Footsteps"</h1>
       <Forecast/>

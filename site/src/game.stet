@@ -9,6 +9,7 @@ import ./scene/effects { Step }
 import ./scene/sacks { Gathering }
 import ./scene/scene { Animation }
 import ./sound
+import ./strays
 
 // A hidden tab gets no frames, so a long gap between two counts as this.
 const longest_frame_ms = 250.0
@@ -34,6 +35,7 @@ pub fn restart() { start(@season.number) }
 pub fn start_next_season() { start(Number.of(@season.number + 1) else 1) }
 
 pub fn start(number: Number) {
+  strays.note_start()
   kept.drop()
   picking.drop()
   @season = Season(number)
@@ -71,6 +73,7 @@ pub fn undo() -> Chore? { @season.undo() }
 
 pub fn begin_day() {
   if not @can_begin_day { return }
+  strays.note_start()
   picking.drop()
   @season.begin_day()
   sound.sunrise()
@@ -124,8 +127,13 @@ pub fn toggle_rest() {
 
 pub fn pause() { @is_paused = @season.is_under_way() }
 
+fn go_on() {
+  strays.note_start()
+  @is_paused = false
+}
+
 pub fn toggle_pause() {
-  if @is_paused { @is_paused = false } else { pause() }
+  if @is_paused { go_on() } else { pause() }
 }
 
 task pause_when_away {

@@ -168,7 +168,9 @@ pub fn press_twice(tab: BrowserTab, means: Means, label: Str, down: F64 = 0.5) {
       tab.point_at(label, x - box.x, y - box.y)
       tab.double_click(label)
     }
-    :finger => for _ in 0..2 {
+    :finger => {
+      tab.finger_down(label, x - box.x, y - box.y)
+      tab.finger_up()
       tab.finger_down(css("main"), x, y)
       tab.finger_up()
     }

@@ -1,6 +1,6 @@
-import test_tabs { BrowserTab, css, wait }
+import test_tabs { BrowserTab, css, role, wait }
 import ./helpers {
-  chores_left, clock, open_game, report, rest_until_morning, rest_until_the_sorting, rows,
+  chores_left, clock, open_game, report, rest_until_morning, rest_until_the_sorting, rows, totals,
 }
 
 with test_tabs
@@ -66,4 +66,50 @@ test "Enter twice after the harvest leaves the new season's first night" {
   wait(1s)
   tab.press("enter")
   expect tab.texts(css("h2")) == ["Day 1"]
+}
+
+test "the key is held off for half a second from the start, however often it's pressed" {
+  key = each("enter", "space")
+  tab = open_game()
+  press_quickly(tab, key, times: 3, gap: 245ms)
+  expect totals(tab)[1] == "0%"
+  wait(20ms)
+  tab.press(key)
+  expect totals(tab)[1] == "1%"
+}
+
+test "a second press that's held past the half second isn't saved up" {
+  key = each("enter", "space")
+  tab = open_game()
+  tab.click("Begin day 1")
+  tab.click("Restart")
+  tab.press_in("Start again", key)
+  wait(120ms)
+  tab.key_down(key)
+  wait(1s)
+  tab.key_repeat(key)
+  tab.key_up(key)
+  expect tab.is_visible("Begin day 1")
+  tab.press(key)
+  expect tab.texts(css("h2")) == ["Day 1"]
+}
+
+test "other keys act at once after a start, and each of two keys keeps its own half second" {
+  tab = open_game()
+  tab.click("Begin day 1")
+  tab.click("Restart")
+  tab.press_in("Start again", "enter")
+  for key in ["space", "enter", "space", "p"] { tab.press(key) }
+  expect tab.is_visible("Paused") and totals(tab)[1] == "0%"
+  for key in ["p", "p"] { tab.press(key) }
+  expect tab.is_visible("Paused")
+}
+
+test "a start by the mouse, or by P, holds off no key" {
+  tab = open_game()
+  tab.click("Begin day 1")
+  tab.press("space")
+  for button in [role(:button, "Pause"), "Go on"] { tab.click(button) }
+  for key in ["space", "p", "p", "space"] { tab.press(key) }
+  expect totals(tab)[1] == "3%"
 }

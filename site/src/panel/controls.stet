@@ -1,7 +1,6 @@
 import icons { Icon }
 import ../game
-
-const double_press_time = 500ms
+import ../strays { double_press_time }
 
 // The buttons that steer the walker. The children go between Turn and Pause.
 pub view Controls(verb: Str, children: view()) {
