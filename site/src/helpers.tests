@@ -78,6 +78,15 @@ pub fn notice(tab: BrowserTab) -> Text { tab.texts(css(".notice")).join("|") }
 
 pub fn chores_left(tab: BrowserTab) -> Text { tab.texts(css(".chores-left")).join("|") }
 
+// Whether all of it shows in the panel, at least this far below the top.
+pub fn is_in_view(tab: BrowserTab, target: Str, margin: F64 = 0.0) -> Bool {
+  (panel, box) = (tab.bounding_box(css("aside")), tab.bounding_box(target))
+  box.y >= panel.y + margin
+    and box.y + box.height <= panel.y + panel.height
+    and box.x >= panel.x
+    and box.x + box.width <= panel.x + panel.width
+}
+
 pub fn start_over(tab: BrowserTab) {
   tab.click("Restart")
   tab.click("Start again")

@@ -1,5 +1,8 @@
-import test_tabs { css, wait }
-import ../helpers { clock, open_game, reach_a_soft_patch, rest_until_the_sorting, totals }
+import test_tabs { css, role, wait }
+import ../helpers {
+  chores_left, clock, is_in_view, open_game, reach_a_soft_patch, rest_through,
+  rest_until_the_sorting, totals,
+}
 
 with test_tabs
 
@@ -74,4 +77,25 @@ test "turning the sound off is remembered" {
   tab.click("Sound")
   tab.reload()
   expect tab.attribute("Sound", "aria-pressed") == "false"
+}
+
+test "Restart by night brings Begin into view on a phone, with the focus" {
+  set_time_limit(120s)
+  (has_played, buttons): (Bool, List<Text>) = each(
+    (true, ["Restart", "Start again"]),
+    (true, ["Choose season", role(:button, "Season 1"), "Start again"]),
+    (false, ["Restart"]),
+  )
+  tab = open_game()
+  tab.resize(390, 664)
+  if has_played { rest_through(tab, 1) }
+  tab.scroll_by(css("aside"), 0.0, 2000.0)
+  for button in buttons { tab.press_in(button, "enter") }
+  wait(120ms)
+  tab.press("enter")
+  expect chores_left(tab) == "2 chores left tonight"
+  expect is_in_view(tab, "Begin day 1") and tab.is_focused("Begin day 1")
+  wait(1s)
+  tab.press("space")
+  expect tab.is_visible(role(:button, "Step"))
 }

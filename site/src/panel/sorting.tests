@@ -1,6 +1,6 @@
 import test_tabs { BoundingBox, BrowserTab, css, wait }
 import ../helpers {
-  camera_of, color_at, open_game, rest_until_morning, rest_until_the_sorting, rows, underfoot,
+  camera_of, color_at, is_in_view, open_game, rest_until_morning, rest_until_the_sorting, rows, underfoot,
 }
 import ../scene/sacks
 
@@ -120,15 +120,6 @@ fn names_apart(tab: BrowserTab, zoom: F64, gap: Int) -> Int {
   }
 
   inked.count(at => not inked.any(other => at - gap <= other < at))
-}
-
-// Whether all of it shows in the panel, at least this far below the top.
-fn is_in_view(tab: BrowserTab, target: Str, margin: F64 = 0.0) -> Bool {
-  (panel, box) = (tab.bounding_box(css("aside")), tab.bounding_box(target))
-  box.y >= panel.y + margin
-    and box.y + box.height <= panel.y + panel.height
-    and box.x >= panel.x
-    and box.x + box.width <= panel.x + panel.width
 }
 
 test "on a small phone, the sacks' names stand apart, and the verdict, score and way on show" {
