@@ -1,6 +1,6 @@
 // Every button that begins a day, goes on from a pause or starts a season.
 import test_tabs { BrowserTab, css, role, wait }
-import ./helpers { Means, chores_left, open_game, press_twice, take_up_after, totals }
+import ./helpers { Means, chores_left, is_in_view, open_game, press_twice, take_up_after, totals }
 
 with test_tabs
 
@@ -71,4 +71,38 @@ test "no double press on a start treads, gathers or skips a night, by key, mouse
   })
 
   expect overshot == []
+}
+
+fn shows_begin(tab: BrowserTab) -> Bool {
+  is_at_top = tab.bounding_box(css("aside > section")).y > tab.bounding_box(css("aside")).y
+  is_at_top and is_in_view(tab, "Begin day 1") and tab.is_focused("Begin day 1")
+}
+
+test "however a season starts, Begin is in view with the focus, and the panel is at its top" {
+  set_time_limit(240s)
+  (is_by_key, width, height) = each((false, 390, 664), (true, 1200, 760))
+  tab = open_game()
+  tab.resize(width, height)
+  seasons = Start.all.filter(start => start is not (:begin | :go_on_treading | :go_on_sorting))
+  stuck = seasons.filter(start => {
+    button = lead_up_to(tab, start)
+    if is_by_key { tab.press_in(button, "enter") } else { tab.click(button) }
+    not shows_begin(tab)
+  })
+
+  expect stuck == []
+}
+
+test "Begin is in view at the panel's top in any upright window" {
+  set_time_limit(120s)
+  tab = open_game()
+  windows = [320, 400, 480, 640, 641, 768, 900].flat_map(
+    width => [0, 60, 150, 300].map(more => (width, width + more))
+  )
+  hidden = windows.filter(((width, height)) => {
+    tab.resize(width, height)
+    not shows_begin(tab)
+  })
+
+  expect hidden == []
 }

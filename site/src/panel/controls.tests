@@ -1,6 +1,7 @@
 import test_tabs { BrowserTab, css, role, wait }
 import ../helpers {
-  Means, open_game, press_twice, reach_a_soft_patch, rest_until_morning, rest_until_the_sorting, totals, underfoot,
+  Means, open_game, press_twice, reach_a_soft_patch, rest_until_morning, rest_until_the_sorting,
+  totals, underfoot,
 }
 
 with test_tabs

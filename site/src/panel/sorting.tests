@@ -1,6 +1,7 @@
 import test_tabs { BoundingBox, BrowserTab, css, wait }
 import ../helpers {
-  camera_of, color_at, is_in_view, open_game, rest_until_morning, rest_until_the_sorting, rows, underfoot,
+  camera_of, color_at, is_in_view, open_game, rest_until_morning, rest_until_the_sorting, rows,
+  underfoot,
 }
 import ../scene/sacks
 
