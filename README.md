@@ -82,6 +82,8 @@ browser that's killed can lose its last minute of saves. If storage is full, the
 - With none kept, the page opens on the first night of the furthest season.
 - A kept season that can't be read is dropped, and the scores, settings and furthest season stay.
 
+However a season starts, Begin is in view and has the focus, with the panel at its top.
+
 **You can choose a season,** from 1 to the furthest, and see its best score first.
 - Finishing a season reaches the next one, without pressing Next season. That goes for any season
   that has a best score. After 9,999, Next season goes to 1, and the furthest stays 9,999.
@@ -255,6 +257,7 @@ of its drawing. The page around them, with its controls, panel and storage, is o
   phone. Random nights of chores, undoing and reloads are compared with a plain model.
 - That a season which was kept before there were chores still opens, from a save that the older
   page wrote.
+- That Begin is in view, with the focus, however a season starts.
 - Choosing a season, the forecast in Help, and that the end of a season fits a phone.
 - What the page shows. Its tests read back the panel's figures, and from the canvas the badges'
   colors, numbers and rings, the edges of the mountains' shadows, a cloud's shadow, the dark of a

@@ -219,16 +219,24 @@ dialog.help { width: 36rem; }
   .forecast { display: none; }
 }
 
-/* On a phone, the buttons come first so that they're always in view. */
+@media (max-height: 25rem) {
+  .forecast { display: none; }
+}
+
+/* Where the panel is small, the buttons come first so that they're always in view. */
+@media (max-width: 40rem), (max-height: 30rem), (max-height: 56rem) and (orientation: portrait) {
+  .begin, .chores { order: -2; }
+  .how { order: -1; }
+}
+
+/* A phone */
 @media (max-width: 40rem), (max-height: 30rem) {
   main > header { gap: 0.3rem; }
   h1 { font-size: 1.2rem; }
   .forecast li { gap: 0; padding: 0.15rem 0 0.3rem; }
   aside { padding-top: 0.7rem; }
-  .begin, .chores { order: -2; }
   aside .stack:has(.chores) { --gap: 0.4rem; }
   aside .stack:has(.chores) h2 { font-size: 1.1rem; }
   .chores .controls svg { display: none; }
-  .how { order: -1; }
   .heading, button kbd { display: none; }
 }

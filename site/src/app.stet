@@ -34,12 +34,17 @@ fn pick_at(event: PointerEvent) {
 view Page() {
   // The night's panel is long, and Begin and Step are near the top.
   task scroll_back {
-    restart on game.season.stage == :night
+    restart on game.season.stage == :night, game.seasons_started
 
     Window.scroll("panel", 0, 0)
   }
 
-  <main class="dark" on.mount={strays.listen()} on.keydown={keys.key_down(event)} on.keyup={keys.key_up(event)}>
+  <main
+    class="dark"
+    on.mount={strays.listen()}
+    on.keydown={keys.key_down(event)}
+    on.keyup={keys.key_up(event)}
+  >
     <header>
       <h1>"Frost, Sun and Footsteps"</h1>
       <Forecast/>
@@ -62,7 +67,7 @@ view Page() {
       if game.season.stage is :sorting(harvest) {
         <Sorting harvest={harvest}/>
       } else {
-        if game.season.stage == :night { <Night key={game.season.number}/> } else { <Day/> }
+        if game.season.stage == :night { <Night key={game.seasons_started}/> } else { <Day/> }
         if game.has_begun { <Totals/> }
         if game.season.stage == :night { <Patches/> }
         <Legend/>

@@ -20,6 +20,9 @@ pub var season = kept.take_up() else Season(saved.furthest)
 pub var animation = Animation { night: if @season.stage == :night { 1.0 } else { 0.0 } }
 pub var is_paused = false
 
+// This tells one season from the next, even if they have the same number.
+pub var seasons_started = 0
+
 // The rules count whole milliseconds, so this keeps the fraction for the next frame.
 var spare_ms = 0.0
 
@@ -39,6 +42,7 @@ pub fn start(number: Number) {
   kept.drop()
   picking.drop()
   @season = Season(number)
+  @seasons_started += 1
   @animation = Animation {}
   @is_paused = false
 }
