@@ -1,6 +1,7 @@
-import test_tabs { BrowserTab, css, role, wait }
+import test_tabs { BrowserTab, becomes_true, css, role, wait }
 import ./helpers {
-  chores_left, clock, open_game, report, rest_until_morning, rest_until_the_sorting, rows, totals,
+  chores_left, clock, open_game, reload, report, rest_until_morning, rest_until_the_sorting, rows,
+  totals,
 }
 
 with test_tabs
@@ -112,4 +113,26 @@ test "a start by the mouse, or by P, holds off no key" {
   for button in [role(:button, "Pause"), "Go on"] { tab.click(button) }
   for key in ["space", "p", "p", "space"] { tab.press(key) }
   expect totals(tab)[1] == "3%"
+}
+
+// Rests until the frame in which the sun sets.
+fn rest_until_sunset(tab: BrowserTab) {
+  tab.press("r")
+  expect becomes_true(10s, () => tab.is_visible(css(".report")))
+}
+
+test "a Space that comes just after sunset leaves Slow and Sound as they were" {
+  set_time_limit(120s)
+  (setting, is_on) = each(("Slow", "true"), ("Sound", "false"))
+  tab = open_game()
+  for button in ["Begin day 1", setting] { tab.click(button) }
+  rest_until_sunset(tab)
+  wait(200ms)
+  tab.press("space")
+  expect tab.attribute(setting, "aria-pressed") == is_on and tab.is_visible("Day 1 is done")
+  wait(2s)
+  tab.press("space")
+  expect tab.texts(css("h2")) == ["Day 2"]
+  reload(tab)
+  expect tab.attribute(setting, "aria-pressed") == is_on
 }
