@@ -138,6 +138,8 @@ night, by key, mouse or finger.
 - When Enter or Space begins a day, goes on from a pause or starts a season, further presses of that
   key in the next half second do nothing, and aren't saved up. Other keys act as usual, and two
   quick presses while she's treading are two steps.
+- From sunset until it's dark, Space does nothing outside a dialog, wherever the focus is. After
+  dark, and while the game is paused, it presses the button that has the focus.
 
 ## What's proved
 
@@ -248,7 +250,7 @@ of its drawing. The page around them, with its controls, panel and storage, is o
 - That a season comes to an end, and that careful play beats late or heavy treading.
 - That frames, keys, a mouse and a finger reach the rules. The page's tests play whole seasons.
 - That a double press acts once, on each button that begins, goes on or starts a season, by Enter,
-  Space, a mouse and a finger.
+  Space, a mouse and a finger. That Space does nothing between sunset and dark.
 - That no swipe on the panel treads or gathers. A touch that stops a gliding panel takes no step
   either, which has only been tried by hand. A pen is treated as a finger, and hasn't been tried.
 - That the page stores each sunset, score and setting, opens on the right season, and drops a kept

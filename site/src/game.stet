@@ -28,6 +28,7 @@ var spare_ms = 0.0
 
 // Someone who's still pressing at sunset mustn't start the next day by accident.
 pub live can_begin_day = @season.stage == :night and @animation.night == 1.0
+pub live is_dusk = @season.stage == :night and not @can_begin_day
 
 pub live is_playing = @season.is_under_way() and not @is_paused
 pub live has_begun = @season.is_under_way() or (@season.stage == :night and @season.day > 0)

@@ -142,6 +142,12 @@ fn look_at(tab: BrowserTab) -> (Text, Text?, F64) {
   (tab.screen(), tab.stored(:local, "frost-sun-footsteps"), tab.bounding_box(css("footer")).y)
 }
 
+fn expect_space_to_do_nothing(tab: BrowserTab) {
+  before = look_at(tab)
+  tab.press("space")
+  expect look_at(tab) == before
+}
+
 test "from sunset until it's dark, Space does nothing, wherever the focus is" {
   set_time_limit(120s)
   tab = open_game()
@@ -154,9 +160,10 @@ test "from sunset until it's dark, Space does nothing, wherever the focus is" {
   rest_until_sunset(tab)
   var stops = 0
   for _ in 0..12 {
-    before = look_at(tab)
-    for key in ["space", "shift+space"] { tab.press(key) }
-    expect look_at(tab) == before
+    expect_space_to_do_nothing(tab)
+    tab.key_down("shift")
+    expect_space_to_do_nothing(tab)
+    tab.key_up("shift")
     if tab.is_focused("Dismiss") or tab.is_focused("Restart") { stops += 1 }
     tab.press("tab")
   }

@@ -1,5 +1,6 @@
 // Stray presses of Enter and Space, which are stopped before any button or shortcut gets them.
 import browser
+import ./game
 
 pub const double_press_time = 500ms
 
@@ -24,7 +25,13 @@ pub fn note_start() {
   if @acting is some(key) { @started_at[key] = Clock.monotonic() }
 }
 
-fn is_stray(event: KeyboardEvent) -> Bool {
+fn is_stray(event: KeyboardEvent) -> Bool { is_double_press(event) or is_late_step(event) }
+
+fn is_late_step(event: KeyboardEvent) -> Bool {
+  event.key == " " and game.is_dusk and event.target_element?.closest("dialog") is none
+}
+
+fn is_double_press(event: KeyboardEvent) -> Bool {
   @started_at.get(event.key) is some(start) and Clock.monotonic() - start < double_press_time
 }
 
@@ -36,12 +43,12 @@ fn key_down(event: KeyboardEvent) {
 
 // Space presses a button as it comes up.
 fn key_up(event: KeyboardEvent) {
-  if @held.swap_remove(event.key) { stop(event) } else { let_through(event) }
+  if @held.swap_remove(event.key) or is_stray(event) { stop(event) } else { let_through(event) }
 }
 
 fn stop(event: KeyboardEvent) {
   event.prevent_default()
-  event.stop_propagation()
+  event.stop_immediate_propagation()
 }
 
 fn let_through(event: KeyboardEvent) {
