@@ -1,10 +1,15 @@
 import json
+import random
 import test_tabs { BrowserTab, css, open_blank_tab, wait }
 import ./helpers { open_game, reload, rest_through, rest_until_the_sorting, take_up_after }
 
 with test_tabs
 
 const storage_key = "frost-sun-footsteps"
+
+fn stored(tab: BrowserTab) -> Progress {
+  json.decode<Progress>(tab.stored(:local, storage_key) else `{}`)
+}
 
 // The furthest season and the best scores that the next visit would find.
 fn stored_progress(tab: BrowserTab) -> (Int, List<Int?>) {
@@ -82,4 +87,67 @@ test "saving it late leaves another tab's better score and further season" {
   reload(tab)
   seasons = offered(tab)
   expect seasons.size == 7 and seasons[0] == "Season 1 64"
+}
+
+type Happening = fill | make_room | play_on | click_sound | other_tab_saves
+
+fn summary(progress: Progress) -> (Int, List<Int?>, Bool, Bool) {
+  scores = List.filled_by(10, i => progress.best_in(i + 1))
+  (progress.furthest(), scores, progress.has_sound, progress.is_slow)
+}
+
+test "a sunset or a score with room leaves stored all that any tab has earned or chosen" {
+  set_time_limit(240s)
+  var rng = random.new(each(0..4))
+  tab = open_game()
+  take_up_after(tab, 5)
+
+  // This is what storage would hold if it were never full.
+  var earned = Progress()
+  var is_full = false, number: Number = 1, days_done = 5
+  var story = List<Happening>()
+  for _ in 0..3 {
+    story.push(:fill)
+    for _ in 0..2 { story.push([Happening.play_on, :click_sound][rng.below(2)]) }
+    story.push(:make_room)
+    for _ in 0..rng.below(3) {
+      story.push([Happening.other_tab_saves, :click_sound][rng.below(2)])
+    }
+
+    story.push(:play_on)
+  }
+
+  for happening in story {
+    match happening {
+      :fill | :make_room => {
+        is_full = happening == :fill
+        tab.set_storage_full(is_full)
+      }
+      :click_sound => {
+        tab.click("Sound")
+        earned.toggle_sound()
+      }
+      :other_tab_saves => {
+        (finished, score) = (Number(1 + rng.below(4)), rng.below(20))
+        var theirs = stored(tab)
+        theirs.finish(finished, score)
+        earned.finish(finished, score)
+        theirs.toggle_slow()
+        earned.toggle_slow()
+        tab.store(:local, storage_key, json.encode(theirs), is_heard: rng.below(2) == 0)
+      }
+      :play_on => {
+        if days_done < 5 {
+          days_done += 1
+          rest_through(tab, days_done)
+        } else {
+          for button in ["Gather all", "Next season"] { tab.click(button) }
+          earned.finish(number, 10)
+          (number, days_done) = (number + 1, 0)
+        }
+
+        if not is_full { expect summary(stored(tab)) == summary(earned) }
+      }
+    }
+  }
 }
