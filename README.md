@@ -72,6 +72,10 @@ Nothing that you do in any tab lowers a best score or the furthest season. A bro
 its storage, though, so of two tabs that save within a few milliseconds one may lose its save, and a
 browser that's killed can lose its last minute of saves. If storage is full, the page says so.
 
+While the tab stays open, each later sunset tries again to save any score that couldn't be saved,
+with the season that it reached, and any setting too. A better score or a further season from
+another tab stays, and so does a setting that only the other tab changed.
+
 **A season survives a reload.**
 - Each sunset keeps the season. The page then opens on that night, with the crop and the day's
   report as they were, or after day 5 at the start of the sorting. It goes on exactly as it would
@@ -218,6 +222,8 @@ of its drawing. The page around them, with its controls, panel and storage, is o
   are allowed. Nothing checks that its water and damage came from real play.
 - Recording a season's score reaches the next season, up to 9,999, and keeps the better of the old
   score and the new. No score or setting that's recorded lowers a best score or the furthest season.
+  When several are recorded at once, each score or a better one is then there, with the season that
+  it reached. Remembering which are unsaved, and trying them again, is only tested.
 
 **Words on the canvas**
 - Each sack has its own grade's name, which is drawn over the walker and the sacks. Each bed has its
@@ -255,6 +261,8 @@ of its drawing. The page around them, with its controls, panel and storage, is o
   either, which has only been tried by hand. A pen is treated as a finger, and hasn't been tried.
 - That the page stores each sunset, score and setting, opens on the right season, and drops a kept
   one just when the rules say, with two tabs too. That an older tab loses no season or score.
+  Stories of full storage, settings and another tab's saves are drawn at random, and what's stored is
+  compared with what would have been if there had always been room.
 - Picking chores by mouse, finger and keys, which reason a refusal gives, and that the chores fit a
   phone. Random nights of chores, undoing and reloads are compared with a plain model.
 - That a season which was kept before there were chores still opens, from a save that the older

@@ -67,6 +67,9 @@ pub fn pass_time(frame_ms: F64) {
   if was_day and @season.sunset() is some(sunset) {
     // The fraction goes, since a season that's taken up after a reload wouldn't have it.
     @spare_ms = 0.0
+
+    // A score that met full storage gets any room first.
+    saved.catch_up()
     kept.keep(sunset)
     sound.sunset()
   }

@@ -1,11 +1,8 @@
-import json
 import random
 import test_tabs { BrowserTab, css, open_blank_tab, wait }
 import ./helpers { open_game, reload, rest_through, rest_until_the_sorting, take_up_after }
 
 with test_tabs
-
-const storage_key = "frost-sun-footsteps"
 
 fn stored(tab: BrowserTab) -> Progress {
   json.decode<Progress>(tab.stored(:local, storage_key) else `{}`)
@@ -125,15 +122,14 @@ test "a sunset or a score with room leaves stored all that any tab has earned or
       }
       :click_sound => {
         tab.click("Sound")
-        earned.toggle_sound()
+        earned.apply([:sound(not earned.has_sound)])
       }
       :other_tab_saves => {
         (finished, score) = (Number(1 + rng.below(4)), rng.below(20))
         var theirs = stored(tab)
-        theirs.finish(finished, score)
-        earned.finish(finished, score)
-        theirs.toggle_slow()
-        earned.toggle_slow()
+        changes = [Change.score(finished, score), :slow(not theirs.is_slow)]
+        theirs.apply(changes)
+        earned.apply(changes)
         tab.store(:local, storage_key, json.encode(theirs), is_heard: rng.below(2) == 0)
       }
       :play_on => {
@@ -150,4 +146,20 @@ test "a sunset or a score with room leaves stored all that any tab has earned or
       }
     }
   }
+}
+
+test "a score is tried again at each sunset, even if the room is made by clearing the storage" {
+  set_time_limit(120s)
+  tab = open_game()
+  tab.store(:local, storage_key, `{"season":7,"best":[[6,80]]}`)
+  take_up_after(tab, 5)
+  tab.set_storage_full(true)
+  for button in ["Gather all", "Next season"] { tab.click(button) }
+  rest_through(tab, 1)
+  tab.set_storage_full(false)
+  tab.store(:local, storage_key, none)
+  rest_through(tab, 2)
+  found = stored(tab)
+  expect (found.furthest(), found.best_in(1), found.best_in(6)) == (7, some(10), some(80))
+  expect not tab.has_text(css("body"), "couldn't be saved")
 }

@@ -49,6 +49,26 @@ pub fn Progress.finish(edit self, number: Number, score: Int) {
   @season = max(@season, reached_by(number))
 }
 
-pub fn Progress.toggle_sound(edit self) { @has_sound = not @has_sound }
+// Making one of these a second time changes nothing more, so a save can be tried again.
+pub type Change = score(number: Number, score: Int) | sound(is_on: Bool) | slow(is_on: Bool)
 
-pub fn Progress.toggle_slow(edit self) { @is_slow = not @is_slow }
+pub fn Progress.apply(edit self, changes: [Change]) {
+  claim every change in changes { has_earned(self, change) }
+
+  for change in changes {
+    match change {
+      :score(number, score) => @finish(number, score)
+      :sound(is_on) => @has_sound = is_on
+      :slow(is_on) => @is_slow = is_on
+    }
+  }
+}
+
+// Whether a score or a better one is there, with the season that it reached.
+spec fn has_earned(progress: Progress, change: Change) -> Bool {
+  if change is :score(number, score) {
+    progress.best_in(number) is some(best)
+      and best >= score
+      and progress.furthest() >= min(number + 1, 9999)
+  }
+}
