@@ -158,3 +158,15 @@ test "that season is the very one that the same play, with no chores, gives now"
   while season.stage == :day { _ = season.advance(1000) }
   expect Season.resume(json.decode<Kept>(before_chores).sunset) == season
 }
+
+test "a tab whose sunset met full storage doesn't drop one that another has kept since" {
+  set_time_limit(120s)
+  (first, second) = (open_game(), open_game())
+  first.set_storage_full(true)
+  rest_through(first, 1)
+  first.set_storage_full(false)
+  rest_through(second, 1)
+  start_over(first)
+  reload(second)
+  expect heading(second) == "Day 1 is done"
+}
