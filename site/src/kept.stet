@@ -30,9 +30,9 @@ pub fn keep(sunset: Sunset) {
 }
 
 pub fn drop() {
-  // A tab that was frozen hasn't heard what the others have kept.
-  @slot.read_again()
-  if @slot.value is some(kept) and @own_ids.has(kept.id) { remove() }
+  // The slot doesn't know what other tabs have kept if this one was frozen, or its save failed.
+  text = Storage.get(:local, storage_key) else return
+  if json.try_decode<Kept>(text) is some(kept) and @own_ids.has(kept.id) { remove() }
 }
 
 fn remove() { _ = Storage.set(:local, storage_key, none) }
