@@ -1,6 +1,10 @@
 // How the page fits small windows, such as a browser has when it's zoomed.
 import test_tabs { BrowserTab, css, role, wait }
-import ./helpers { chore, is_in_view, open_game, report, rest_until_morning, rows }
+import ./helpers {
+  camera_of, chore, color_at, is_in_view, open_game, report, rest_until_morning, rows,
+  take_up_after,
+}
+import ./scene/badges
 
 with test_tabs
 
@@ -31,4 +35,66 @@ test "the game can be played in a browser that's zoomed to 400%" {
   tab.tap(css("canvas"))
   rest_until_morning(tab)
   expect report(tab) == "You trod out 27 ml, with no missteps."
+}
+
+// Whether each badge is whole and clear of the next, with its color showing on both sides.
+fn shows_every_badge(tab: BrowserTab) -> Bool {
+  camera = camera_of(tab)
+  radius = camera.legible(46.0, 12.0)
+  List.filled_by(12, patch => patch).all(patch => {
+    (x, y) = badges.place_of(camera, patch)
+    (next_x, next_y) = badges.place_of(camera, (patch + 1) % 12)
+    x.abs() + 1.1 * radius <= camera.right
+      and y + 1.1 * radius <= camera.bottom
+      and (next_x - x).hypot(next_y - y) >= 2.2 * radius
+      and [-0.75, 0.75].all(side => {
+        color = color_at(tab, (x + side * radius, y))
+        (color.r, color.g, color.b) is (0xb5, 0x50, 0x2f) | (0x24, 0x50, 0x8f)
+      })
+  })
+}
+
+type Scene = first_night | day | later_night | sorting | result
+
+// These lie on both sides of each size at which the layout changes.
+fn wide_windows() -> List<(Int, Int)> {
+  [320, 380, 427, 500, 533, 561, 568, 640, 641, 700, 1600]
+    .flat_map(width => [256, 319, 480, 481, 577, 640].map(height => (width, height)))
+    .filter(((width, height)) => width > height)
+}
+
+test "any window that's wider than it's tall shows the field, its badges and the way on" {
+  set_time_limit(240s)
+  scene = Scene.all[each(0..Scene.all.size)]
+  tab = open_game()
+  if scene == :later_night { take_up_after(tab, 2) }
+  if scene is :sorting | :result { take_up_after(tab, 5) }
+  if scene == :day { tab.click("Begin day 1") }
+  if scene == :result { tab.click("Gather all") }
+  way_on = if scene == :result { "Next season" } else { css("button.big") }
+  cramped = wide_windows().filter(((width, height)) => {
+    tab.resize(width, height, pixel_ratio: 2.0)
+    if scene == :first_night { wait(250ms) }
+    not has_room_for_the_field(tab, width, height)
+      or not is_in_view(tab, way_on)
+      or scrolls_sideways(tab)
+      or (scene == :first_night and not shows_every_badge(tab))
+  })
+
+  expect cramped == []
+}
+
+test "the field keeps its size on the screens that it already fitted" {
+  tab = open_game()
+  for (window, field) in [
+    ((568, 320), (248.0, 320.0)),
+    ((740, 360), (420.0, 360.0)),
+    ((320, 568), (320.0, 284.0)),
+    ((360, 640), (360.0, 320.0)),
+    ((1280, 800), (896.0, 800.0)),
+  ] {
+    tab.resize(window.0, window.1)
+    box = tab.bounding_box(css("canvas"))
+    expect (box.width, box.height) == field
+  }
 }
