@@ -145,6 +145,13 @@ night, by key, mouse or finger.
 - From sunset until it's dark, Space does nothing outside a dialog, wherever the focus is. After
   dark, and while the game is paused, it presses the button that has the focus.
 
+## Small windows
+
+In any window that's wider than it's tall, down to 320x256, the field gets at least two fifths of
+the window, with all twelve badges in view. Begin, and then Step, shows beside it without scrolling.
+The rest of the panel may scroll, but never sideways. On a field that's under 244 pixels wide, the
+badges and words shrink with the picture, so that they don't overlap.
+
 ## What's proved
 
 These hold in every season, however it's played. They're proved of the game's rules and of a little
@@ -269,6 +276,8 @@ of its drawing. The page around them, with its controls, panel and storage, is o
   page wrote.
 - That Begin is in view, with the focus, however a season starts.
 - Choosing a season, the forecast in Help, and that the end of a season fits a phone.
+- That the field, its badges and the button to go on with fit some fifty wide windows, from 320x256
+  up. The browser's zoom itself hasn't been tried, only windows of the sizes that it gives.
 - What the page shows. Its tests read back the panel's figures, and from the canvas the badges'
   colors, numbers and rings, the edges of the mountains' shadows, a cloud's shadow, the dark of a
   shower, the ice, the arrows, the runoff, the ditches, the cloths, her raised foot and the heights

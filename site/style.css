@@ -12,11 +12,11 @@
   --ice: #a9d9ff;
 }
 
-/* The frame */
+/* The frame. The panel never takes so much of a window that the field has under two fifths. */
 
 main {
   display: grid;
-  grid-template: "stage header" auto "stage panel" minmax(0, 1fr) / minmax(0, 1fr) 24rem;
+  grid-template: "stage header" auto "stage panel" minmax(0, 1fr) / minmax(0, 1fr) min(24rem, 57%);
   height: 100dvh;
   background: var(--earth);
   color: var(--cream);
@@ -215,7 +215,7 @@ dialog.help { width: 36rem; }
 }
 
 @media (max-height: 30rem) and (orientation: landscape) {
-  main { grid-template-columns: minmax(0, 1fr) 20rem; }
+  main { grid-template-columns: minmax(0, 1fr) min(20rem, 57%); }
   .forecast { display: none; }
 }
 
@@ -224,7 +224,7 @@ dialog.help { width: 36rem; }
 }
 
 /* Where the panel is small, the buttons come first so that they're always in view. */
-@media (max-width: 40rem), (max-height: 30rem), (max-height: 56rem) and (orientation: portrait) {
+@media (max-width: 40rem), (max-height: 36rem), (max-height: 56rem) and (orientation: portrait) {
   .begin, .chores { order: -2; }
   .how { order: -1; }
 }
@@ -239,4 +239,25 @@ dialog.help { width: 36rem; }
   aside .stack:has(.chores) h2 { font-size: 1.1rem; }
   .chores .controls svg { display: none; }
   .heading, button kbd { display: none; }
+}
+
+/* A browser that's zoomed far in has a panel that's narrower than any phone's. */
+@media (max-width: 35rem) and (orientation: landscape) {
+  main > header, aside { padding-inline: 0.6rem; }
+  main > header::before { margin-inline: -0.6rem; }
+  h1 { font-size: 0.85rem; }
+  button.big { min-height: 2.6rem; }
+  .controls, .result { flex-wrap: wrap; }
+  .controls svg { display: none; }
+  .picker { gap: 0.15rem; }
+  .totals { grid-template-columns: 1fr; gap: 0.5rem; }
+  .notice { inset: 0.3rem 0.3rem auto; font-size: 0.8rem; }
+  .paused { font-size: 1.8rem; }
+  .patches, .sacks { margin-inline: -0.4rem; padding-inline: 0; }
+  :is(.patches, .sacks) :is(th, td) { padding-inline: 0.1rem; font-size: 0.68rem; white-space: normal; }
+  .sacks small { font-size: inherit; }
+  dialog.chooser { max-width: calc(100% - 0.6rem); padding: 0.6rem; }
+
+  /* The advice takes one line or two, and mustn't move Step. */
+  .underfoot { display: grid; place-items: center; min-height: 3.4rem; padding-block: 0; }
 }

@@ -1,8 +1,8 @@
 // How the page fits small windows, such as a browser has when it's zoomed.
 import test_tabs { BrowserTab, css, role, wait }
 import ./helpers {
-  camera_of, chore, color_at, is_in_view, open_game, report, rest_until_morning, rows,
-  take_up_after,
+  camera_of, chore, color_at, is_in_view, open_game, reach_a_soft_patch, report, rest_until_morning,
+  rows, take_up_after, underfoot,
 }
 import ./scene/badges
 
@@ -16,7 +16,8 @@ fn has_room_for_the_field(tab: BrowserTab, width: Int, height: Int) -> Bool {
 }
 
 fn scrolls_sideways(tab: BrowserTab) -> Bool {
-  tab.overflows_horizontally(css("html, aside, .sacks, .sacks div, .patches, .patches div"))
+  tables = ".seasons, .sacks, .sacks div, .patches, .patches div"
+  tab.overflows_horizontally(css("html, aside, dialog, {tables}"))
 }
 
 test "the game can be played in a browser that's zoomed to 400%" {
@@ -31,7 +32,9 @@ test "the game can be played in a browser that's zoomed to 400%" {
   tab.click("Undo")
   tab.click("Begin day 1")
   expect has_room_for_the_field(tab, width, height) and is_in_view(tab, role(:button, "Step"))
+  step = tab.bounding_box(role(:button, "Step"))
   wait(12s)
+  expect tab.bounding_box(role(:button, "Step")) == step
   tab.tap(css("canvas"))
   rest_until_morning(tab)
   expect report(tab) == "You trod out 27 ml, with no missteps."
@@ -82,6 +85,36 @@ test "any window that's wider than it's tall shows the field, its badges and the
   })
 
   expect cramped == []
+}
+
+test "in the smallest window, no dialog, picker or table of broken potatoes scrolls sideways" {
+  set_time_limit(120s)
+  tab = open_game()
+  tab.store(:local, "frost-sun-footsteps", `{"season":12,"best":[[1,100]]}`)
+  tab.resize(320, 256)
+  tab.click("Begin day 1")
+  for _ in 0..9 { tab.press("space") }
+  rest_until_morning(tab)
+  expect rows(tab, [12])[0].ends_with("100% 15 Broken")
+  for button in ["Swap", "Help", "Choose season", "Restart"] {
+    tab.click(button)
+    expect not scrolls_sideways(tab)
+    tab.press("escape")
+  }
+}
+
+test "in a low window, the larger badge underfoot is whole at the foot of the field" {
+  tab = reach_a_soft_patch()
+  tab.resize(568, 256, pixel_ratio: 2.0)
+  wait(1s)
+  tab.press("p")
+  camera = camera_of(tab)
+  (x, _) = badges.place_of(camera, 6)
+
+  // The badge has a dark rim, which is the last thing on the canvas.
+  expect underfoot(tab) == "Never frozen. Walk on."
+  expect [0.5, 4.0].map(up => color_at(tab, (x, camera.bottom - up / camera.scale)).r > 150)
+    == [false, true]
 }
 
 test "the field keeps its size on the screens that it already fitted" {

@@ -26,8 +26,10 @@ pub fn draw(pen: Pen, camera: Camera, season: Season, underfoot: Patch?) {
   for patch in 0..patch_count {
     (x, y) = place_of(camera, patch)
     size = camera.legible(46.0, 12.0) * (if underfoot == patch { 1.25 } else { 1.0 }) / 20.0
+
+    // In a low window, the larger badge underfoot would reach past the foot of the canvas.
     pen.save()
-    pen.translate(x, y)
+    pen.translate(x, min(y, camera.bottom - 22.0 * size))
     pen.scale(size, size)
     draw_badge(pen, season.condition(patch))
     pen.restore()

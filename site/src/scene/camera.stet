@@ -40,7 +40,10 @@ pub fn Camera.around(self, angle: F64, radius: F64) -> Point {
 
 pub fn Camera.sky_height(self) -> F64 { @horizon - @top }
 
+// Below this scale, things that were enlarged any further would overlap.
+const crowded_scale = 0.1
+
 // Enlarges a size if it would be too few pixels to read.
 pub fn Camera.legible(self, size: F64, least_pixels: F64) -> F64 {
-  max(size, least_pixels / @scale)
+  max(size, least_pixels / max(@scale, crowded_scale))
 }
