@@ -62,6 +62,8 @@ test "no double press on a start treads, gathers or skips a night, by key, mouse
     (Means.space, 390, 664),
     (Means.mouse, 1200, 760),
     (Means.finger, 390, 664),
+    // Here Begin comes up where Restart was.
+    (Means.finger, 400, 401),
   )
   tab = open_game()
   tab.resize(width, height)
