@@ -24,9 +24,10 @@ test "the game can be played in a browser that's zoomed to 400%" {
   set_time_limit(120s)
   (width, height) = each((320, 256), (427, 256), (500, 490))
   tab = open_game()
-  tab.resize(width, height)
+  tab.resize(width, height, pixel_ratio: 4.0)
+  wait(250ms)
   expect has_room_for_the_field(tab, width, height) and is_in_view(tab, "Begin day 1")
-  expect not scrolls_sideways(tab)
+  expect shows_every_badge(tab) and not scrolls_sideways(tab)
   chore(tab, "Swap", [3, 9])
   expect rows(tab, [3]) == ["3 medium 100% 0% 15 Damp"]
   tab.click("Undo")
