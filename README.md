@@ -70,7 +70,8 @@ Each night, the first included, has time for two chores. Unused ones are lost.
 The browser remembers your best scores, your settings and the furthest season that you've reached.
 Nothing that you do in any tab lowers a best score or the furthest season. A browser has no lock on
 its storage, though, so of two tabs that save within a few milliseconds one may lose its save, and a
-browser that's killed can lose its last minute of saves. If storage is full, the page says so.
+browser that's killed can lose its last minute of saves. If storage is full, the page says so. Once
+it's dismissed, that notice may stay away until saving has worked again.
 
 While the tab stays open, each later sunset tries again to save any score that couldn't be saved,
 with the season that it reached, and any setting too. A better score or a further season from
@@ -124,6 +125,8 @@ reads 20 minutes later than it did at the press, if that's sooner.
 - **A potato that's still frozen after the 20 minutes gives no water.** The ticket says that the
   step treads out the patch's water, but rule 1 comes first, so only the thawed ones give theirs.
   The frozen ones are left as they are, and so is any that has no loose water.
+- So "Press now." promises no harm, but not water. The step may give 0 ml, or wring out a patch
+  around a frozen potato.
 - While her foot is raised, further presses and Rest do nothing, and aren't saved up. Turn changes
   the way that she'll walk on, and Pause holds the step along with the clock.
 - If the sun sets or a cloth covers the patch, the step is dropped, even in the minute that it's
@@ -144,6 +147,8 @@ night, by key, mouse or finger.
   quick presses while she's treading are two steps.
 - From sunset until it's dark, Space does nothing outside a dialog, wherever the focus is. After
   dark, and while the game is paused, it presses the button that has the focus.
+- By day, Space is a step whichever button has the focus. Enter presses the button.
+- Each finger that lands on the field by day is a press, even in a pinch.
 
 ## Small windows
 
@@ -268,8 +273,8 @@ of its drawing. The page around them, with its controls, panel and storage, is o
   either, which has only been tried by hand. A pen is treated as a finger, and hasn't been tried.
 - That the page stores each sunset, score and setting, opens on the right season, and drops a kept
   one just when the rules say, with two tabs too. That an older tab loses no season or score.
-  Stories of full storage, settings and another tab's saves are drawn at random, and what's stored is
-  compared with what would have been if there had always been room.
+  Stories of full storage, settings and another tab's saves are drawn at random, and what's stored
+  is compared with what would have been if there had always been room.
 - Picking chores by mouse, finger and keys, which reason a refusal gives, and that the chores fit a
   phone. Random nights of chores, undoing and reloads are compared with a plain model.
 - That a season which was kept before there were chores still opens, from a save that the older
