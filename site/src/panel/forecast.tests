@@ -31,6 +31,7 @@ test "after a click on the forecast, Space still begins the day and then steps" 
   tab.press("space")
   expect totals(tab) == ["100%", "0%"]
   tab.click(css(".forecast li:nth-child(2)"))
+  wait(500ms)
   tab.press("space")
   expect totals(tab) == ["100%", "1%"]
 }
