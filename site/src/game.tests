@@ -130,3 +130,19 @@ test "a cloth that covers the patch drops the step, and she walks on" {
   expect report(tab) == "You trod out 0 ml, with no missteps."
   expect rows(tab, [6]) == ["6 large 98% 0% 15 Damp"]
 }
+
+test "Slow slows the wait for a forgiven step, and a rest after it" {
+  set_time_limit(120s)
+  tab = open_game()
+  for button in ["Slow", "Begin day 1"] { tab.click(button) }
+  wait(18_500ms)
+  expect clock(tab) == "9:12" and underfoot(tab) == "Nearly soft. Press now."
+  tab.press("space")
+  wait(1s)
+  expect clock(tab) == "9:23" and underfoot(tab) == "Soft! 1 step to go."
+  tab.press("r")
+  wait(2s)
+  expect clock(tab) == "12:09"
+  wait(8s)
+  expect report(tab) == "You trod out 49 ml, with no missteps."
+}

@@ -123,3 +123,11 @@ test "on a phone, a finger finds any of 9,999 seasons" {
   begin = tab.bounding_box("Begin day 1")
   expect tab.bounding_box(css("aside")).y <= begin.y <= F64(height) - begin.height
 }
+
+test "a list of more than ten seasons has a search box" {
+  (furthest, has_search) = each((10, false), (11, true))
+  tab = open_with("\{\"season\":{furthest}}")
+  tab.click("Choose season")
+  expect offered(tab).size == furthest
+  expect tab.count(css(".chooser input")) == Int(has_search)
+}

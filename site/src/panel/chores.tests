@@ -2,8 +2,8 @@
 import math { tau }
 import test_tabs { BrowserTab, css, wait }
 import ../helpers {
-  badge, camera_of, chore, chores_left, clock, color_at, middle_of, notice, open_game, report,
-  rest_through, rest_until_morning, rows, totals, underfoot,
+  badge, camera_of, chore, chores_left, clock, color_at, middle_of, notice, open_game, reload,
+  report, rest_through, rest_until_morning, rows, totals, underfoot,
 }
 
 with test_tabs
@@ -239,4 +239,38 @@ test "on a phone, Begin and the chores show as night falls, and the field and a 
     0.0,
     (tab.bounding_box(css("canvas")).y + 110.0).to_int_clamped(),
   )
+}
+
+test "Undo takes back the later of two swaps that share a patch, and the other is saved" {
+  set_time_limit(120s)
+  tab = open_game()
+  chore(tab, "Swap", [1, 2])
+  chore(tab, "Swap", [2, 3])
+  expect rows(tab, [1, 2, 3])
+    == ["1 medium 100% 0% 15 Damp", "2 large 100% 0% 15 Damp", "3 small 100% 0% 15 Damp"]
+  tab.click("Undo")
+  expect notice(tab) == "Undone: the swap of 2 and 3."
+  expect rows(tab, [1, 2, 3])
+    == ["1 medium 100% 0% 15 Damp", "2 small 100% 0% 15 Damp", "3 large 100% 0% 15 Damp"]
+  rest_through(tab, 1)
+  reload(tab)
+  expect rows(tab, [1, 2, 3])
+    == ["1 medium 98% 0% 15 Damp", "2 small 97% 0% 15 Damp", "3 large 100% 0% 15 Damp"]
+}
+
+test "a cloth is in the list of badges until it's undone, and then keeps no rain off" {
+  set_time_limit(120s)
+  tab = open_game()
+  for day in 1..=2 { rest_through(tab, day) }
+  legend = tab.texts(css(".legend li"))
+  expect legend.size == 5
+  chore(tab, "Cloth", [4])
+  expect tab.texts(css(".legend li")) == legend + ["Covered. A step does nothing."]
+  tab.click("Undo")
+  expect notice(tab) == "Undone: the cloth for 3, 4 and 5."
+  expect tab.texts(css(".legend li")) == legend
+  rest_through(tab, 3)
+  expect rows(tab, [3, 4, 5])
+    == ["3 large 106% 0% 15 Damp", "4 large 106% 0% 15 Damp", "5 small 100% 0% 15 Damp"]
+  expect totals(tab)[0] == "103%"
 }

@@ -128,3 +128,14 @@ test "no swipe on the panel treads or gathers, wherever and whenever it starts" 
     expect tab.is_visible("165 to go.")
   }
 }
+
+test "a right click is no step, on the field or on Step, and the next click is one" {
+  tab = reach_a_soft_patch()
+  for target in [css("canvas"), role(:button, "Step")] {
+    tab.right_click(target)
+    expect underfoot(tab) == "Soft! 2 steps to go."
+  }
+
+  tab.click(role(:button, "Step"))
+  expect underfoot(tab) == "Soft! 1 step to go."
+}

@@ -1,7 +1,7 @@
 import test_tabs { BoundingBox, BrowserTab, css, wait }
 import ../helpers {
-  camera_of, color_at, is_in_view, open_game, rest_until_morning, rest_until_the_sorting, rows,
-  underfoot,
+  camera_of, color_at, is_in_view, open_game, report, rest_through, rest_until_morning,
+  rest_until_the_sorting, rows, underfoot,
 }
 import ../scene/sacks
 
@@ -223,4 +223,38 @@ test "she hides none of the sacks' names as she passes in front of them" {
     inked = ink_of_names(tab)
     expect clear.all(x => inked.has(x))
   }
+}
+
+test "five presses on a patch that's still thawing break three of its potatoes" {
+  set_time_limit(120s)
+  tab = open_game()
+  tab.click("Begin day 1")
+  wait(11_250ms)
+  for _ in 0..5 { tab.press("space") }
+  rest_until_morning(tab)
+  expect report(tab) == "You trod out 78 ml, with 5 missteps."
+  expect rows(tab, [9]) == ["9 medium 79% 27% 12 Damp 3 Broken"]
+  for day in 2..=5 { rest_through(tab, day) }
+  tab.click("Gather all")
+  expect counts(tab) == ["0", "0", "177", "3"] and tab.texts(css(".score")) == ["9 out of 100"]
+}
+
+test "the sorting has no rest, a pause holds her, and once it's over Restart asks nothing" {
+  set_time_limit(120s)
+  tab = open_game()
+  rest_until_the_sorting(tab)
+  tab.press("r")
+  tab.click(css("canvas"))
+  tab.press("p")
+  expect tab.is_visible("165 to go.") and tab.is_disabled("Gather all")
+  wait(3s)
+  tab.click("Go on")
+  tab.click(css("canvas"))
+  expect tab.is_visible("165 to go.")
+  wait(1250ms)
+  tab.click(css("canvas"))
+  expect tab.is_visible("150 to go.")
+  for button in ["Gather all", "Restart"] { tab.click(button) }
+  expect tab.count(css("dialog")) == 0 and tab.is_visible("Begin day 1")
+  expect tab.texts(css(".season")) == ["Season 1 · best 10"]
 }
