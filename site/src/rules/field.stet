@@ -50,6 +50,11 @@ pub fn Field.has_cloth(self, patch: Patch) -> Bool {
   @cloths.any(middle => with_neighbors(middle).has(patch))
 }
 
+// A cloth is spread only in the rain.
+pub fn Field.is_covered(self, patch: Patch, minute: Minute, sky: Sky) -> Bool {
+  is_raining(sky, minute) and @has_cloth(patch)
+}
+
 pub fn Field.lay_cloth(edit self, middle: Patch) { @cloths.push(middle) }
 
 pub fn Field.take_in_last_cloth(edit self) { _ = @cloths.pop() }
@@ -205,17 +210,64 @@ pub spec fn has_weathered(
     and every i, was in before.potatoes {
       now = after.potatoes[i]
       left = moisture_after(was, before.has_cloth(was.patch), from, until, sky)
-      if night is some(frost) and was.grams <= frost.heaviest_frozen {
-        now.state() == :frozen
-          and now.sun == 0
-          and now.water == left.water
-          and now.loose == loosened(now, frost)
-      } else {
-        now.has_frozen == was.has_frozen
-          and now.moisture() == left
-          and now.sun == was.sun + sun_between(was.spot, from, until, sky)
-      }
+      now.damage == was.damage
+        and if night is some(frost) and was.grams <= frost.heaviest_frozen {
+          now.state() == :frozen
+            and now.sun == 0
+            and now.water == left.water
+            and now.loose == loosened(now, frost)
+        } else {
+          now.has_frozen == was.has_frozen
+            and now.moisture() == left
+            and now.sun == was.sun + sun_between(was.spot, from, until, sky)
+        }
     }
+}
+
+// Two spells of weather do just what one does that's as long as both.
+pub proof fn weather_adds_up(
+  before: Field,
+  between: Field,
+  after: Field,
+  from: Minute,
+  middle: Minute,
+  until: Minute,
+  sky: Sky,
+) {
+  require from <= middle <= until and between.cloths == before.cloths
+  require has_weathered(before, between, from, middle, sky, none)
+  require has_weathered(between, after, middle, until, sky, none)
+  claim has_weathered(before, after, from, until, sky, none)
+
+  prove every i, was in before.potatoes {
+    has_cloth = before.has_cloth(was.patch)
+    after.potatoes[i].moisture() == moisture_after(was, has_cloth, from, until, sky)
+      and after.potatoes[i].sun == was.sun + sun_between(was.spot, from, until, sky)
+  } by {
+    spells_add_up(was, between.potatoes[i], before.has_cloth(was.patch), from, middle, until, sky)
+  }
+}
+
+proof fn spells_add_up(
+  was: Potato,
+  then: Potato,
+  has_cloth: Bool,
+  from: Minute,
+  middle: Minute,
+  until: Minute,
+  sky: Sky,
+) {
+  require from <= middle <= until and is_same(was, then) and then.has_frozen == was.has_frozen
+  require then.sun == was.sun + sun_between(was.spot, from, middle, sky)
+  require then.moisture() == moisture_after(was, has_cloth, from, middle, sky)
+  claim then.sun + sun_between(was.spot, middle, until, sky)
+    == was.sun + sun_between(was.spot, from, until, sky)
+  claim moisture_after(then, has_cloth, middle, until, sky)
+    == moisture_after(was, has_cloth, from, until, sky)
+
+  if until > middle {
+    spells_add_up(was, then, has_cloth, from, middle, until - 1, sky)
+  }
 }
 
 // Whether one step was taken from each potato of this patch that had one to give, with the usual

@@ -9,7 +9,7 @@ import ./condition { Condition, condition_of }
 import ./daylight { Minute, day_length, is_raining, sun_between, sun_since_sunrise }
 import ./field {
   Field, Footfall, has_same_potatoes, has_soaked_up, has_weathered, is_forgiven_step,
-  is_harmed_where_nothing_came, is_same_crop, is_swapped, number_harmed,
+  is_harmed_where_nothing_came, is_same_crop, is_swapped, number_harmed, weather_adds_up,
 }
 import ./harvest { Harvest }
 import ./layout { patch_size }
@@ -133,7 +133,7 @@ pub fn Season.is_covered(self, patch: Patch) -> Bool {
   // That's from 12:30 to 13:30.
   claim result == (@stage == :day and @field.has_cloth(patch) and 390 <= @minute < 450)
 
-  is_raining(@weather().sky, @minute) and @field.has_cloth(patch)
+  @field.is_covered(patch, @minute, @weather().sky)
 }
 
 pub fn Season.condition(self, patch: Patch) -> Condition {

@@ -24,64 +24,15 @@ pub fn Season.toggle_rest(edit self) {
   if @stage == :day and not @has_foot_raised() { @is_resting = not @is_resting }
 }
 
-// The game's milliseconds since sunrise.
-spec fn Season.time(self) -> Int { 60 * @minute + @spare_ms }
-
-// Returns the forgiven step, if one lands in this time.
+// Lets this much of the player's time pass. Returns the forgiven step, if one lands in it.
 pub fn Season.advance(edit self, ms: Elapsed) -> Landing? {
-  spec passed = if old @stage != :day { 0 } else if old @is_resting { 8 * ms } else { ms }
-  spec until = min((old @time() + passed) / 60, 720)
-  spec is_sunset = old @stage == :day and until == 720
   spec sky = old @forecast[@day].sky
-  spec frost = if is_sunset and old @day < 4 { some(old @forecast[@day + 1].frost) } else { none }
-
-  claim is_same_crop(@field.potatoes, old @field.potatoes)
-  claim (@number, @forecast) == old (@number, @forecast)
-  claim @field.ditches == old @field.ditches and @chores == old @chores
+  spec last = (old self).minute_after(ms)
   claim terminates
-
-  // No time is lost between frames, and sunset brings the next night, or else the sorting.
-  claim if not is_sunset {
-    (@stage, @day, @time()) == (old @stage, old @day, old @time() + passed)
-  } else if old @day < 4 {
-    (@stage, @day) == (:night, old @day + 1)
-  } else {
-    @stage is :sorting(harvest) and every patch: Patch { not harvest.is_gathered(patch) }
-  }
-
-  claim if is_sunset { @sunset() is not none }
-  claim if is_sunset { @field.cloths.is_empty() } else { @field.cloths == old @field.cloths }
-
-  // She stands still while her foot is raised. Time never raises it, so a press lands once at most.
-  claim @has_foot_raised() == (not is_sunset and (old self).waits_through(until))
-  claim if @has_foot_raised() {
-    (@raised_at, @walker) == old (@raised_at, @walker) and result is none
-  }
-
-  claim every minute: Minute {
-    (result?.minute == minute) == (minute <= until and (old self).lands_at(minute))
-  }
-
-  // Each potato gets the sun, wind and rain of each minute that passed, under that day's sky. Only
-  // the frost that was forecast for a new night freezes it. All else is the work of a forgiven
-  // step, on the patch where she stood.
-  claim if result is some(Landing { patch, minute, footfall }) {
-    patch == old @walker.patch() and any before: Field {
-      any after: Field {
-        has_weathered(old @field, before, old @minute, minute, sky, none)
-          and is_forgiven_step(before, after, patch, footfall)
-          and has_weathered(after, @field, minute, until, sky, frost)
-      }
-    }
-  } else {
-    has_weathered(old @field, @field, old @minute, until, sky, frost)
-  }
-
-  // Its water goes in that day's tally.
-  claim every day: Day {
-    squeezed = if day == old @day and result is some(it) { it.footfall.squeezed } else { 0 }
-    @tallies[day].squeezed == old @tallies[day].squeezed + squeezed
-  }
+  claim has_kept_time(old self, self, ms)
+  claim has_waited(old self, self, last, result)
+  claim has_had_weather(old self, @field, last, result)
+  claim has_tallied(old self, self, result?.footfall)
 
   // Neither the weather nor a forgiven step does any damage, or counts as a misstep.
   claim every i, was in old @field.potatoes { @field.potatoes[i].damage == was.damage }
@@ -91,63 +42,37 @@ pub fn Season.advance(edit self, ms: Elapsed) -> Landing? {
   if not @is_resting and not @has_foot_raised() { @walker.walk(ms) }
   if @stage != :day { return none }
 
-  today = @weather()
-  var landing: Landing? = none
-  var ms_left = @spare_ms + if @is_resting { ms * resting_speed } else { ms }
-  spec var before_step = @field
-  spec var after_step = @field
-  while ms_left >= ms_per_minute and @minute < day_length {
-    invariant @field.cloths == old @field.cloths
-    invariant if landing is some(it) { it.minute <= @minute and after_step.cloths == @field.cloths }
+  now_ms = ms_per_minute * @minute + @spare_ms + if @is_resting { ms * resting_speed } else { ms }
+  until = min(now_ms / ms_per_minute, day_length)
+  was_waiting = @has_foot_raised()
+  landing = @wait_for_thaw(until)
+  if was_waiting and not @has_foot_raised() { @walker.walk(now_ms - ms_per_minute * @minute) }
 
-    // Her wait has gone by the rules so far.
-    invariant @has_foot_raised() == (old self).waits_through(@minute)
-    invariant if @has_foot_raised() {
-      (@raised_at, @walker) == old (@raised_at, @walker) and landing is none
-    }
-
-    invariant every minute: Minute {
-      (landing?.minute == minute) == (minute <= @minute and (old self).lands_at(minute))
-    }
-
-    // Once a step has landed, the weather counts from the field as that left it.
-    invariant if landing is some(Landing { patch, minute, footfall }) {
-      patch == old @walker.patch()
-        and has_weathered(old @field, before_step, old @minute, minute, sky, none)
-        and is_forgiven_step(before_step, after_step, patch, footfall)
-        and has_weathered(after_step, @field, minute, @minute, sky, none)
-    } else {
-      has_weathered(old @field, @field, old @minute, @minute, sky, none)
-    }
-
-    invariant every day: Day {
-      squeezed = if day == @day and landing is some(it) { it.footfall.squeezed } else { 0 }
-      @tallies[day].missteps == old @tallies[day].missteps
-        and @tallies[day].squeezed == old @tallies[day].squeezed + squeezed
-    }
-
-    @field.pass_minute(@minute, today.sky)
-    @minute += 1
-    ms_left -= ms_per_minute
-    prove if landing is some(it) {
-      has_weathered(after_step, @field, it.minute, @minute, sky, none)
-    } else {
-      has_weathered(old @field, @field, old @minute, @minute, sky, none)
-    }
-
-    if @raised_at.take() is some(pressed_at) {
-      prove (condition_of(@field, @walker.patch()) is :frozen(_))
-        == (old self).has_snowflake_at(@minute)
-      spec before_step = @field
-      landing = @land_drop_or_wait(pressed_at)
-      spec after_step = @field
-      if not @has_foot_raised() { @walker.walk(ms_left) }
-    }
+  // Her wait and the rest of this time are two spells of the same weather.
+  spec waited = self
+  @pass_minutes(until)
+  proof if landing is none {
+    weather_adds_up(old @field, waited.field, @field, old @minute, waited.minute, until, sky)
   }
 
-  @spare_ms = ms_left
+  @spare_ms = now_ms % ms_per_minute
   if @minute == day_length { @end_day() }
   landing
+}
+
+fn Season.pass_minutes(edit self, until: Minute) {
+  proved require @stage == :day and @minute <= until and (@raised_at is none or @minute == until)
+  claim self == Season { ..old self, field: @field, minute: until }
+  claim has_weathered(old @field, @field, old @minute, until, old @forecast[@day].sky, none)
+  claim @field.cloths == old @field.cloths
+
+  sky = @weather().sky
+  while @minute < until {
+    invariant has_weathered(old @field, @field, old @minute, @minute, sky, none)
+
+    @field.pass_minute(@minute, sky)
+    @minute += 1
+  }
 }
 
 fn Season.end_day(edit self) {
@@ -167,4 +92,55 @@ fn Season.end_day(edit self) {
   @minute = 0
   @walker = Walker()
   @field.freeze(@forecast[@day].frost)
+}
+
+// The game's milliseconds since sunrise.
+spec fn Season.time(self) -> Int { 60 * @minute + @spare_ms }
+
+spec fn Season.time_after(self, ms: Elapsed) -> Int {
+  @time() + if @stage != :day { 0 } else if @is_resting { 8 * ms } else { ms }
+}
+
+// The minute of this day that the clock reaches, which is 720 at sunset.
+spec fn Season.minute_after(self, ms: Elapsed) -> Int { min(@time_after(ms) / 60, 720) }
+
+// Whether no time was lost, and any sunset took in the cloths and brought the next night, or else
+// the sorting. The season must be one that can be saved then.
+spec fn has_kept_time(before: Season, after: Season, ms: Elapsed) -> Bool {
+  if (after.number, after.forecast, after.chores)
+      != (before.number, before.forecast, before.chores) {
+    return false
+  }
+
+  if before.stage != :day or before.minute_after(ms) < 720 {
+    return (after.stage, after.day, after.time(), after.field.cloths)
+      == (before.stage, before.day, before.time_after(ms), before.field.cloths)
+  }
+
+  after.sunset() is not none
+    and after.field.cloths.is_empty()
+    and if before.day < 4 {
+      (after.stage, after.day) == (:night, before.day + 1)
+    } else {
+      after.stage is :sorting(harvest) and every patch: Patch { not harvest.is_gathered(patch) }
+    }
+}
+
+// Whether each potato has had the sun, wind and rain of each minute up to this one, under that
+// day's sky, and on a new night the frost that was forecast. All else must be the work of the
+// forgiven step, on the patch where she stood.
+spec fn has_had_weather(before: Season, after: Field, until: Minute, landing: Landing?) -> Bool {
+  sky = before.forecast[before.day].sky
+  is_new_night = before.stage == :day and until == 720 and before.day < 4
+  frost = if is_new_night { some(before.forecast[before.day + 1].frost) } else { none }
+  Landing { patch, minute, footfall } =
+    landing else return has_weathered(before.field, after, before.minute, until, sky, frost)
+
+  patch == before.walker.patch() and any ready: Field {
+    any trodden: Field {
+      has_weathered(before.field, ready, before.minute, minute, sky, none)
+        and is_forgiven_step(ready, trodden, patch, footfall)
+        and has_weathered(trodden, after, minute, until, sky, frost)
+    }
+  }
 }

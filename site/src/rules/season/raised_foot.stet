@@ -9,6 +9,63 @@ pub data Landing { patch: Patch, minute: Minute, footfall: Footfall }
 
 pub fn Season.has_foot_raised(self) -> Bool { @raised_at is not none }
 
+// Lets the day go on until her foot comes down, or until this minute if that's sooner. Returns the
+// step, if it lands.
+fn Season.wait_for_thaw(edit self, until: Minute) -> Landing? {
+  proved require @minute <= until
+  spec sky = old @forecast[@day].sky
+  claim has_waited(old self, self, until, result)
+  claim has_tallied(old self, self, result?.footfall)
+  claim old @minute <= @minute <= until and (@minute == until or not @has_foot_raised())
+  claim @field.cloths == old @field.cloths
+
+  // The crop has the weather, and then the step if it lands.
+  claim if result is some(Landing { patch, minute, footfall }) {
+    (patch, minute) == (old @walker.patch(), @minute) and any ready: Field {
+      has_weathered(old @field, ready, old @minute, minute, sky, none)
+        and is_forgiven_step(ready, @field, patch, footfall)
+    }
+  } else {
+    has_weathered(old @field, @field, old @minute, @minute, sky, none)
+  }
+
+  pressed_at = try @raised_at
+  (underfoot, today) = (@walker.patch(), @weather())
+  while @minute < until {
+    invariant (old self).waits_through(@minute)
+    invariant has_weathered(old @field, @field, old @minute, @minute, sky, none)
+
+    @field.pass_minute(@minute, today.sky)
+    @minute += 1
+    is_frozen = condition_of(@field, underfoot) is :frozen(_)
+    prove is_frozen == (old self).has_snowflake_at(@minute)
+    is_dropped = @minute == day_length or @field.is_covered(underfoot, @minute, today.sky)
+    if is_frozen and not is_dropped and @minute < pressed_at + longest_wait { continue }
+
+    @raised_at = none
+    if is_dropped { return none }
+    return Landing {
+      patch: underfoot,
+      minute: @minute,
+      footfall: @tread(underfoot, is_forgiven: true),
+    }
+  }
+
+  none
+}
+
+// Whether she has stood still for just as long as she had cause to, up to this minute, and the step
+// has landed just when it was due. Time never raises her foot, so a press lands once at most.
+spec fn has_waited(before: Season, after: Season, until: Minute, landing: Landing?) -> Bool {
+  after.has_foot_raised() == (after.stage == :day and before.waits_through(until))
+    and (if after.has_foot_raised() {
+      (after.raised_at, after.walker) == (before.raised_at, before.walker) and landing is none
+    })
+    and every minute: Minute {
+      (landing?.minute == minute) == (minute <= until and before.lands_at(minute))
+    }
+}
+
 // Whether the sun has set by this later minute of the day, or a cloth covers the patch underfoot.
 spec fn Season.drops_step_at(self, minute: Minute) -> Bool {
   minute == 720 or (@field.has_cloth(@walker.patch()) and 390 <= minute < 450)
@@ -37,18 +94,4 @@ spec fn Season.lands_at(self, minute: Minute) -> Bool {
     and @waits_through(minute - 1)
     and not @waits_through(minute)
     and not @drops_step_at(minute)
-}
-
-// Decides what becomes of a forgiven press, as a new minute begins.
-fn Season.land_drop_or_wait(edit self, pressed_at: Minute) -> Landing? {
-  proved require @stage == :day and not @is_resting and @raised_at is none and pressed_at < @minute
-
-  patch = @walker.patch()
-  if @minute == day_length or @is_covered(patch) { return none }
-  if condition_of(@field, patch) is :frozen(_) and @minute < pressed_at + longest_wait {
-    @raised_at = pressed_at
-    return none
-  }
-
-  Landing { patch, minute: @minute, footfall: @tread(patch, is_forgiven: true) }
 }

@@ -135,3 +135,17 @@ pub fn Season.gather(edit self, patch: Patch) -> Bool {
 
   if edit @stage is :sorting(harvest) { harvest.gather(patch) } else { false }
 }
+
+// Whether this step's water went in that day's tally, as did a misstep if it harmed any potato, and
+// nothing else was tallied.
+spec fn has_tallied(before: Season, after: Season, step: Footfall?) -> Bool {
+  every day: Day {
+    (was, now) = (before.tallies[day], after.tallies[day])
+    if day == before.day and step is some(footfall) {
+      now.squeezed == was.squeezed + footfall.squeezed
+        and now.missteps == was.missteps + Int(footfall.harmed > 0)
+    } else {
+      now == was
+    }
+  }
+}
