@@ -270,18 +270,14 @@ proof fn spells_add_up(
   }
 }
 
-// Whether one step was taken from each potato of this patch that had one to give, with the usual
-// runoff, and nothing else has changed.
-pub spec fn is_forgiven_step(
-  before: Field,
-  after: Field,
-  patch: Patch,
-  footfall: Footfall,
-) -> Bool {
+// Whether the water has moved as any step moves it, and nothing else has changed but damage. That's
+// one step's worth from each potato underfoot that has some to give, of which the patch below gets
+// a quarter, unless a ditch takes it.
+spec fn is_squeezed(before: Field, after: Field, patch: Patch, footfall: Footfall) -> Bool {
   (after.ditches, after.cloths) == (before.ditches, before.cloths)
     and is_same_crop(after.potatoes, before.potatoes)
-    and footfall.harmed == 0
     and after.water() == before.water() - footfall.squeezed + footfall.soaked
+    and 0 <= 4 * footfall.soaked <= footfall.squeezed
     and (if before.runs_onto(patch) is some(lower) {
       has_soaked_up(before.potatoes, after.potatoes, lower, footfall.squeezed / 4)
     } else {
@@ -289,16 +285,39 @@ pub spec fn is_forgiven_step(
     })
     and every i, was in before.potatoes {
       now = after.potatoes[i]
-      if was.patch == patch and was.has_frozen and was.state() == :thawed and was.loose > 0 {
-        now.water < was.water
-          and now.steps_left() == was.steps_left() - 1
-          and (now.has_frozen, now.sun, now.damage) == (was.has_frozen, was.sun, was.damage)
-      } else if before.runs_onto(patch) == was.patch {
-        (now.has_frozen, now.sun, now.damage) == (was.has_frozen, was.sun, was.damage)
-      } else {
-        now == was
-      }
+      (now.has_frozen, now.sun) == (was.has_frozen, was.sun)
+        and if was.patch == patch and was.has_water_to_give() {
+          now.water < was.water and now.steps_left() == was.steps_left() - 1
+        } else if before.runs_onto(patch) == was.patch {
+          now.water >= was.water
+        } else {
+          now.moisture() == was.moisture()
+        }
     }
+}
+
+// An ordinary step also damages just the potatoes underfoot that give nothing, and counts them.
+pub spec fn is_ordinary_step(
+  before: Field,
+  after: Field,
+  patch: Patch,
+  footfall: Footfall,
+) -> Bool {
+  is_squeezed(before, after, patch, footfall)
+    and is_harmed_where_nothing_came(before.potatoes, after.potatoes, patch)
+    and footfall.harmed == number_harmed(before.potatoes, after.potatoes, patch)
+}
+
+// A forgiven step damages none.
+pub spec fn is_forgiven_step(
+  before: Field,
+  after: Field,
+  patch: Patch,
+  footfall: Footfall,
+) -> Bool {
+  is_squeezed(before, after, patch, footfall)
+    and footfall.harmed == 0
+    and every i, was in before.potatoes { after.potatoes[i].damage == was.damage }
 }
 
 pub spec fn Field.water(self) -> Int { @potatoes.sum(potato => potato.water) }
@@ -366,87 +385,67 @@ pub fn Field.pass_minute(edit self, minute: Minute, sky: Sky) {
   }
 }
 
-// A forgiven step spares the potatoes that have no water to give.
-pub fn Field.tread(edit self, patch: Patch, is_forgiven: Bool = false) -> Footfall {
-  claim self == Field { ..old self, potatoes: @potatoes }
-  claim is_same_crop(@potatoes, old @potatoes)
+// An ordinary step is a gentle one that also harms each potato with no water to give.
+pub fn Field.tread(edit self, patch: Patch) -> Footfall {
+  claim is_ordinary_step(old self, self, patch, result)
+  claim (result.harmed == 0)
+    == every i, was in old @potatoes { was.patch != patch or @potatoes[i].water < was.water }
 
-  // A potato loses water just if it's underfoot, has frozen and thawed, and has some that's loose.
-  claim every i, was in old @potatoes {
-    (@potatoes[i].water < was.water)
-      == (was.patch == patch and was.has_frozen and was.state() == :thawed and was.loose > 0)
-  }
-
-  // Only the patch below gets wetter, only the one underfoot is harmed, and nothing freezes or
-  // thaws.
-  claim every i, was in old @potatoes {
-    (@potatoes[i].water <= was.water or @runs_onto(patch) == was.patch)
-      and (@potatoes[i].damage == was.damage or (was.patch == patch and was.steps_left() == 0))
-      and @potatoes[i].has_frozen == was.has_frozen
-      and @potatoes[i].sun == was.sun
-  }
-
-  // A step that gets nothing from a potato damages it, and says so, unless it's forgiven.
-  claim if is_forgiven {
-    is_forgiven_step(old self, self, patch, result)
-  } else {
-    is_harmed_where_nothing_came(old @potatoes, @potatoes, patch)
-      and result.harmed == number_harmed(old @potatoes, @potatoes, patch)
-      and (result.harmed == 0)
-        == every i, was in old @potatoes { was.patch != patch or @potatoes[i].water < was.water }
-  }
-
-  // The rest of the field is left just as it was.
-  claim every i, was in old @potatoes {
-    was.patch == patch or @runs_onto(patch) == was.patch or @potatoes[i] == was
-  }
-
-  // It uses up one of each potato's steps.
-  claim every i, was in old @potatoes {
-    was.patch != patch or @potatoes[i].steps_left() == max(was.steps_left() - 1, 0)
-  }
-
-  // The patch below gets a quarter of the water, unless a ditch takes it.
-  claim if @runs_onto(patch) is some(lower) {
-    has_soaked_up(old @potatoes, @potatoes, lower, result.squeezed / 4)
-  }
-
-  // No water comes from nowhere.
-  claim @water() == old @water() - result.squeezed + result.soaked
-  claim 0 <= 4 * result.soaked <= result.squeezed
-
-  unready = @potatoes.count(potato => potato.patch == patch and potato.steps_left() == 0)
-  squeezed = @squeeze(patch, is_forgiven)
-  soaked = if @runs_onto(patch) is some(lower) { @wet(lower, squeezed / runoff_divisor) } else { 0 }
-  Footfall { squeezed, soaked, harmed: if is_forgiven { 0 } else { unready } }
+  harmed = @harm(patch)
+  Footfall { ..@tread_gently(patch), harmed }
 }
 
-fn Field.squeeze(edit self, patch: Patch, is_forgiven: Bool) -> Int {
-  claim result >= 0 and @water() == old @water() - result
-  claim if is_forgiven {
-    every i, was in old @potatoes { was.steps_left() > 0 or @potatoes[i] == was }
-  } else {
-    is_harmed_where_nothing_came(old @potatoes, @potatoes, patch)
+// Squeezes a patch, and lets the water run downhill. This is all that a forgiven step does.
+pub fn Field.tread_gently(edit self, patch: Patch) -> Footfall {
+  claim is_forgiven_step(old self, self, patch, result)
+
+  squeezed = @squeeze(patch)
+  soaked = if @runs_onto(patch) is some(lower) { @wet(lower, squeezed / runoff_divisor) } else { 0 }
+  Footfall { squeezed, soaked, harmed: 0 }
+}
+
+// Harms those of a patch's potatoes that have no water to give, and returns how many that is.
+fn Field.harm(edit self, patch: Patch) -> Int {
+  claim result == (old @potatoes).count(it => it.patch == patch and not it.has_water_to_give())
+  claim is_same_crop(@potatoes, old @potatoes) and @water() == old @water()
+  claim every i, was in old @potatoes {
+    now = @potatoes[i]
+    if was.patch == patch and not was.has_water_to_give() {
+      (now.moisture(), now.has_frozen, now.sun) == (was.moisture(), was.has_frozen, was.sun)
+        and (now.damage > was.damage or now.damage == 100)
+    } else {
+      now == was
+    }
   }
 
+  var harmed = 0
+  for edit potato in @potatoes {
+    if potato.patch != patch or potato.steps_left() > 0 { continue }
+    potato.harm()
+    harmed += 1
+  }
+
+  harmed
+}
+
+// Returns the water that comes out.
+fn Field.squeeze(edit self, patch: Patch) -> Int {
+  claim result >= 0 and @water() == old @water() - result
   claim is_same_crop(@potatoes, old @potatoes)
   claim every i, was in old @potatoes {
     now = @potatoes[i]
-    (now.water < was.water) == (was.patch == patch and was.state() == :thawed and was.loose > 0)
-      and now.water <= was.water
-      and (now.damage == was.damage or (was.patch == patch and was.steps_left() == 0))
-      and (now.has_frozen, now.sun) == (was.has_frozen, was.sun)
-      and (was.patch == patch or now == was)
-  }
-
-  claim every i, was in old @potatoes {
-    was.patch != patch or @potatoes[i].steps_left() == max(was.steps_left() - 1, 0)
+    if was.patch == patch and was.has_water_to_give() {
+      (now.damage, now.has_frozen, now.sun) == (was.damage, was.has_frozen, was.sun)
+        and now.water < was.water
+        and now.steps_left() == was.steps_left() - 1
+    } else {
+      now == was
+    }
   }
 
   var squeezed = 0
   for edit potato in @potatoes {
-    is_spared = is_forgiven and potato.steps_left() == 0
-    if potato.patch == patch and not is_spared { squeezed += potato.tread() }
+    if potato.patch == patch { squeezed += potato.squeeze() }
   }
 
   squeezed

@@ -33,11 +33,11 @@ test "a forgiven step squeezes the thawed, and leaves the frozen, the raw and th
   var field = morning(crop, :light, 146)
   spared = field.potatoes[1..3].list()
   for _ in 0..2 {
-    expect field.tread(9, is_forgiven: true) == Footfall { squeezed: 1920, soaked: 480, harmed: 0 }
+    expect field.tread_gently(9) == Footfall { squeezed: 1920, soaked: 480, harmed: 0 }
   }
 
   wrung = copy field
-  expect field.tread(9, is_forgiven: true) == Footfall { squeezed: 0, soaked: 0, harmed: 0 }
+  expect field.tread_gently(9) == Footfall { squeezed: 0, soaked: 0, harmed: 0 }
   expect field == wrung and field.patch(9)[1..] == spared and field.damage_percent() == 0
 }
 

@@ -163,7 +163,8 @@ fn Model.ring(self) -> Int? {
 }
 
 fn Model.step(edit self, is_forgiven: Bool) {
-  footfall = @field.tread(@walker.patch(), is_forgiven: is_forgiven)
+  patch = @walker.patch()
+  footfall = if is_forgiven { @field.tread_gently(patch) } else { @field.tread(patch) }
   @tally.squeezed += footfall.squeezed
   if footfall.harmed > 0 and not is_forgiven { @tally.missteps += 1 }
   @walker.stamp()

@@ -1,3 +1,4 @@
+import ./helpers { tread_on }
 import ./potato { Spot }
 
 // A potato that's trodden out after some hard frosts, and then crushed some more times.
@@ -6,10 +7,10 @@ fn worked(patch: Patch, frosts: Int, missteps: Int) -> Potato {
   for _ in 0..frosts {
     potato.freeze(:hard)
     while potato.state() == :frozen { potato.bask(10, false) }
-    while potato.steps_left() > 0 { _ = potato.tread() }
+    while potato.steps_left() > 0 { _ = tread_on(edit potato) }
   }
 
-  for _ in 0..missteps { _ = potato.tread() }
+  for _ in 0..missteps { _ = tread_on(edit potato) }
   potato
 }
 

@@ -111,10 +111,15 @@ pub fn Potato.state(self) -> State {
 // that's shown at a sack's limit is within it.
 pub fn Potato.water_percent(self) -> Int { (@water * 100).ceil_div(@grams * fresh_water_per_gram) }
 
+// Whether it has frozen, has thawed and has loose water. A step gets water from no other potato.
+pub spec fn Potato.has_water_to_give(self) -> Bool {
+  @has_frozen and @state() == :thawed and @loose > 0
+}
+
 // How many more steps will bring out water. Any step after those does damage.
 pub fn Potato.steps_left(self) -> Int {
   claim result >= 0
-  claim (result > 0) == (@state() == :thawed and @loose > 0)
+  claim (result > 0) == @has_water_to_give()
 
   if @state() == :thawed { @loose.ceil_div(@grams * squeeze_per_gram) } else { 0 }
 }
@@ -175,27 +180,27 @@ pub fn Potato.soak(edit self, offered: Size) -> Int {
   taken
 }
 
-// Puts a foot on it, and returns the water that comes out.
-pub fn Potato.tread(edit self) -> Int {
-  claim is_same(self, old self) and @has_frozen == old @has_frozen and @sun == old @sun
-  claim result >= 0 and @water == old @water - result
+// Takes one step's worth of its water, if it has any to give, and returns that.
+pub fn Potato.squeeze(edit self) -> Int {
+  claim self == Potato { ..old self, water: @water, loose: @loose }
+  claim result >= 0 and @water == old @water - result and @loose == old @loose - result
+  claim (result > 0) == old @has_water_to_give()
   claim @steps_left() == max(old @steps_left() - 1, 0)
 
-  // Water comes only from a potato that has frozen and then thawed.
-  claim (result > 0) == (old @has_frozen and old @state() == :thawed and old @loose > 0)
-
-  // A step never both helps and hurts, and never mends anything.
-  claim if result > 0 { @damage == old @damage } else { @damage > old @damage or @damage == 100 }
-
-  if @steps_left() == 0 {
-    @damage = min(@damage + misstep_damage(@state()), 100)
-    return 0
-  }
-
+  if @steps_left() == 0 { return 0 }
   squeezed = min(@loose, @grams * squeeze_per_gram)
   @loose -= squeezed
   @water -= squeezed
   squeezed
+}
+
+// This is what a foot does to a potato that has no water to give.
+pub fn Potato.harm(edit self) {
+  proved require not @has_water_to_give()
+  claim self == Potato { ..old self, damage: @damage }
+  claim @damage > old @damage or @damage == 100
+
+  @damage = min(@damage + misstep_damage(@state()), 100)
 }
 
 // A frozen potato cracks, a raw one bruises, and one that's wrung out is crushed.

@@ -1,10 +1,11 @@
+import ./helpers { tread_on }
 import ./potato { Potato, Spot }
 import ./season { Number, Season }
 
 test "a patch's figures are its own, go by weight, and are rounded up" {
   spot = Spot { x: 0, y: 0 }
   var broken = Potato(70, 2, spot), wet = Potato(90, 2, spot)
-  for _ in 0..7 { _ = broken.tread() }
+  for _ in 0..7 { _ = tread_on(edit broken) }
   _ = wet.soak(1300)
   field = Field([Potato(25, 1, spot), broken, wet, Potato(80, 2, spot)])
 

@@ -44,11 +44,9 @@ fn Season.wait_for_thaw(edit self, until: Minute) -> Landing? {
 
     @raised_at = none
     if is_dropped { return none }
-    return Landing {
-      patch: underfoot,
-      minute: @minute,
-      footfall: @tread(underfoot, is_forgiven: true),
-    }
+    footfall = @field.tread_gently(underfoot)
+    @finish_step(footfall)
+    return Landing { patch: underfoot, minute: @minute, footfall }
   }
 
   none

@@ -42,11 +42,7 @@ pub fn Season.press(edit self) -> Press {
   claim (result is :trod(_, _)) == is_step
   claim every i, was in old @field.potatoes {
     (@field.potatoes[i].water < was.water)
-      == (is_step
-        and was.patch == old @walker.patch()
-        and was.has_frozen
-        and was.state() == :thawed
-        and was.loose > 0)
+      == (is_step and was.patch == old @walker.patch() and was.has_water_to_give())
   }
 
   // A step damages just the potatoes underfoot that give nothing, and the day's tally has what it
@@ -110,21 +106,23 @@ pub fn Season.press(edit self) -> Press {
     return :forgiven
   }
 
-  if @stage == :day { return :trod(patch, @tread(patch)) }
+  if @stage == :day {
+    footfall = @field.tread(patch)
+    @finish_step(footfall)
+    return :trod(patch, footfall)
+  }
+
   if not @gather(patch) { return :nothing }
   @walker.stamp()
   :gathered(patch)
 }
 
-fn Season.tread(edit self, patch: Patch, is_forgiven: Bool = false) -> Footfall {
-  proved require @stage == :day
-
-  footfall = @field.tread(patch, is_forgiven: is_forgiven)
+// After any step she's up from her rest, she lingers, and the day's tally has what it did.
+fn Season.finish_step(edit self, footfall: Footfall) {
   @is_resting = false
   @walker.stamp()
   @tallies[@day].squeezed += footfall.squeezed
   if footfall.harmed > 0 { @tallies[@day].missteps += 1 }
-  footfall
 }
 
 // Returns false if there was nothing there to gather.
