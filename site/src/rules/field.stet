@@ -109,13 +109,13 @@ pub fn Field.swap(edit self, a: Patch, b: Patch) {
 }
 
 // Whether no potato has been added, lost or swapped for another.
-pub spec fn is_same_crop(a: [Potato], b: [Potato]) -> Bool {
+spec fn is_same_crop(a: [Potato], b: [Potato]) -> Bool {
   a.size == b.size and every i in 0..a.size { is_same(a[i], b[i]) }
 }
 
 // Whether each potato underfoot that gave no water is more damaged, unless it couldn't be, and no
 // other potato's damage has changed.
-pub spec fn is_harmed_where_nothing_came(before: [Potato], after: [Potato], patch: Patch) -> Bool {
+spec fn is_harmed_where_nothing_came(before: [Potato], after: [Potato], patch: Patch) -> Bool {
   before.size == after.size and every i, was in before {
     if was.patch == patch and after[i].water >= was.water and was.damage < 100 {
       after[i].damage > was.damage
@@ -138,14 +138,14 @@ spec fn has_its_share(was: Potato, now: Potato, runoff: Int, weight: Int) -> Boo
     and (runoff * was.grams < (gain + 1) * weight or now.water == 960 * was.grams)
 }
 
-pub spec fn has_soaked_up(before: [Potato], after: [Potato], patch: Patch, runoff: Int) -> Bool {
+spec fn has_soaked_up(before: [Potato], after: [Potato], patch: Patch, runoff: Int) -> Bool {
   before.size == after.size and every i, was in before {
     was.patch != patch or has_its_share(was, after[i], runoff, weight_of(before, patch))
   }
 }
 
 // The number of potatoes that a step harmed, going by the crop before it and after it.
-pub spec fn number_harmed(before: [Potato], after: [Potato], patch: Patch) -> Int {
+spec fn number_harmed(before: [Potato], after: [Potato], patch: Patch) -> Int {
   range_list(0, min(before.size, after.size)).count(i => {
     after[i].damage > before[i].damage
       or (before[i].damage == 100

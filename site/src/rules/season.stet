@@ -6,10 +6,10 @@ import json { Json }
 import random
 import ./chore { Chore, Job, Refusal, chores_a_night }
 import ./condition { Condition, condition_of }
-import ./daylight { Minute, day_length, is_raining, sun_between, sun_since_sunrise }
+import ./daylight { Minute, day_length, sun_between, sun_since_sunrise }
 import ./field {
-  Field, Footfall, has_same_potatoes, has_soaked_up, has_weathered, is_forgiven_step,
-  is_harmed_where_nothing_came, is_same_crop, is_swapped, number_harmed, weather_adds_up,
+  Field, Footfall, has_same_potatoes, has_weathered, is_forgiven_step, is_ordinary_step, is_swapped,
+  weather_adds_up,
 }
 import ./harvest { Harvest }
 import ./layout { patch_size }

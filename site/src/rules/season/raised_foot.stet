@@ -9,6 +9,14 @@ pub data Landing { patch: Patch, minute: Minute, footfall: Footfall }
 
 pub fn Season.has_foot_raised(self) -> Bool { @raised_at is not none }
 
+fn Season.raise_foot(edit self) {
+  proved require @stage == :day
+
+  @raised_at = @minute
+  @is_resting = false
+  @walker.stop_lingering()
+}
+
 // Lets the day go on until her foot comes down, or until this minute if that's sooner. Returns the
 // step, if it lands.
 fn Season.wait_for_thaw(edit self, until: Minute) -> Landing? {
