@@ -59,9 +59,9 @@ pub fn pass_time(frame_ms: F64) {
   was_day = @season.stage == :day
 
   // She stands still until a forgiven step lands, and sunset may move her afterward.
-  (underfoot, angle) = (@season.underfoot(), @season.walker.angle())
+  angle = @season.walker.angle()
   if @season.advance(whole_ms.to_int_clamped(0, 1000)) is some(Landing { patch, footfall, .. }) {
-    note_step(Step { patch, was: underfoot, footfall, angle, at: @animation.seconds })
+    note_step(Step { patch, outcome: :forgiven, footfall, angle, at: @animation.seconds })
   }
 
   if was_day and @season.sunset() is some(sunset) {
@@ -89,11 +89,10 @@ pub fn begin_day() {
 
 pub fn press() {
   if not @is_playing { return }
-  was = @season.underfoot()
   at = @animation.seconds
   match @season.press() {
-    :trod(patch, footfall) =>
-      note_step(Step { patch, was, footfall, angle: @season.walker.angle(), at })
+    :trod(patch, outcome, footfall) =>
+      note_step(Step { patch, outcome, footfall, angle: @season.walker.angle(), at })
     :gathered(patch) => note_gathering(patch, at)
     :forgiven | :nothing => return
   }
@@ -101,7 +100,7 @@ pub fn press() {
 
 fn note_step(step: Step) {
   @animation.steps.push(step)
-  sound.step(step.patch, step.was)
+  sound.step(step.patch, step.outcome)
 }
 
 // The patches are all sorted at once, but are seen to go one after another.

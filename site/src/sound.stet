@@ -1,7 +1,7 @@
 // The game's sounds. Good steps climb a pentatonic scale, so a well trodden patch makes a tune.
 import browser
-import ./rules/condition { Condition }
 import ./rules/potato { Patch }
+import ./rules/season { Outcome }
 import ./saved
 
 // A minor, in hertz.
@@ -10,14 +10,13 @@ const scale = [293.66, 329.63, 392.0, 440.0, 523.25, 587.33, 659.25, 783.99, 880
 // A browser allows sound only after a click or a key press, so this is made for the first note.
 var audio: AudioContext? = none
 
-pub fn step(patch: Patch, was: Condition) {
+pub fn step(patch: Patch, outcome: Outcome) {
   drum(120.0)
-  match was {
-    :soft(steps) => pipe(patch % 5 + 4 - min(steps, 4))
-    :nearly_soft(_) => pipe(patch % 5)
-    :frozen(_) => play(:square, 1900.0, 700.0, volume: 0.05, seconds: 0.08)
-    :raw | :wrung => play(:sawtooth, 130.0, 70.0, volume: 0.12, seconds: 0.2)
-    :covered => panic("a press on a cloth is no step")
+  match outcome {
+    :good(steps_left) => pipe(patch % 5 + 3 - min(steps_left, 3))
+    :forgiven => pipe(patch % 5)
+    :cracked => play(:square, 1900.0, 700.0, volume: 0.05, seconds: 0.08)
+    :bruised | :crushed => play(:sawtooth, 130.0, 70.0, volume: 0.12, seconds: 0.2)
   }
 }
 

@@ -5,7 +5,7 @@ import ./rules/field { Footfall }
 import ./rules/harvest { Grade, fine_damage, fine_water, good_water, whole_damage }
 import ./rules/layout { with_neighbors }
 import ./rules/potato { Frost, Patch }
-import ./rules/season { Tally }
+import ./rules/season { Outcome, Tally }
 import ./rules/weather { Sky, Weather }
 
 pub fn outlook(weather: Weather) -> Text {
@@ -37,14 +37,13 @@ pub fn advice(condition: Condition) -> Text {
 }
 
 // The word that floats up from a step.
-pub fn outcome(was: Condition, footfall: Footfall) -> Text {
-  match was {
-    :raw => "Bruised!"
-    :frozen(_) => "Cracked!"
-    :soft(1) => "Wrung out!"
-    :soft(_) | :nearly_soft(_) => milliliters(footfall.squeezed)
-    :wrung => "Crushed!"
-    :covered => panic("a press on a cloth is no step")
+pub fn outcome(step: Outcome, footfall: Footfall) -> Text {
+  match step {
+    :good(0) => "Wrung out!"
+    :good(_) | :forgiven => milliliters(footfall.squeezed)
+    :bruised => "Bruised!"
+    :cracked => "Cracked!"
+    :crushed => "Crushed!"
   }
 }
 
@@ -116,9 +115,9 @@ expect report(Tally { squeezed: 1_234_500, missteps: 1 })
   == "You trod out 1,235 ml, with 1 misstep."
 
 expect report(Tally {}) == "You trod out 0 ml, with no missteps."
-expect outcome(:soft(2), Footfall { squeezed: 27_328, soaked: 6832, harmed: 0 }) == "27 ml"
-expect outcome(:frozen(90), Footfall { squeezed: 27_328, soaked: 0, harmed: 1 }) == "Cracked!"
-expect outcome(:nearly_soft(99), Footfall { squeezed: 48_896, soaked: 0, harmed: 0 }) == "49 ml"
-expect outcome(:soft(1), Footfall { squeezed: 27_328, soaked: 0, harmed: 0 }) == "Wrung out!"
-expect outcome(:wrung, Footfall { squeezed: 900, soaked: 0, harmed: 1 }) == "Crushed!"
-expect outcome(:raw, Footfall { squeezed: 0, soaked: 0, harmed: 15 }) == "Bruised!"
+expect outcome(:good(1), Footfall { squeezed: 27_328, soaked: 6832, harmed: 0 }) == "27 ml"
+expect outcome(:cracked, Footfall { squeezed: 27_328, soaked: 0, harmed: 1 }) == "Cracked!"
+expect outcome(:forgiven, Footfall { squeezed: 48_896, soaked: 0, harmed: 0 }) == "49 ml"
+expect outcome(:good(0), Footfall { squeezed: 27_328, soaked: 0, harmed: 0 }) == "Wrung out!"
+expect outcome(:crushed, Footfall { squeezed: 900, soaked: 0, harmed: 1 }) == "Crushed!"
+expect outcome(:bruised, Footfall { squeezed: 0, soaked: 0, harmed: 15 }) == "Bruised!"

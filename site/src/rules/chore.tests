@@ -40,7 +40,7 @@ test "a patch that has a ditch still gets runoff from above" {
   season.begin_day()
   run_for(edit season, 20)
   was = season.field.patch(7)
-  expect season.press() is :trod(8, _)
+  expect season.press() is :trod(8, _, _)
   for i, potato in season.field.patch(7) { expect potato.water > was[i].water }
 }
 
@@ -147,7 +147,7 @@ test "a press on a covered patch doesn't even end a rest, and runoff still gets 
   season.turn()
   run_for(edit season, 25)
   dry = season.field.patch(7)
-  expect season.is_covered(7) and season.press() is :trod(8, _)
+  expect season.is_covered(7) and season.press() is :trod(8, _, _)
   for i, potato in season.field.patch(7) { expect potato.water > dry[i].water }
 }
 

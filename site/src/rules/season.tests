@@ -47,7 +47,7 @@ test "a patch is called wrung out as soon as one of its potatoes is" {
     _ = season.advance(250)
   }
 
-  expect season.minute == 325 and season.press() is :trod(10, _)
+  expect season.minute == 325 and season.press() is :trod(10, _, _)
   expect condition_of(season.field, 10) == :wrung
   expect season.field.patch(10).count(potato => potato.loose > 0) == 14
 }
@@ -138,7 +138,19 @@ test "resting holds the walker and hurries the sun, until she steps" {
   season.toggle_rest()
   run_for(edit season, 3)
   expect (season.minute, season.walker) == (400, Walker())
-  expect season.press() is :trod(11, _) and not season.is_resting
+  expect season.press() is :trod(11, _, _) and not season.is_resting
+}
+
+// On the first day, she passes a frozen patch at 6:00, a soft one at 9:20 and a raw one at 9:32.
+test "a step's outcome is what its patch's badge foretold" {
+  (ms, outcomes): (Int, List<Outcome>) =
+    each((0, [:cracked]), (12_000, [:good(1), :good(0), :crushed]), (12_750, [:bruised]))
+  var season = Season(1)
+  season.begin_day()
+  for _ in 0..ms / 250 { _ = season.advance(250) }
+  for expected in outcomes {
+    expect season.press() is :trod(_, outcome, _) and outcome == expected
+  }
 }
 
 // At 9:11 on the first day, she's on patch 8, which will be soft at 9:21.

@@ -1,10 +1,10 @@
 // What's seen of a step for a moment after it: the splash, the runoff and a word.
 import browser
 import math { tau }
-import ../rules/condition { Condition }
 import ../rules/field { Field, Footfall }
 import ../rules/layout { angle_of, downhill }
 import ../rules/potato { Patch }
+import ../rules/season { Outcome }
 import ../words
 import ./camera { Camera }
 import ./color { hex }
@@ -16,8 +16,7 @@ pub const lifetime = 1.6
 
 pub data Step {
   patch: Patch,
-  // What the patch was like before the step. That's nearly soft for just the forgiven ones.
-  was: Condition,
+  outcome: Outcome,
   footfall: Footfall,
   // Where the walker stood.
   angle: F64,
@@ -64,7 +63,7 @@ pub fn draw_splash(pen: Pen, camera: Camera, step: Step, seconds: F64) {
   color = hex(
     if step.footfall.harmed == 0 {
       0x6fd3f5
-    } else if step.was is :frozen(_) {
+    } else if step.outcome == :cracked {
       0xffffff
     } else {
       0xffeeb8
@@ -89,14 +88,14 @@ pub fn draw_splash(pen: Pen, camera: Camera, step: Step, seconds: F64) {
 
 pub fn draw_word(pen: Pen, camera: Camera, step: Step, seconds: F64) {
   // One word is written, and it says what this step did.
-  claim before label(_, text) { text == words.outcome(step.was, step.footfall) }
+  claim before label(_, text) { text == words.outcome(step.outcome, step.footfall) }
   claim label.calls.size == 1
 
   age = seconds - step.at
   (x, y) = camera.around(step.angle, path_radius)
   color = if step.footfall.harmed == 0 { "#bfeeff" } else { "#ff9d80" }
   pen.global_alpha = ramp(age, 1.0, 0.7)
-  word = words.outcome(step.was, step.footfall)
+  word = words.outcome(step.outcome, step.footfall)
   label(pen, word, (x, y - 360.0 - 70.0 * age), camera.legible(58.0, 15.0), color, halo: "#1d1712")
   pen.global_alpha = 1
 }

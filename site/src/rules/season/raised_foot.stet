@@ -9,12 +9,13 @@ pub data Landing { patch: Patch, minute: Minute, footfall: Footfall }
 
 pub fn Season.has_foot_raised(self) -> Bool { @raised_at is not none }
 
-fn Season.raise_foot(edit self) {
+fn Season.raise_foot(edit self) -> Press {
   proved require @stage == :day
 
   @raised_at = @minute
   @is_resting = false
   @walker.stop_lingering()
+  :forgiven
 }
 
 // Lets the day go on until her foot comes down, or until this minute if that's sooner. Returns the

@@ -4,9 +4,12 @@ part of season
 // What a press did.
 pub type Press =
   | nothing
-  | trod(patch: Patch, footfall: Footfall)
+  | trod(patch: Patch, outcome: Outcome, footfall: Footfall)
   | forgiven
   | gathered(patch: Patch)
+
+// How a step went, for the player to see and hear. The last three are missteps.
+pub type Outcome = good(steps_left: Int) | forgiven | bruised | cracked | crushed
 
 // By day, a press treads the patch underfoot, unless it's covered or her foot is raised already. If
 // it's nearly soft, she raises her foot, and `advance` brings it down. In the sorting, a press
@@ -17,10 +20,10 @@ pub fn Season.press(edit self) -> Press {
   spec is_early = not is_ignored and old @underfoot() is :nearly_soft(_)
   claim if is_ignored { result == :nothing and self == old self }
   claim (result == :forgiven) == is_early
-  claim (result is :trod(_, _)) == (old @stage == :day and not is_ignored and not is_early)
+  claim (result is :trod(_, _, _)) == (old @stage == :day and not is_ignored and not is_early)
   claim @walker.patch() == underfoot
   claim match result {
-    :trod(patch, footfall) => patch == underfoot and has_stepped(old self, self, footfall)
+    :trod(patch, _, footfall) => patch == underfoot and has_stepped(old self, self, footfall)
     :forgiven => self
       == Season { ..old self, raised_at: @minute, is_resting: false, walker: @walker }
     :gathered(_) | :nothing => self == Season { ..old self, stage: @stage, walker: @walker }
@@ -32,22 +35,25 @@ pub fn Season.press(edit self) -> Press {
     every i, was in old @field.potatoes { @field.potatoes[i].damage == was.damage }
   }
 
+  if @stage != :day { return @gather_underfoot() }
+  if @has_foot_raised() { return :nothing }
+  match @underfoot() {
+    :covered => :nothing
+    :nearly_soft(_) => @raise_foot()
+    :soft(steps) => @tread(:good(steps - 1))
+    :raw => @tread(:bruised)
+    :frozen(_) => @tread(:cracked)
+    :wrung => @tread(:crushed)
+  }
+}
+
+fn Season.tread(edit self, outcome: Outcome) -> Press {
+  proved require @stage == :day
+
   patch = @walker.patch()
-  if @is_covered(patch) or @has_foot_raised() { return :nothing }
-  if @underfoot() is :nearly_soft(_) {
-    @raise_foot()
-    return :forgiven
-  }
-
-  if @stage == :day {
-    footfall = @field.tread(patch)
-    @finish_step(footfall)
-    return :trod(patch, footfall)
-  }
-
-  if not @gather(patch) { return :nothing }
-  @walker.stamp()
-  :gathered(patch)
+  footfall = @field.tread(patch)
+  @finish_step(footfall)
+  :trod(patch, outcome, footfall)
 }
 
 // After any step she's up from her rest, she lingers, and the day's tally has what it did.
@@ -56,6 +62,13 @@ fn Season.finish_step(edit self, footfall: Footfall) {
   @walker.stamp()
   @tallies[@day].squeezed += footfall.squeezed
   if footfall.harmed > 0 { @tallies[@day].missteps += 1 }
+}
+
+fn Season.gather_underfoot(edit self) -> Press {
+  patch = @walker.patch()
+  if not @gather(patch) { return :nothing }
+  @walker.stamp()
+  :gathered(patch)
 }
 
 // Returns false if there was nothing there to gather.
