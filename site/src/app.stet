@@ -1,7 +1,5 @@
 import browser
 import ./game
-import ./keys
-import ./panel/controls
 import ./panel/day { Day, Legend, Totals }
 import ./panel/footer { Footer }
 import ./panel/forecast { Forecast }
@@ -9,10 +7,10 @@ import ./panel/night { Night }
 import ./panel/patches { Patches }
 import ./panel/sorting { Sorting }
 import ./picking
+import ./presses
 import ./scene/camera { Camera }
 import ./scene/crop
 import ./scene/scene
-import ./strays
 
 fn animate(canvas: HTMLCanvasElement) {
   pen = canvas.get_context("2d") else return
@@ -39,12 +37,7 @@ view Page() {
     Window.scroll("panel", 0, 0)
   }
 
-  <main
-    class="dark"
-    on.mount={strays.listen()}
-    on.keydown={keys.key_down(event)}
-    on.keyup={keys.key_up(event)}
-  >
+  <main class="dark" on.mount={presses.listen()} on.keydown={presses.run_shortcut(event)}>
     <header>
       <h1>"Frost, Sun and Footsteps"</h1>
       <Forecast/>
@@ -54,7 +47,7 @@ view Page() {
         role="img"
         aria-label="A ring of twelve patches of potatoes, on a slope below the mountains"
         on.mount={await animate(element)}
-        on.pointerdown={if event.button == 0 { game.press() }}
+        on.pointerdown={presses.down_on_field(event)}
         on.pointerup={if event.button == 0 { pick_at(event) }}
         class.picking={picking.job is not none}
       ></canvas>
@@ -63,7 +56,7 @@ view Page() {
       </p>
       if game.is_paused { <p class="paused">"Paused"</p> }
     </div>
-    <aside id="panel" on.scroll={controls.note_scroll()}>
+    <aside id="panel" on.scroll={presses.note_scroll()}>
       if game.season.stage is :sorting(harvest) {
         <Sorting harvest={harvest}/>
       } else {

@@ -1,4 +1,5 @@
-// The game in progress, and all that the player can do to it.
+// The game in progress, and all that the player can do to it. Whether a press counts is decided
+// before it gets here, in presses.stet.
 import ./kept
 import ./picking
 import ./rules/chore { Chore }
@@ -9,7 +10,6 @@ import ./scene/effects { Step }
 import ./scene/sacks { Gathering }
 import ./scene/scene { Animation }
 import ./sound
-import ./strays
 
 // A hidden tab gets no frames, so a long gap between two counts as this.
 const longest_frame_ms = 250.0
@@ -26,20 +26,12 @@ pub var seasons_started = 0
 // The rules count whole milliseconds, so this keeps the fraction for the next frame.
 var spare_ms = 0.0
 
-// Someone who's still pressing at sunset mustn't start the next day by accident.
-pub live can_begin_day = @season.stage == :night and @animation.night == 1.0
-pub live is_dusk = @season.stage == :night and not @can_begin_day
-
 pub live is_playing = @season.is_under_way() and not @is_paused
 pub live has_begun = @season.is_under_way() or (@season.stage == :night and @season.day > 0)
 pub live has_work_to_lose = @has_begun or not @season.chores.is_empty()
-
-pub fn restart() { start(@season.number) }
-
-pub fn start_next_season() { start(Number.of(@season.number + 1) else 1) }
+pub live next_number: Number = Number.of(@season.number + 1) else 1
 
 pub fn start(number: Number) {
-  strays.note_start()
   kept.drop()
   picking.drop()
   @season = Season(number)
@@ -80,8 +72,6 @@ pub fn do_chore(chore: Chore) { @season.do_chore(chore) }
 pub fn undo() -> Chore? { @season.undo() }
 
 pub fn begin_day() {
-  if not @can_begin_day { return }
-  strays.note_start()
   picking.drop()
   @season.begin_day()
   sound.sunrise()
@@ -134,14 +124,7 @@ pub fn toggle_rest() {
 
 pub fn pause() { @is_paused = @season.is_under_way() }
 
-fn go_on() {
-  strays.note_start()
-  @is_paused = false
-}
-
-pub fn toggle_pause() {
-  if @is_paused { go_on() } else { pause() }
-}
+pub fn go_on() { @is_paused = false }
 
 task pause_when_away {
   loop {

@@ -1,7 +1,5 @@
-// The keyboard.
+// Which key does what. Whether a press of one counts is decided in presses.stet.
 import widgets/shortcuts { Command }
-import ./game
-import ./picking
 
 pub type Action = press | turn | rest | pause | drop
 
@@ -15,26 +13,5 @@ pub const commands = [
 
 var listener = shortcuts.Listener()
 
-pub fn key_down(event: KeyEvent) {
-  // Between spells of play, Space belongs to whichever button has the focus.
-  is_for_button = event.key == " " and not game.is_playing and not event.target_is_self
-  if is_for_button and not event.repeat { return }
-
-  action = @listener.press(event, commands) else return
-
-  // A key that's held down would trample a patch in a moment.
-  if event.repeat { return }
-  match action {
-    :press if game.is_playing => game.press()
-    :press => game.begin_day()
-    :turn => game.turn()
-    :rest => game.toggle_rest()
-    :pause => game.toggle_pause()
-    :drop => picking.drop()
-  }
-}
-
-// Some browsers click the focused button when Space comes up, even though it went to a step.
-pub fn key_up(event: KeyEvent) {
-  if event.key == " " and game.is_playing { event.prevent_default() }
-}
+// If the key has an action, this takes it from the browser, so that Space doesn't scroll as well.
+pub fn take_action(event: KeyEvent) -> Action? { @listener.press(event, commands) }

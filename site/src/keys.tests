@@ -199,3 +199,13 @@ test "Enter still presses a button in the dusk, and so does Space in a dialog or
   tab.press_in("Slow", "space")
   expect tab.attribute("Slow", "aria-pressed") == "true"
 }
+
+test "by day Space steps from any of the game's buttons, and presses that of the browser's notice" {
+  tab = open_game()
+  tab.set_storage_full(true)
+  for button in ["Begin day 1", "Sound"] { tab.click(button) }
+  tab.press_in(role(:button, "Pause"), "space")
+  expect totals(tab)[1] == "1%" and not tab.is_visible("Paused")
+  tab.press_in("Dismiss", "space")
+  expect totals(tab)[1] == "1%" and not tab.is_visible("Dismiss")
+}

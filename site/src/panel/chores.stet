@@ -3,18 +3,18 @@ import icons { Icon }
 import widgets/list_keys
 import ../game
 import ../picking
+import ../presses
 import ../rules/chore { Job }
 import ../rules/potato { Patch, patch_count }
 import ../words
 
 // Begin takes the focus once it's dark. These wait for that, so that it can't do so in mid-pick.
 pub view Chores() {
-  // An Enter that's held down would go on to pick patches by itself.
   <div
     class="chores"
     role="group"
     aria-label="Chores"
-    on.keydown.enter={if event.repeat { event.prevent_default() }}
+    on.keydown.enter={presses.enter_on_chores(event)}
   >
     <p class="chores-left" aria-live="polite">{words.chores_left(game.season.chores_left())}</p>
     <div class="controls">
@@ -22,7 +22,7 @@ pub view Chores() {
         <button
           id="job-{job.name}"
           aria-pressed={picking.job == job}
-          disabled={not game.can_begin_day}
+          disabled={not presses.is_dark}
           on.click={
             picking.choose(job)
 

@@ -2,6 +2,7 @@
 import icons { Icon }
 import widgets/dialog
 import ../game
+import ../presses
 import ../rules/season { Number }
 import ../saved
 import ./chooser { Chooser }
@@ -77,5 +78,5 @@ action start_afresh(number: Number) {
     if not is_sure { return }
   }
 
-  game.start(number)
+  presses.start_season(number)
 }

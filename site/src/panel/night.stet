@@ -1,6 +1,7 @@
 // The panel between days.
 import icons { Icon }
 import ../game
+import ../presses
 import ../words
 import ./chores { Chores }
 import ./forecast { SkyIcon }
@@ -35,9 +36,9 @@ pub view Night() {
     </ul>
     <button
       class="primary big begin"
-      disabled={not game.can_begin_day}
-      autofocus={game.can_begin_day}
-      on.click={game.begin_day()}
+      disabled={not presses.is_dark}
+      autofocus={presses.is_dark}
+      on.click={presses.begin_day()}
     >
       "Begin day {@day + 1}"
     </button>

@@ -3,6 +3,7 @@ import fields
 import icons { Icon }
 import extra/data_table
 import ../game
+import ../presses
 import ../rules/harvest { Grade, Harvest }
 import ../words
 import ./controls { Controls }
@@ -26,7 +27,7 @@ pub view Sorting(harvest: Harvest) {
     }
     <Sacks harvest={harvest}/>
     if harvest.is_finished() {
-      <button on.click={game.restart()}>"Play this one again"</button>
+      <button on.click={presses.start_season(game.season.number)}>"Play this one again"</button>
       <Patches/>
     }
   </section>
@@ -41,8 +42,8 @@ view Verdict(score: Int) {
     <p class="score"><strong>"{score}"</strong>" out of 100"</p>
     <button
       class="primary"
-      disabled={controls.press_without_click.running}
-      on.click={game.start_next_season()}
+      disabled={presses.is_next_season_held_off}
+      on.click={presses.start_season(game.next_number)}
     >
       "Next season"
     </button>
