@@ -1,25 +1,8 @@
-// The code counts patches from 0, so the page's patch 8 is 7 here.
 import ./condition { condition_of }
 import ./daylight { clock }
+import ./helpers { after_day, rest_through_the_day, run_for, step_twice }
 import ./season { Number, Season }
 import ./survey { survey_of }
-
-fn run_for(edit season: Season, seconds: Int) {
-  for _ in 0..seconds { _ = season.advance(1000) }
-}
-
-fn rest_through_the_day(edit season: Season) {
-  season.begin_day()
-  season.toggle_rest()
-  while season.stage == :day { _ = season.advance(1000) }
-}
-
-// Twelve seconds into the day, she's on patch 7.
-fn step_twice(edit season: Season) {
-  season.begin_day()
-  run_for(edit season, 12)
-  for _ in 0..2 { _ = season.press() }
-}
 
 test "a ditch takes its own patch's runoff, and changes nothing else" {
   var plain = Season(1), ditched = Season(1), beside = Season(1)
@@ -38,7 +21,7 @@ test "a patch that has a ditch still gets runoff from above" {
   var season = Season(1)
   season.do_chore(:ditch(7))
   season.begin_day()
-  run_for(edit season, 20)
+  run_for(edit season, 20s)
   was = season.field.patch(7)
   expect season.press() is :trod(8, _, _)
   for i, potato in season.field.patch(7) { expect potato.water > was[i].water }
@@ -97,15 +80,8 @@ test "a patch isn't swapped with itself" {
   expect season == Season(1)
 }
 
-// Season 1's shower is on day 3.
-fn before_the_shower() -> Season {
-  var season = Season(1)
-  for _ in 0..2 { rest_through_the_day(edit season) }
-  season
-}
-
 test "a cloth keeps the rain off three patches, across the top of the ring too" {
-  var bare = before_the_shower(), covered = before_the_shower()
+  var bare = after_day(2), covered = after_day(2)
   covered.do_chore(:cloth(11))
   expect covered.do_chore(:cloth(11)) fails Refusal.nothing_new
   rest_through_the_day(edit bare)
@@ -119,7 +95,7 @@ test "a cloth keeps the rain off three patches, across the top of the ring too" 
 test "cloths may overlap, stay put through a swap, and cover for just the hour of rain" {
   (second, under) =
     each((Chore.cloth(4), [2, 3, 4, 5].list()), (Chore.swap(3, 9), [2, 3, 4].list()))
-  var season = before_the_shower()
+  var season = after_day(2)
   for chore in [Chore.cloth(3), second] { season.do_chore(chore) }
   season.begin_day()
   while season.stage == :day {
@@ -133,19 +109,19 @@ test "cloths may overlap, stay put through a swap, and cover for just the hour o
 }
 
 test "a press on a covered patch doesn't even end a rest, and runoff still gets under a cloth" {
-  var season = before_the_shower()
+  var season = after_day(2)
   season.do_chore(:cloth(3))
   season.begin_day()
-  run_for(edit season, 24)
+  run_for(edit season, 24s)
   season.toggle_rest()
   was = copy season
   expect season.walker.patch() == 3 and season.press() == :nothing and season == was
 
-  season = before_the_shower()
+  season = after_day(2)
   season.do_chore(:cloth(6))
   season.begin_day()
   season.turn()
-  run_for(edit season, 25)
+  run_for(edit season, 25s)
   dry = season.field.patch(7)
   expect season.is_covered(7) and season.press() is :trod(8, _, _)
   for i, potato in season.field.patch(7) { expect potato.water > dry[i].water }

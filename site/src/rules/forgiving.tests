@@ -1,47 +1,17 @@
-// Presses that come a moment early. The code counts patches from 0, so the page's patch 9 is 8
-// here.
+// Presses that come a moment early.
 import random
 import ./condition { condition_of }
 import ./daylight { clock }
 import ./field { Field }
+import ./helpers { a_moment_early, after_day, landings_in, run_for }
 import ./potato { Patch }
-import ./season { Landing, Number, Season, Tally }
+import ./season { Number, Season, Tally }
 import ./walker { Walker }
 import ./weather { Sky }
 
-fn run_for(edit season: Season, ms: Int) {
-  for _ in 0..ms / 10 { _ = season.advance(10) }
-}
-
-// The forgiven steps that land in this time.
-fn landings_in(edit season: Season, ms: Int) -> List<Landing> {
-  var landings = List<Landing>()
-  for _ in 0..ms / 10 {
-    if season.advance(10) is some(landing) { landings.push(landing) }
-  }
-
-  landings
-}
-
-fn rest_until_night(edit season: Season) {
-  season.toggle_rest()
-  while season.stage == :day { _ = season.advance(1000) }
-}
-
-// Season 1, on the night before this day, with nothing trodden.
-fn night_before(day: Int) -> Season {
-  var season = Season(1)
-  for _ in 1..day {
-    season.begin_day()
-    rest_until_night(edit season)
-  }
-
-  season
-}
-
 // On the day of the shower, patch 5 has a cloth, and the large potatoes of this other patch.
 fn under_a_cloth(origin: Patch) -> Season {
-  var season = night_before(3)
+  var season = after_day(2)
   season.do_chore(:swap(5, origin))
   season.do_chore(:cloth(5))
   season.begin_day()
@@ -50,21 +20,18 @@ fn under_a_cloth(origin: Patch) -> Season {
 
 test "a patch is nearly soft from when its ring is 90% full, unless it's covered" {
   var season = under_a_cloth(10)
-  run_for(edit season, 22_500)
+  run_for(edit season, 22_500ms)
   expect season.walker.patch() == 5 and season.underfoot() == :frozen(88)
-  run_for(edit season, 120)
+  run_for(edit season, 120ms)
   expect clock(season.minute) == "12:17" and season.underfoot() == :frozen(89)
-  run_for(edit season, 130)
+  run_for(edit season, 130ms)
   expect clock(season.minute) == "12:19" and season.underfoot() == :nearly_soft(90)
-  run_for(edit season, 650)
+  run_for(edit season, 650ms)
   expect season.condition(5) == :covered
 }
 
-// At 9:11 on the first day, she presses on patch 8, which will be soft at 9:21.
 fn with_foot_raised() -> Season {
-  var season = Season(1)
-  season.begin_day()
-  run_for(edit season, 11_500)
+  var season = a_moment_early()
   expect season.press() == :forgiven
   season
 }
@@ -72,46 +39,44 @@ fn with_foot_raised() -> Season {
 test "a forgiven step lands as the snowflake goes, and she lingers from that moment" {
   var season = with_foot_raised()
   was = copy season
-  expect landings_in(edit season, 550).is_empty()
+  expect landings_in(edit season, 550ms).is_empty()
   expect season.walker == was.walker and season.underfoot() is :nearly_soft(_)
-  [landing] = landings_in(edit season, 10) else panic("one step lands")
+  [landing] = landings_in(edit season, 10ms) else panic("one step lands")
   expect (landing.patch, clock(landing.minute), landing.footfall.harmed) == (8, "9:21", 0)
   expect season.tallies[0] == Tally { squeezed: landing.footfall.squeezed }
   expect season.underfoot() == :soft(1) and season.walker.pause == 450
-  run_for(edit season, 450)
+  run_for(edit season, 450ms)
   expect season.walker.angle() == was.walker.angle()
-  run_for(edit season, 10)
+  run_for(edit season, 10ms)
   expect season.walker.angle() < was.walker.angle()
 }
 
 test "the frame rate makes no difference to a forgiven step" {
   var slow = with_foot_raised(), fast = with_foot_raised()
   _ = slow.advance(20)
-  expect slow.advance(1000) == landings_in(edit fast, 1020).first()
+  expect slow.advance(1000) == landings_in(edit fast, 1020ms).first()
   expect slow == fast
 }
 
 test "a forgiven press ends a rest, and further presses and Rest do nothing until it lands" {
-  var season = Season(1)
-  season.begin_day()
-  run_for(edit season, 11_500)
+  var season = a_moment_early()
   season.toggle_rest()
   expect season.press() == :forgiven and season == with_foot_raised()
   expect season.press() == :nothing
   season.toggle_rest()
   expect season == with_foot_raised()
-  expect landings_in(edit season, 5000).size == 1 and not season.is_resting
+  expect landings_in(edit season, 5s).size == 1 and not season.is_resting
 }
 
 // The rain stops patch 5's thaw at 12:30, and it has no cloth this time.
 test "after 20 minutes the step lands anyway, and the frozen give nothing and aren't harmed" {
-  var season = night_before(3)
+  var season = after_day(2)
   season.do_chore(:swap(5, 10))
   season.begin_day()
-  run_for(edit season, 22_750)
+  run_for(edit season, 22_750ms)
   expect season.press() == :forgiven
   was = season.field.patch(5)
-  [landing] = landings_in(edit season, 1190) else panic("one step lands")
+  [landing] = landings_in(edit season, 1190ms) else panic("one step lands")
   expect clock(landing.minute) == "12:39" and season.minute == landing.minute
   expect landing.footfall.squeezed > 0 and season.tallies[2].missteps == 0
 
@@ -130,15 +95,15 @@ test "after 20 minutes the step lands anyway, and the frozen give nothing and ar
 test "a cloth drops the step, even in the minute that it's due, and she walks on at once" {
   (origin, lands) = each((6, true), (3, false), (10, false))
   var season = under_a_cloth(origin)
-  run_for(edit season, 22_750)
+  run_for(edit season, 22_750ms)
   expect season.press() == :forgiven
   angle = season.walker.angle()
-  expect landings_in(edit season, 650).size == Int(lands)
+  expect landings_in(edit season, 650ms).size == Int(lands)
   expect season.underfoot() == :covered and not season.has_foot_raised()
   expect (condition_of(season.field, 5) is :frozen(_)) == (origin == 10)
-  run_for(edit season, 10)
+  run_for(edit season, 10ms)
   expect (season.walker.angle() == angle) == lands
-  expect landings_in(edit season, 10_000).is_empty()
+  expect landings_in(edit season, 10s).is_empty()
   expect (season.tallies[2] == Tally {}) == not lands
 }
 

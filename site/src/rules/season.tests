@@ -1,5 +1,6 @@
 import ./daylight { sun_at }
 import ./harvest { Grade }
+import ./helpers { a_moment_early, run_for }
 import ./weather { Sky }
 
 type Player = idle | careful | late | heavy_footed | stamping
@@ -23,10 +24,6 @@ fn play(number: Number, player: Player) -> Harvest {
     was_soft = is_soft
     _ = season.advance(250)
   }
-}
-
-fn run_for(edit season: Season, seconds: Int) {
-  for _ in 0..seconds { _ = season.advance(1000) }
 }
 
 test "care and good timing are what pay" {
@@ -104,7 +101,7 @@ test "the rain and the wind come on the days that they're forecast for" {
 
 test "nothing happens at night until the day is begun" {
   var season = Season(1)
-  run_for(edit season, 5)
+  run_for(edit season, 5s)
   season.turn()
   season.toggle_rest()
   expect season.press() == :nothing and not season.gather(0)
@@ -114,7 +111,7 @@ test "nothing happens at night until the day is begun" {
 test "a day lasts 43.2 seconds, and the next frost follows it" {
   var season = Season(1)
   season.begin_day()
-  run_for(edit season, 43)
+  run_for(edit season, 43s)
   _ = season.advance(199)
   expect (season.stage, season.day, season.minute) == (:day, 0, 719)
   expect season.field.potatoes.count(it => it.state() == :thawed) == 120
@@ -127,7 +124,7 @@ test "the frame rate makes no difference" {
   var slow = Season(7), fast = Season(7)
   slow.begin_day()
   fast.begin_day()
-  run_for(edit slow, 20)
+  run_for(edit slow, 20s)
   for _ in 0..2500 { _ = fast.advance(8) }
   expect slow == fast
 }
@@ -136,30 +133,21 @@ test "resting holds the walker and hurries the sun, until she steps" {
   var season = Season(1)
   season.begin_day()
   season.toggle_rest()
-  run_for(edit season, 3)
+  run_for(edit season, 3s)
   expect (season.minute, season.walker) == (400, Walker())
   expect season.press() is :trod(11, _, _) and not season.is_resting
 }
 
 // On the first day, she passes a frozen patch at 6:00, a soft one at 9:20 and a raw one at 9:32.
 test "a step's outcome is what its patch's badge foretold" {
-  (ms, outcomes): (Int, List<Outcome>) =
-    each((0, [:cracked]), (12_000, [:good(1), :good(0), :crushed]), (12_750, [:bruised]))
+  (time, outcomes): (Duration, List<Outcome>) =
+    each((0s, [:cracked]), (12s, [:good(1), :good(0), :crushed]), (12_750ms, [:bruised]))
   var season = Season(1)
   season.begin_day()
-  for _ in 0..ms / 250 { _ = season.advance(250) }
+  run_for(edit season, time)
   for expected in outcomes {
     expect season.press() is :trod(_, outcome, _) and outcome == expected
   }
-}
-
-// At 9:11 on the first day, she's on patch 8, which will be soft at 9:21.
-fn a_moment_early() -> Season {
-  var season = Season(1)
-  season.begin_day()
-  run_for(edit season, 11)
-  _ = season.advance(500)
-  season
 }
 
 // No season that was tried has a patch that thaws this late, so the night is brought on by hand.
