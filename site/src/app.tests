@@ -1,9 +1,8 @@
 import test_tabs { css, role, wait }
 import ./helpers {
-  badge, camera_of, clock, color_at, open_game, reach_a_soft_patch, rest_until_morning, totals,
-  underfoot,
+  angle_to, badge, camera_of, clock, color_at, open_game, patch_of, reach_a_soft_patch,
+  rest_until_morning, totals, underfoot,
 }
-import ./rules/layout { angle_of }
 import ./rules/season { Season }
 
 with test_tabs
@@ -36,12 +35,12 @@ test "the forecast lists each night and day, and marks today" {
 
 test "the badges show the thaw crossing from the west, and the large potatoes left raw" {
   tab = open_game()
-  expect [1, 2, 7, 10].map(patch => badge(tab, patch)) == ["frozen", "raw", "frozen", "raw"]
+  expect [2, 3, 8, 11].map(it => badge(tab, it)) == ["frozen", "raw", "frozen", "raw"]
   tab.click("Begin day 1")
   wait(12s)
-  expect [1, 2, 7, 10].map(patch => badge(tab, patch)) == ["frozen", "raw", "soft", "raw"]
+  expect [2, 3, 8, 11].map(it => badge(tab, it)) == ["frozen", "raw", "soft", "raw"]
   wait(12s)
-  expect [1, 2, 7, 10].map(patch => badge(tab, patch)) == ["soft", "raw", "soft", "raw"]
+  expect [2, 3, 8, 11].map(it => badge(tab, it)) == ["soft", "raw", "soft", "raw"]
 }
 
 test "a soft patch is wrung out in as many steps as it says, and the evening reports them" {
@@ -52,7 +51,7 @@ test "a soft patch is wrung out in as many steps as it says, and the evening rep
   tab.click(css("canvas"))
   expect underfoot(tab) == "Wrung out. Let it dry."
   wait(250ms)
-  expect badge(tab, 7) == "wrung" and totals(tab)[1] == "0%"
+  expect badge(tab, 8) == "wrung" and totals(tab)[1] == "0%"
   rest_until_morning(tab)
   expect tab.texts(css(".report")) == ["You trod out 55 ml, with no missteps."]
 }
@@ -138,8 +137,8 @@ test "a step's water is seen to wet the patch below, and not the one above" {
   camera = camera_of(tab)
 
   // There's bare straw in the corner of each bed.
-  below = camera.around(angle_of(6) - 0.232, 990.0)
-  above = camera.around(angle_of(8) - 0.232, 990.0)
+  below = camera.around(angle_to(7) - 0.232, 990.0)
+  above = camera.around(angle_to(9) - 0.232, 990.0)
   tab.press("p")
   (dry_below, dry_above) = (color_at(tab, below), color_at(tab, above))
   tab.press("p")
@@ -199,10 +198,10 @@ test "treading uphill wets the patch that was just wrung out" {
 test "the shadow and the ice are drawn on the east in the morning, and the evening shades the west" {
   tab = reach_a_soft_patch()
   camera = camera_of(tab)
-  ground = [7, 4].map(patch => camera.around(angle_of(patch) - 0.232, 990.0))
+  ground = [8, 5].map(it => camera.around(angle_to(it) - 0.232, 990.0))
 
   // These are the first of each patch's fifteen, and the points are on their skins.
-  potatoes = [7, 4].map(patch => camera.spot(Season(1).field.potatoes[15 * patch].spot))
+  potatoes = [8, 5].map(it => camera.spot(Season(1).field.patch(patch_of(it))[0].spot))
   skins = potatoes.map(((x, y)) => (x - 17.0, y))
   expect ground.map(point => color_at(tab, point).r < 170) == [false, true]
   expect skins.map(point => color_at(tab, point).b > 190) == [false, true]

@@ -1,17 +1,15 @@
-// Presses that come a moment early, as the page plays them. `badge` and `number_on_badge` count
-// patches from 0, and the other helpers here from 1, as the page does.
+// Presses that come a moment early, as the page plays them.
 import test_tabs { BrowserTab, css, role, wait }
 import ./helpers {
-  badge, camera_of, chore, clock, color_at, number_on_badge, open_game, reload, report,
+  badge, badge_place, camera_of, chore, clock, color_at, number_on_badge, open_game, reload, report,
   rest_through, rest_until_morning, rows, totals, underfoot,
 }
-import ./scene/badges
 
 with test_tabs
 
 // The badge of the patch that she's on is larger, so its color or its ring reaches this far out.
 fn is_on(tab: BrowserTab, number: Int) -> Bool {
-  (x, y) = badges.place_of(camera_of(tab), number - 1)
+  (x, y) = badge_place(camera_of(tab), number)
   edge = color_at(tab, (x - 54.0, y))
   edge == color_at(tab, (x - 32.0, y)) or (edge.r, edge.g, edge.b) == (0xff, 0xd2, 0x3f)
 }
@@ -30,9 +28,9 @@ test "a press on a nearly soft patch waits for the thaw, and is a good step with
   reach_a_nearly_soft_patch(tab)
   tab.press("space")
   wait(500ms)
-  expect clock(tab) == "9:20" and is_on(tab, 9) and badge(tab, 8) == "nearly soft"
+  expect clock(tab) == "9:20" and is_on(tab, 9) and badge(tab, 9) == "nearly soft"
   wait(250ms)
-  expect badge(tab, 8) == "soft" and number_on_badge(tab, 8) == 1
+  expect badge(tab, 9) == "soft" and number_on_badge(tab, 9) == 1
   rest_until_morning(tab)
   expect report(tab) == "You trod out 49 ml, with no missteps."
   expect rows(tab, [8, 9]) == [below, "9 medium 90% 0% 15 Damp"]
@@ -59,7 +57,7 @@ test "presses and Rest aren't saved up while her foot is raised, and she can pre
   tab.click(role(:button, "Rest"))
   wait(750ms)
   expect clock(tab) == "9:24" and tab.attribute(role(:button, "Rest"), "aria-pressed") == "false"
-  expect number_on_badge(tab, 8) == 1
+  expect number_on_badge(tab, 9) == 1
   tab.press("space")
   expect underfoot(tab) == "Wrung out. Let it dry."
   rest_until_morning(tab)
@@ -78,7 +76,7 @@ test "Pause holds a forgiven step, and Turn changes the way that she walks on" {
   tab.click("Go on")
   wait(2s)
   expect clock(tab) == "9:45" and is_on(tab, 10) and not is_on(tab, 9)
-  expect number_on_badge(tab, 8) == 1
+  expect number_on_badge(tab, 9) == 1
 }
 
 fn press_early_on_day_two() -> BrowserTab {
@@ -95,7 +93,7 @@ test "a forgiven step goes in its own day's report" {
   set_time_limit(120s)
   tab = press_early_on_day_two()
   wait(250ms)
-  expect badge(tab, 1) == "soft" and number_on_badge(tab, 1) == 2
+  expect badge(tab, 2) == "soft" and number_on_badge(tab, 2) == 2
   rest_until_morning(tab)
   expect report(tab) == "You trod out 48 ml, with no missteps."
   expect rows(tab, [2]) == ["2 medium 88% 0% 15 Damp"]
@@ -118,14 +116,14 @@ test "a cloth that covers the patch drops the step, and she walks on" {
   chore(tab, "Cloth", [6])
   tab.click("Begin day 3")
   wait(22_500ms)
-  expect is_on(tab, 6) and badge(tab, 5) == "frozen"
+  expect is_on(tab, 6) and badge(tab, 6) == "frozen"
   wait(250ms)
-  expect clock(tab) == "12:19" and badge(tab, 5) == "nearly soft"
+  expect clock(tab) == "12:19" and badge(tab, 6) == "nearly soft"
   tab.press("space")
   wait(500ms)
   expect is_on(tab, 6)
   wait(750ms)
-  expect badge(tab, 5) == "covered" and is_on(tab, 5) and not is_on(tab, 6)
+  expect badge(tab, 6) == "covered" and is_on(tab, 5) and not is_on(tab, 6)
   rest_until_morning(tab)
   expect report(tab) == "You trod out 0 ml, with no missteps."
   expect rows(tab, [6]) == ["6 large 98% 0% 15 Damp"]

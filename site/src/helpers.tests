@@ -1,4 +1,5 @@
 // What the page tests share. They play season 1, whose first day is clear after a light frost.
+// They number the patches from 1, as the page does, and `patch_of` gives what the code calls one.
 import json
 import math { tau }
 import test_tabs { BrowserTab, TestColor, css, open_tab, wait }
@@ -22,7 +23,7 @@ pub fn reload(tab: BrowserTab) {
   wait(1s)
 }
 
-// Twelve seconds into the day it's 9:20, and she's in the middle of patch 7. That has 427 grams of
+// Twelve seconds into the day it's 9:20, and she's in the middle of patch 8. That has 427 grams of
 // small potatoes, which have thawed, so each step brings out 27.3 ml.
 pub fn reach_a_soft_patch() -> BrowserTab {
   tab = open_game()
@@ -45,7 +46,7 @@ pub fn report(tab: BrowserTab) -> Text { tab.texts(css(".report")).join("|") }
 // The water that's left, and the damage.
 pub fn totals(tab: BrowserTab) -> List<Text> { tab.texts(css(".totals dd:not(.bar)")) }
 
-// The table's rows for these patches, which are numbered from 1 as the page numbers them.
+// The table's rows for these patches.
 pub fn rows(tab: BrowserTab, numbers: [Int]) -> List<Text> {
   all = tab.texts(css(".patches tbody tr"))
   numbers.map(number => all[number - 1])
@@ -56,11 +57,25 @@ pub fn camera_of(tab: BrowserTab) -> Camera {
   Camera(box.width, box.height)
 }
 
-// The middle of a bed, in pixels of the canvas. The patch is numbered from 1.
+pub fn patch_of(number: Int) -> Patch { number - 1 }
+
+// The angle of a patch's middle, clockwise from the top.
+pub fn angle_to(number: Int) -> F64 { (F64(number) - 0.5) * tau / 12.0 }
+
+// Where a point in the field's units is on the canvas.
+pub fn pixel_of(camera: Camera, point: Point) -> Point {
+  ((point.0 + camera.right) * camera.scale, (point.1 - camera.top) * camera.scale)
+}
+
+// The middle of a bed, in pixels of the canvas.
 pub fn middle_of(tab: BrowserTab, number: Int) -> Point {
   camera = camera_of(tab)
-  (x, y) = camera.around((F64(number) - 0.5) * tau / 12.0, 750.0)
-  ((x + camera.right) * camera.scale, (y - camera.top) * camera.scale)
+  pixel_of(camera, camera.around(angle_to(number), 750.0))
+}
+
+// The middle of a badge, in the field's units.
+pub fn badge_place(camera: Camera, number: Int) -> Point {
+  badges.place_of(camera, patch_of(number))
 }
 
 // Chooses a chore by its button, and then clicks these patches on the field.
@@ -93,14 +108,13 @@ pub fn start_over(tab: BrowserTab) {
 }
 
 pub fn color_at(tab: BrowserTab, point: Point) -> TestColor {
-  camera = camera_of(tab)
-  (x, y) = (point.0 + camera.right, point.1 - camera.top)
-  tab.color_at(css("canvas"), x * camera.scale, y * camera.scale)
+  (x, y) = pixel_of(camera_of(tab), point)
+  tab.color_at(css("canvas"), x, y)
 }
 
 // Reads a badge from the canvas, by its color beside the symbol.
-pub fn badge(tab: BrowserTab, patch: Patch) -> Text {
-  (x, y) = badges.place_of(camera_of(tab), patch)
+pub fn badge(tab: BrowserTab, number: Int) -> Text {
+  (x, y) = badge_place(camera_of(tab), number)
   color = color_at(tab, (x - 32.0, y))
   match (color.r, color.g, color.b) {
     (0xb5, 0x50, 0x2f) => "raw"
@@ -115,10 +129,9 @@ pub fn badge(tab: BrowserTab, patch: Patch) -> Text {
 
 // Reads a 1, 2 or 3 from a yellow badge. It goes by strokes that any plain font has: a line down
 // the middle crosses a 1 once and the others three times, and only a 3 bulges right lower down.
-pub fn number_on_badge(tab: BrowserTab, patch: Patch) -> Int? {
+pub fn number_on_badge(tab: BrowserTab, number: Int) -> Int? {
   camera = camera_of(tab)
-  (x, y) = badges.place_of(camera, patch)
-  middle = ((x + camera.right) * camera.scale, (y - camera.top) * camera.scale)
+  middle = pixel_of(camera, badge_place(camera, number))
   reach = (38.0 * camera.scale).to_int_clamped(0, 100)
 
   inked = ink_along(tab, middle, (0.0, 1.0), reach)

@@ -1,10 +1,9 @@
 // How the page fits small windows, such as a browser has when it's zoomed.
 import test_tabs { BrowserTab, css, role, wait }
 import ./helpers {
-  camera_of, chore, color_at, is_in_view, open_game, reach_a_soft_patch, report, rest_until_morning,
-  rows, take_up_after, underfoot,
+  badge_place, camera_of, chore, color_at, is_in_view, open_game, reach_a_soft_patch, report,
+  rest_until_morning, rows, take_up_after, underfoot,
 }
-import ./scene/badges
 
 with test_tabs
 
@@ -45,9 +44,9 @@ test "the game can be played in a browser that's zoomed to 400%" {
 fn shows_every_badge(tab: BrowserTab) -> Bool {
   camera = camera_of(tab)
   radius = camera.legible(46.0, 12.0)
-  List.filled_by(12, patch => patch).all(patch => {
-    (x, y) = badges.place_of(camera, patch)
-    (next_x, next_y) = badges.place_of(camera, (patch + 1) % 12)
+  List.filled_by(12, i => i + 1).all(number => {
+    (x, y) = badge_place(camera, number)
+    (next_x, next_y) = badge_place(camera, number % 12 + 1)
     x.abs() + 1.1 * radius <= camera.right
       and y + 1.1 * radius <= camera.bottom
       and (next_x - x).hypot(next_y - y) >= 2.2 * radius
@@ -110,7 +109,7 @@ test "in a low window, the larger badge underfoot is whole at the foot of the fi
   wait(1s)
   tab.press("p")
   camera = camera_of(tab)
-  (x, _) = badges.place_of(camera, 6)
+  (x, _) = badge_place(camera, 7)
 
   // The badge has a dark rim, which is the last thing on the canvas.
   expect underfoot(tab) == "Never frozen. Walk on."

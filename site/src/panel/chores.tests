@@ -1,9 +1,7 @@
-// `badge` counts patches from 0, and the other helpers here from 1, as the page does.
-import math { tau }
 import test_tabs { BrowserTab, css, wait }
 import ../helpers {
-  badge, camera_of, chore, chores_left, clock, color_at, middle_of, notice, open_game, reload,
-  report, rest_through, rest_until_morning, rows, totals, underfoot,
+  angle_to, badge, camera_of, chore, chores_left, clock, color_at, middle_of, notice, open_game,
+  reload, report, rest_through, rest_until_morning, rows, totals, underfoot,
 }
 
 with test_tabs
@@ -12,11 +10,11 @@ test "a night has two chores, a refused one costs nothing, and each can be undon
   set_time_limit(120s)
   tab = open_game()
   dealt: List<Text> = ["3 large 100% 0% 15 Damp", "9 medium 100% 0% 15 Damp"]
-  expect rows(tab, [3, 9]) == dealt and [2, 8].map(it => badge(tab, it)) == ["raw", "frozen"]
+  expect rows(tab, [3, 9]) == dealt and [3, 9].map(it => badge(tab, it)) == ["raw", "frozen"]
   chore(tab, "Swap", [3, 9])
   wait(250ms)
   expect rows(tab, [3, 9]) == ["3 medium 100% 0% 15 Damp", "9 large 100% 0% 15 Damp"]
-  expect [2, 8].map(it => badge(tab, it)) == ["frozen", "raw"]
+  expect [3, 9].map(it => badge(tab, it)) == ["frozen", "raw"]
   expect notice(tab) == "Done: the swap of 3 and 9." and chores_left(tab) == "1 chore left tonight"
 
   chore(tab, "Ditch", [6])
@@ -105,8 +103,8 @@ test "a press in the rain is a misstep, unless the patch is covered" {
   tab.click("Begin day 3")
   wait(24s)
   expect clock(tab) == "12:40" and (underfoot(tab) == "Under a cloth. Walk on.") == has_cloth
-  for patch in 1..=5 {
-    expect (badge(tab, patch) == "covered") == (has_cloth and patch is 2..=4)
+  for number in 2..=6 {
+    expect (badge(tab, number) == "covered") == (has_cloth and number is 3..=5)
   }
 
   tab.press("space")
@@ -138,7 +136,7 @@ fn press_all(tab: BrowserTab, keys: Str) {
 // Whether the inner edge of a bed has a white line on it.
 fn is_outlined(tab: BrowserTab, number: Int) -> Bool {
   wait(250ms)
-  color_at(tab, camera_of(tab).around((F64(number) - 0.5) * tau / 12.0, 500.0)).r > 200
+  color_at(tab, camera_of(tab).around(angle_to(number), 500.0)).r > 200
 }
 
 test "the keys do every chore, and no Space that picks or undoes begins the day" {

@@ -1,7 +1,7 @@
 import test_tabs { wait }
 import ../helpers {
-  badge, camera_of, color_at, number_on_badge, open_game, reach_a_soft_patch, rest_until_morning,
-  totals,
+  badge, badge_place, camera_of, color_at, number_on_badge, open_game, reach_a_soft_patch,
+  rest_until_morning, totals,
 }
 import ../rules/season { Season }
 
@@ -13,15 +13,15 @@ test "a yellow badge counts down the safe steps, and one more than it says does 
   rest_until_morning(tab)
   tab.click("Begin day 2")
 
-  // She's on patch 7 again, at 11:50 after a hard frost.
+  // She's on patch 8 again, at 11:50 after a hard frost.
   wait(21s)
   for steps in [3, 2, 1] {
-    expect number_on_badge(tab, 7) == steps
+    expect number_on_badge(tab, 8) == steps
     tab.press("space")
     wait(250ms)
   }
 
-  expect badge(tab, 7) == "wrung" and totals(tab)[1] == "0%"
+  expect badge(tab, 8) == "wrung" and totals(tab)[1] == "0%"
   tab.press("space")
   expect totals(tab)[1] == "1%"
 }
@@ -30,7 +30,7 @@ test "each badge has its own patch's number" with test_tabs {
   tab = reach_a_soft_patch()
   tab.press("space")
   wait(12s)
-  expect [1, 7].map(patch => number_on_badge(tab, patch)) == [some(2), some(1)]
+  expect [2, 8].map(it => number_on_badge(tab, it)) == [some(2), some(1)]
 }
 
 test "a frozen badge's ring fills clockwise as the patch thaws" with test_tabs {
@@ -38,8 +38,8 @@ test "a frozen badge's ring fills clockwise as the patch thaws" with test_tabs {
   wait(6s)
 
   // At 11:00, these patches are 45%, 65% and 77% of the way.
-  for (patch, quarters) in [(1, 1), (4, 2), (5, 3)] {
-    (x, y) = place_of(camera_of(tab), patch)
+  for (number, quarters) in [(2, 1), (5, 2), (6, 3)] {
+    (x, y) = badge_place(camera_of(tab), number)
     marks = [(x + 43.0, y), (x, y + 43.0), (x - 43.0, y)]
     expect marks.map(mark => color_at(tab, mark).r > 200) == [1, 2, 3].map(mark => mark <= quarters)
   }
@@ -49,14 +49,14 @@ test "a badge turns pale for the last tenth of its ring, and keeps the ring" wit
   tab = open_game()
   tab.click("Begin day 1")
   wait(11_250ms)
-  expect badge(tab, 8) == "frozen"
+  expect badge(tab, 9) == "frozen"
   wait(750ms)
-  expect badge(tab, 8) == "nearly soft"
-  (x, y) = place_of(camera_of(tab), 8)
+  expect badge(tab, 9) == "nearly soft"
+  (x, y) = badge_place(camera_of(tab), 9)
   ring = color_at(tab, (x, y + 43.0))
   expect (ring.r, ring.g, ring.b) == (0xff, 0xd2, 0x3f)
   wait(250ms)
-  expect badge(tab, 8) == "soft"
+  expect badge(tab, 9) == "soft"
 }
 
 test "each badge is nearer to its own patch than to any other" {

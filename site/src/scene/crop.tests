@@ -1,8 +1,10 @@
+import ../helpers { pixel_of }
 import ../rules/season { Number, Season }
 import ./badges
 
 fn picked_at(camera: Camera, point: Point) -> Patch? {
-  patch_at(camera, (point.0 + camera.right) * camera.scale, (point.1 - camera.top) * camera.scale)
+  (x, y) = pixel_of(camera, point)
+  patch_at(camera, x, y)
 }
 
 test "a patch is picked by any of its potatoes or any side of its badge, on any screen" (

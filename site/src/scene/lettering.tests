@@ -3,9 +3,9 @@
 import math { tau }
 import test_tabs { BrowserTab, css, wait }
 import ../helpers {
-  camera_of, chore, color_at, open_game, reach_a_soft_patch, rest_until_the_sorting,
+  angle_to, camera_of, chore, color_at, open_game, patch_of, pixel_of, reach_a_soft_patch,
+  rest_until_the_sorting,
 }
-import ../rules/layout { angle_of }
 import ./figure { path_radius }
 import ./numbers
 import ./paint { Point }
@@ -31,9 +31,8 @@ fn shape_of(tab: BrowserTab, center: Point, size: F64, width: Int, ink: Int) -> 
   var blank = Set<(Int, Int)>(), lowest: Int? = none
   for row in -12..=12 {
     for column in -reach..=reach {
-      x = center.0 + F64(column) * step + camera.right
-      y = center.1 + F64(row) * step - camera.top
-      color = tab.color_at(css("canvas"), x * camera.scale, y * camera.scale)
+      (x, y) = pixel_of(camera, (center.0 + F64(column) * step, center.1 + F64(row) * step))
+      color = tab.color_at(css("canvas"), x, y)
       difference = (color.r - ink / 0x10000).abs()
         + (color.g - ink / 0x100 % 0x100).abs()
         + (color.b - ink % 0x100).abs()
@@ -88,7 +87,7 @@ test "a step floats up Cracked! on a frozen patch, and 27 ml on a soft one" {
   tab.press("space")
 
   // She walks a lap in nine seconds, and the word has risen for one frame when it's read.
-  (x, y) = camera_of(tab).around(angle_of(11) - F64(seconds) * tau / 9.0, path_radius)
+  (x, y) = camera_of(tab).around(angle_to(12) - F64(seconds) * tau / 9.0, path_radius)
   expect shape_of(tab, (x, y - 360.0 - 70.0 * 0.25), 58.0, 5, ink) == word
 }
 
@@ -100,7 +99,7 @@ test "a step floats up Bruised! on large potatoes that were swapped into her way
   wait(12s)
   tab.press("space")
   tab.resize(2800, 2000)
-  (x, y) = camera_of(tab).around(angle_of(7), path_radius)
+  (x, y) = camera_of(tab).around(angle_to(8), path_radius)
   expect shape_of(tab, (x, y - 360.0 - 70.0 * 0.25), 58.0, 5, 0xff9d80) == Shape { loops: 4 }
 }
 
@@ -114,7 +113,7 @@ test "a forgiven step floats up 49 ml as it lands, and a press just too early Cr
   tab.press("space")
   wait(delay)
   tab.resize(2800, 2000)
-  (x, y) = camera_of(tab).around(angle_of(11) - F64(ms) * tau / 9000.0, path_radius)
+  (x, y) = camera_of(tab).around(angle_to(12) - F64(ms) * tau / 9000.0, path_radius)
   expect shape_of(tab, (x, y - 360.0 - 70.0 * age), 58.0, 5, ink) == Shape { loops }
 }
 
@@ -134,14 +133,14 @@ test "at night the beds are numbered clockwise from the top" {
 
   // These are the large patches, which have no ice that could be taken for ink.
   for (number, loops) in [(3, 0), (4, 1), (7, 0), (11, 0)] {
-    middle = camera_of(tab).around((F64(number) - 0.5) * tau / 12.0, 750.0)
+    middle = camera_of(tab).around(angle_to(number), 750.0)
     expect shape_of(tab, middle, 92.0, 2, cream).loops == loops
   }
 }
 
 test "the numbers go when the day begins" {
   tab = open_game()
-  (x, y) = numbers.place_of(camera_of(tab), 0)
+  (x, y) = numbers.place_of(camera_of(tab), patch_of(1))
   for is_night in [true, false] {
     colors = List.filled_by(12, i => color_at(tab, (x + 4.0 * F64(i - 6), y)))
     expect colors.any(it => (it.r, it.g, it.b) == (0xff, 0xf6, 0xe4)) == is_night
