@@ -1,6 +1,6 @@
 import test_tabs { css, role, wait }
 import ./helpers {
-  angle_to, badge, camera_of, clock, color_at, open_game, patch_of, reach_a_soft_patch,
+  angle_to, badge, camera_of, clock, color_at, open_game, patch_of, reach_a_soft_patch, report,
   rest_until_morning, totals, underfoot,
 }
 import ./rules/season { Season }
@@ -53,7 +53,7 @@ test "a soft patch is wrung out in as many steps as it says, and the evening rep
   wait(250ms)
   expect badge(tab, 8) == "wrung" and totals(tab)[1] == "0%"
   rest_until_morning(tab)
-  expect tab.texts(css(".report")) == ["You trod out 55 ml, with no missteps."]
+  expect report(tab) == "You trod out 55 ml, with no missteps."
 }
 
 test "steps on a frozen patch bring out nothing, and do damage" {
@@ -69,7 +69,7 @@ test "steps on a frozen patch bring out nothing, and do damage" {
   tab.press("space")
   expect totals(tab) == ["100%", "3%"]
   rest_until_morning(tab)
-  expect tab.texts(css(".report")) == ["You trod out 0 ml, with 3 missteps."]
+  expect report(tab) == "You trod out 0 ml, with 3 missteps."
 }
 
 test "holding Space down takes one step" {

@@ -2,12 +2,17 @@
 // They number the patches from 1, as the page does, and `patch_of` gives what the code calls one.
 import json
 import math { tau }
-import test_tabs { BrowserTab, TestColor, css, open_tab, wait }
+import test_tabs { BoundingBox, BrowserTab, TestColor, css, open_tab, wait }
+import ./rules/helpers { after_day }
 import ./rules/potato { Patch }
-import ./rules/season { Season }
+import ./rules/season { Number }
 import ./scene/badges
 import ./scene/camera { Camera }
 import ./scene/paint { Point }
+
+// These are typed apart from the page's own, so that a test fails if the page changes one.
+pub const progress_key = "frost-sun-footsteps"
+pub const season_key = "frost-sun-footsteps-sunset"
 
 pub fn open_game(address: Str = "/") -> BrowserTab {
   tab = open_tab(address)
@@ -93,13 +98,35 @@ pub fn notice(tab: BrowserTab) -> Text { tab.texts(css(".notice")).join("|") }
 
 pub fn chores_left(tab: BrowserTab) -> Text { tab.texts(css(".chores-left")).join("|") }
 
+pub fn heading(tab: BrowserTab) -> Text { tab.texts(css("aside h2")).join("|") }
+
+pub fn season_line(tab: BrowserTab) -> Text { tab.texts(css(".season")).join("|") }
+
+// The rows of Choose season, which has to be open.
+pub fn offered(tab: BrowserTab) -> List<Text> {
+  tab.texts(css(".seasons tbody tr", showing: "Season"))
+}
+
+pub fn lies_within(tab: BrowserTab, target: Str, area: BoundingBox) -> Bool {
+  box = tab.bounding_box(target)
+  area.x <= box.x
+    and area.y <= box.y
+    and box.x + box.width <= area.x + area.width
+    and box.y + box.height <= area.y + area.height
+}
+
+pub fn window_of(width: Int, height: Int) -> BoundingBox {
+  BoundingBox { x: 0.0, y: 0.0, width: F64(width), height: F64(height) }
+}
+
 // Whether all of it shows in the panel, at least this far below the top.
 pub fn is_in_view(tab: BrowserTab, target: Str, margin: F64 = 0.0) -> Bool {
-  (panel, box) = (tab.bounding_box(css("aside")), tab.bounding_box(target))
-  box.y >= panel.y + margin
-    and box.y + box.height <= panel.y + panel.height
-    and box.x >= panel.x
-    and box.x + box.width <= panel.x + panel.width
+  panel = tab.bounding_box(css("aside"))
+  lies_within(tab, target, BoundingBox {
+    ..panel,
+    y: panel.y + margin,
+    height: panel.height - margin,
+  })
 }
 
 pub fn start_over(tab: BrowserTab) {
@@ -165,16 +192,15 @@ pub fn rest_until_the_sorting(tab: BrowserTab) {
   for day in 1..=5 { rest_through(tab, day) }
 }
 
+// What another tab would store at the sunset of this day, if it had only rested.
+pub fn another_tabs_sunset(day: Int, number: Number = 1) -> Text {
+  sunset = json.encode(after_day(day, number: number).sunset() else panic("the sun has set"))
+  `{"id":"another tab's","sunset":` + sunset + "}"
+}
+
 // Opens the page again on a kept season, which is quicker than resting through its days.
 pub fn take_up_after(tab: BrowserTab, days: Int) {
-  var season = Season(1)
-  for _ in 0..days {
-    season.begin_day()
-    while season.stage == :day { _ = season.advance(1000) }
-  }
-
-  sunset = json.encode(season.sunset() else panic("the sun has set"))
-  tab.store(:local, "frost-sun-footsteps-sunset", `{"id":"a test's","sunset":` + sunset + "}")
+  tab.store(:local, season_key, another_tabs_sunset(days))
   reload(tab)
 }
 

@@ -1,12 +1,12 @@
-import test_tabs { BrowserTab, css, wait }
+import test_tabs { css, wait }
 import ./helpers {
-  chore, chores_left, notice, open_game, reach_a_soft_patch, reload, rest_through,
-  rest_until_morning, rest_until_the_sorting, rows, start_over, totals,
+  another_tabs_sunset, chore, chores_left, heading, notice, open_game, progress_key,
+  reach_a_soft_patch, reload, report, rest_through, rest_until_morning, rest_until_the_sorting,
+  rows, season_key, season_line, start_over, totals,
 }
+import ./rules/helpers as seasons { rest_through_the_day, step_twice }
 
 with test_tabs
-
-fn heading(tab: BrowserTab) -> Text { tab.texts(css("aside h2")).join("|") }
 
 test "a reload opens on the last sunset's night, until the season is restarted" {
   set_time_limit(120s)
@@ -16,7 +16,7 @@ test "a reload opens on the last sunset's night, until the season is restarted" 
   for _ in 0..2 {
     reload(tab)
     expect heading(tab) == "Day 1 is done" and totals(tab) == ["98%", "0%"]
-    expect tab.texts(css(".report")) == ["You trod out 55 ml, with no missteps."]
+    expect report(tab) == "You trod out 55 ml, with no missteps."
     tab.click("Begin day 2")
     wait(2s)
     tab.press("space")
@@ -39,7 +39,7 @@ test "after day 5 a reload opens on the start of the sorting, and after that on 
   tab.click("Gather all")
   expect tab.texts(css(".score")) == ["10 out of 100"]
   reload(tab)
-  expect tab.is_visible("Begin day 1") and tab.texts(css(".season")) == ["Season 2"]
+  expect tab.is_visible("Begin day 1") and season_line(tab) == "Season 2"
 }
 
 test "Restart in a tab that's still on its first night leaves another tab's season" {
@@ -72,30 +72,25 @@ test "the latest sunset is kept even if it's an earlier day, and outlasts anothe
   first.press("p")
   for button in ["Gather all", "Next season"] { first.click(button) }
   reload(first)
-  expect heading(first) == "Day 1 is done" and first.texts(css(".season")) == ["Season 1 · best 10"]
+  expect heading(first) == "Day 1 is done" and season_line(first) == "Season 1 · best 10"
 }
 
 test "a tab that hasn't heard of another's sunset doesn't drop it" {
   tab = open_game()
   rest_through(tab, 1)
-  var other = Season(2)
-  other.begin_day()
-  while other.stage == :day { _ = other.advance(1000) }
-  sunset = other.sunset() else panic("the sun has set")
-  text = json.encode(Kept { id: "another tab's", sunset })
-  tab.store(:local, storage_key, text, is_heard: false)
+  tab.store(:local, season_key, another_tabs_sunset(1, number: 2), is_heard: false)
   start_over(tab)
   reload(tab)
-  expect heading(tab) == "Day 1 is done" and tab.texts(css(".season")) == ["Season 2"]
+  expect heading(tab) == "Day 1 is done" and season_line(tab) == "Season 2"
 }
 
 test "a kept season that can't be read is dropped, and all else stays" {
   set_time_limit(120s)
   tab = open_game()
   rest_through(tab, 1)
-  text = tab.stored(:local, storage_key) else panic("the sunset was kept")
+  text = tab.stored(:local, season_key) else panic("the sunset was kept")
   progress = `{"season":7,"best":[[7,0]],"has_sound":false}`
-  tab.store(:local, "frost-sun-footsteps", progress)
+  tab.store(:local, progress_key, progress)
   for broken in [
     text.first_bytes(text.size / 2),
     "[]",
@@ -103,11 +98,11 @@ test "a kept season that can't be read is dropped, and all else stays" {
     text.replace(`"days_done":1`, `"days_done":6`),
     text.replace(`"loose":`, `"loose":9999`),
   ] {
-    tab.store(:local, storage_key, broken)
+    tab.store(:local, season_key, broken)
     reload(tab)
-    expect tab.is_visible("Begin day 1") and tab.texts(css(".season")) == ["Season 8"]
-    expect tab.stored(:local, storage_key) is none
-    expect tab.stored(:local, "frost-sun-footsteps") == progress
+    expect tab.is_visible("Begin day 1") and season_line(tab) == "Season 8"
+    expect tab.stored(:local, season_key) is none
+    expect tab.stored(:local, progress_key) == progress
   }
 }
 
@@ -144,7 +139,7 @@ const before_chores: Str = embed "sunset-before-chores.json"
 
 test "a season that was kept before there were chores still opens" {
   tab = open_game()
-  tab.store(:local, storage_key, before_chores)
+  tab.store(:local, season_key, before_chores)
   reload(tab)
   expect heading(tab) == "Day 1 is done" and chores_left(tab) == "2 chores left tonight"
   expect rows(tab, [7, 8]) == ["7 large 102% 0% 15 Damp", "8 small 72% 0% 15 Damp"]
@@ -152,10 +147,8 @@ test "a season that was kept before there were chores still opens" {
 
 test "that season is the very one that the same play, with no chores, gives now" {
   var season = Season(1)
-  season.begin_day()
-  for _ in 0..12 { _ = season.advance(1000) }
-  for _ in 0..2 { _ = season.press() }
-  while season.stage == :day { _ = season.advance(1000) }
+  step_twice(edit season)
+  rest_through_the_day(edit season)
   expect Season.resume(json.decode<Kept>(before_chores).sunset) == season
 }
 

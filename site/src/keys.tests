@@ -1,7 +1,7 @@
 import test_tabs { BrowserTab, becomes_true, css, role, wait }
 import ./helpers {
-  chores_left, clock, open_game, reload, report, rest_until_morning, rest_until_the_sorting, rows,
-  totals,
+  chores_left, clock, open_game, progress_key, reload, report, rest_until_morning,
+  rest_until_the_sorting, rows, season_line, totals,
 }
 
 with test_tabs
@@ -63,7 +63,7 @@ test "Enter twice after the harvest leaves the new season's first night" {
   wait(3s)
   tab.focus(button)
   press_quickly(tab, "enter")
-  expect chores_left(tab) == "2 chores left tonight" and tab.texts(css(".season")) == [line]
+  expect chores_left(tab) == "2 chores left tonight" and season_line(tab) == line
   wait(1s)
   tab.press("enter")
   expect tab.texts(css("h2")) == ["Day 1"]
@@ -139,7 +139,7 @@ test "a Space that comes just after sunset leaves Slow and Sound as they were" {
 
 // All that a key could change by night: the words, the settings and how far the panel is scrolled.
 fn look_at(tab: BrowserTab) -> (Text, Text?, F64) {
-  (tab.screen(), tab.stored(:local, "frost-sun-footsteps"), tab.bounding_box(css("footer")).y)
+  (tab.screen(), tab.stored(:local, progress_key), tab.bounding_box(css("footer")).y)
 }
 
 fn expect_space_to_do_nothing(tab: BrowserTab) {

@@ -1,57 +1,59 @@
 import random
 import test_tabs { BrowserTab, css, open_blank_tab, wait }
-import ./helpers { open_game, reload, rest_through, rest_until_the_sorting, take_up_after }
+import ./helpers {
+  offered, open_game, progress_key, reload, rest_through, rest_until_the_sorting, season_line,
+  take_up_after,
+}
 
 with test_tabs
 
 fn stored(tab: BrowserTab) -> Progress {
-  json.decode<Progress>(tab.stored(:local, storage_key) else `{}`)
+  json.decode<Progress>(tab.stored(:local, progress_key) else `{}`)
 }
 
-// The furthest season and the best scores that the next visit would find.
-fn stored_progress(tab: BrowserTab) -> (Int, List<Int?>) {
-  found = json.decode<Progress>(tab.stored(:local, storage_key) else panic("something was saved"))
-  (found.furthest(), List.filled_by(10, i => found.best_in(i + 1)))
+data Summary { earned: (Int, List<Int?>), settings: (Bool, Bool) }
+
+// The furthest season with the first ten best scores, and then Sound and Slow.
+fn summary(progress: Progress) -> Summary {
+  Summary {
+    earned: (progress.furthest(), List.filled_by(10, i => progress.best_in(i + 1))),
+    settings: (progress.has_sound, progress.is_slow),
+  }
 }
 
 test "nothing that's done in an older tab loses a season or a score from another" {
   set_time_limit(120s)
   (ending, is_heard) = each(("Play this one again", true), ("Next season", false))
   tab = open_game()
-  tab.store(:local, storage_key, `{"season":7,"best":[[1,64],[6,80]]}`, is_heard: is_heard)
-  reached = stored_progress(tab)
+  tab.store(:local, progress_key, `{"season":7,"best":[[1,64],[6,80]]}`, is_heard: is_heard)
+  reached = summary(stored(tab)).earned
 
   for button in ["Sound", "Slow", "Slow", "Restart"] {
     tab.click(button)
-    expect stored_progress(tab) == reached
+    expect summary(stored(tab)).earned == reached
   }
 
   rest_until_the_sorting(tab)
   for button in ["Gather all", ending] {
     tab.click(button)
-    expect stored_progress(tab) == reached
+    expect summary(stored(tab)).earned == reached
   }
 }
 
 test "after the last season comes the first, and the furthest stays the last" {
   set_time_limit(120s)
   tab = open_blank_tab()
-  tab.store(:local, storage_key, `{"season":9999}`)
+  tab.store(:local, progress_key, `{"season":9999}`)
   tab.visit("/")
   tab.set_frame_rate(4)
   wait(1s)
   rest_until_the_sorting(tab)
   tab.click("Gather all")
-  expect tab.texts(css(".season")) == ["Season 9999 · best 10"]
+  expect season_line(tab) == "Season 9999 · best 10"
   tab.click("Next season")
-  expect tab.texts(css(".season")) == ["Season 1"]
+  expect season_line(tab) == "Season 1"
   tab.reload()
-  expect tab.texts(css(".season")) == ["Season 9999 · best 10"]
-}
-
-fn offered(tab: BrowserTab) -> List<Text> {
-  tab.click("Choose season")
-  tab.texts(css(".seasons tbody tr"))
+  expect season_line(tab) == "Season 9999 · best 10"
 }
 
 fn finish_while_storage_is_full() -> BrowserTab {
@@ -72,26 +74,23 @@ test "a score that met full storage is saved at the next sunset" {
   tab = finish_while_storage_is_full()
   rest_through(tab, 1)
   reload(tab)
-  expect tab.is_visible("Day 1 is done") and tab.texts(css(".season")) == ["Season 2"]
+  expect tab.is_visible("Day 1 is done") and season_line(tab) == "Season 2"
+  tab.click("Choose season")
   expect offered(tab) == ["Season 1 10", "Season 2 None yet"]
 }
 
 test "saving it late leaves another tab's better score and further season" {
   set_time_limit(120s)
   tab = finish_while_storage_is_full()
-  tab.store(:local, storage_key, `{"season":7,"best":[[1,64]]}`)
+  tab.store(:local, progress_key, `{"season":7,"best":[[1,64]]}`)
   rest_through(tab, 1)
   reload(tab)
+  tab.click("Choose season")
   seasons = offered(tab)
   expect seasons.size == 7 and seasons[0] == "Season 1 64"
 }
 
 type Happening = fill | make_room | play_on | click_sound | other_tab_saves
-
-fn summary(progress: Progress) -> (Int, List<Int?>, Bool, Bool) {
-  scores = List.filled_by(10, i => progress.best_in(i + 1))
-  (progress.furthest(), scores, progress.has_sound, progress.is_slow)
-}
 
 test "a sunset or a score with room leaves stored all that any tab has earned or chosen" {
   set_time_limit(240s)
@@ -130,7 +129,7 @@ test "a sunset or a score with room leaves stored all that any tab has earned or
         changes = [Change.score(finished, score), :slow(not theirs.is_slow)]
         theirs.apply(changes)
         earned.apply(changes)
-        tab.store(:local, storage_key, json.encode(theirs), is_heard: rng.below(2) == 0)
+        tab.store(:local, progress_key, json.encode(theirs), is_heard: rng.below(2) == 0)
       }
       :play_on => {
         if days_done < 5 {
@@ -151,13 +150,13 @@ test "a sunset or a score with room leaves stored all that any tab has earned or
 test "a score is tried again at each sunset, even if the room is made by clearing the storage" {
   set_time_limit(120s)
   tab = open_game()
-  tab.store(:local, storage_key, `{"season":7,"best":[[6,80]]}`)
+  tab.store(:local, progress_key, `{"season":7,"best":[[6,80]]}`)
   take_up_after(tab, 5)
   tab.set_storage_full(true)
   for button in ["Gather all", "Next season"] { tab.click(button) }
   rest_through(tab, 1)
   tab.set_storage_full(false)
-  tab.store(:local, storage_key, none)
+  tab.store(:local, progress_key, none)
   rest_through(tab, 2)
   found = stored(tab)
   expect (found.furthest(), found.best_in(1), found.best_in(6)) == (7, some(10), some(80))

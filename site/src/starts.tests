@@ -1,6 +1,8 @@
 // Every button that begins a day, goes on from a pause or starts a season.
 import test_tabs { BrowserTab, css, role, wait }
-import ./helpers { Means, chores_left, is_in_view, open_game, press_twice, take_up_after, totals }
+import ./helpers {
+  Means, chores_left, is_in_view, open_game, press_twice, progress_key, take_up_after, totals,
+}
 
 with test_tabs
 
@@ -18,7 +20,7 @@ type Start =
 
 // Plays up to the press, and gives its button. Season 2 has been reached.
 fn lead_up_to(tab: BrowserTab, start: Start) -> Text {
-  tab.store(:local, "frost-sun-footsteps", `{"season":2}`)
+  tab.store(:local, progress_key, `{"season":2}`)
   match start {
     :go_on_sorting | :next_season | :play_again => take_up_after(tab, 5)
     else => take_up_after(tab, 1)

@@ -1,8 +1,8 @@
 // How the page fits small windows, such as a browser has when it's zoomed.
 import test_tabs { BrowserTab, css, role, wait }
 import ./helpers {
-  badge_place, camera_of, chore, color_at, is_in_view, open_game, reach_a_soft_patch, report,
-  rest_until_morning, rows, take_up_after, underfoot,
+  badge_place, camera_of, chore, color_at, is_in_view, lies_within, open_game, progress_key,
+  reach_a_soft_patch, report, rest_until_morning, rows, take_up_after, underfoot, window_of,
 }
 
 with test_tabs
@@ -10,8 +10,7 @@ with test_tabs
 fn has_room_for_the_field(tab: BrowserTab, width: Int, height: Int) -> Bool {
   box = tab.bounding_box(css("canvas"))
   box.width * box.height >= 0.4 * F64(width * height)
-    and 0.0 <= box.x <= F64(width) - box.width
-    and 0.0 <= box.y <= F64(height) - box.height
+    and lies_within(tab, css("canvas"), window_of(width, height))
 }
 
 fn scrolls_sideways(tab: BrowserTab) -> Bool {
@@ -90,7 +89,7 @@ test "any window that's wider than it's tall shows the field, its badges and the
 test "in the smallest window, no dialog, picker or table of broken potatoes scrolls sideways" {
   set_time_limit(120s)
   tab = open_game()
-  tab.store(:local, "frost-sun-footsteps", `{"season":12,"best":[[1,100]]}`)
+  tab.store(:local, progress_key, `{"season":12,"best":[[1,100]]}`)
   tab.resize(320, 256)
   tab.click("Begin day 1")
   for _ in 0..9 { tab.press("space") }

@@ -1,6 +1,7 @@
 import test_tabs { BrowserTab, css, role, wait }
 import ../helpers {
-  clock, open_game, reach_a_soft_patch, reload, rest_through, rest_until_the_sorting, totals,
+  clock, offered, open_game, progress_key, reach_a_soft_patch, reload, rest_through,
+  rest_until_the_sorting, season_line, totals,
 }
 
 with test_tabs
@@ -9,14 +10,10 @@ const two_scores = `{"season":7,"best":[[1,64],[6,80]]}`
 
 fn open_with(progress: Str) -> BrowserTab {
   tab = open_game()
-  tab.store(:local, "frost-sun-footsteps", progress)
+  tab.store(:local, progress_key, progress)
   reload(tab)
   tab
 }
-
-fn offered(tab: BrowserTab) -> List<Text> { tab.texts(css(".seasons tbody tr", showing: "Season")) }
-
-fn season_line(tab: BrowserTab) -> Text { tab.texts(css(".season")).join("|") }
 
 fn choose(tab: BrowserTab, number: Int) {
   tab.click("Choose season")

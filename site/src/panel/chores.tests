@@ -1,7 +1,8 @@
-import test_tabs { BrowserTab, css, wait }
+import test_tabs { BoundingBox, BrowserTab, css, wait }
 import ../helpers {
-  angle_to, badge, camera_of, chore, chores_left, clock, color_at, middle_of, notice, open_game,
-  reload, report, rest_through, rest_until_morning, rows, totals, underfoot,
+  angle_to, badge, camera_of, chore, chores_left, clock, color_at, is_in_view, lies_within,
+  middle_of, notice, open_game, reload, report, rest_through, rest_until_morning, rows, totals,
+  underfoot, window_of,
 }
 
 with test_tabs
@@ -200,11 +201,6 @@ test "a swap by finger on a phone, or by keys alone, carries through to the sack
   expect rows(tab, [3, 8]) == ["3 small 93% 0% 15 Damp", "8 large 97% 56% 15 Broken"]
 }
 
-fn is_on_screen(tab: BrowserTab, target: Str, top: F64, bottom: Int) -> Bool {
-  box = tab.bounding_box(target)
-  box.y >= top and box.y + box.height <= F64(bottom)
-}
-
 test "on a phone, Begin and the chores show as night falls, and the field and a refusal while I choose" {
   set_time_limit(120s)
   (width, height) = each((360, 640), (740, 360))
@@ -214,10 +210,10 @@ test "on a phone, Begin and the chores show as night falls, and the field and a 
   tab.scroll_by(css("aside"), 0.0, 2000.0)
   tab.press("r")
   wait(5750ms)
-  top = tab.bounding_box(css("aside")).y
+  screen = window_of(width, height)
   expect tab.is_disabled("Begin day 2") and tab.is_disabled("Swap")
   expect ["Begin day 2", "Swap", "Undo", css(".report")].all(
-    it => is_on_screen(tab, it, top, height)
+    it => is_in_view(tab, it) and lies_within(tab, it, screen)
   )
 
   wait(2s)
@@ -228,15 +224,15 @@ test "on a phone, Begin and the chores show as night falls, and the field and a 
   tab.finger_down(css("canvas"), x, y)
   tab.finger_up()
   expect notice(tab).starts_with("Patches 6 and 7")
-  expect [css("canvas"), css(".notice")].all(it => is_on_screen(tab, it, 0.0, height))
+  expect [css("canvas"), css(".notice")].all(it => lies_within(tab, it, screen))
 
   // It hides none of the field.
-  expect is_on_screen(
-    tab,
-    css(".notice"),
-    0.0,
-    (tab.bounding_box(css("canvas")).y + 110.0).to_int_clamped(),
-  )
+  above_the_field = BoundingBox {
+    ..screen,
+    height: (tab.bounding_box(css("canvas")).y + 110.0).floor(),
+  }
+
+  expect lies_within(tab, css(".notice"), above_the_field)
 }
 
 test "Undo takes back the later of two swaps that share a patch, and the other is saved" {

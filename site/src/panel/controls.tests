@@ -1,7 +1,7 @@
 import test_tabs { BrowserTab, css, role, wait }
 import ../helpers {
-  Means, open_game, press_twice, reach_a_soft_patch, rest_until_morning, rest_until_the_sorting,
-  totals, underfoot,
+  Means, open_game, press_twice, reach_a_soft_patch, report, rest_until_morning,
+  rest_until_the_sorting, totals, underfoot,
 }
 
 with test_tabs
@@ -119,7 +119,7 @@ test "no swipe on the panel treads or gathers, wherever and whenever it starts" 
     tab.tap("Begin day 1")
     swipe_all_over(tab)
     rest_until_morning(tab)
-    expect tab.texts(css(".report")) == ["You trod out 0 ml, with no missteps."]
+    expect report(tab) == "You trod out 0 ml, with no missteps."
   } else {
     rest_until_the_sorting(tab)
     swipe_all_over(tab)

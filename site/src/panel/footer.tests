@@ -1,7 +1,7 @@
 import test_tabs { css, role, wait }
 import ../helpers {
-  chores_left, clock, is_in_view, open_game, reach_a_soft_patch, rest_through,
-  rest_until_the_sorting, totals,
+  chores_left, clock, is_in_view, open_game, progress_key, reach_a_soft_patch, rest_through,
+  rest_until_the_sorting, season_line, totals,
 }
 
 with test_tabs
@@ -35,11 +35,11 @@ test "Restart asks before it throws work away" {
 
 test "Restart in an older tab doesn't take back the seasons that were played in another" {
   tab = open_game()
-  tab.store(:local, "frost-sun-footsteps", `{"season":7}`)
+  tab.store(:local, progress_key, `{"season":7}`)
   tab.click("Restart")
-  expect tab.texts(css(".season")) == ["Season 1"]
+  expect season_line(tab) == "Season 1"
   tab.reload()
-  expect tab.texts(css(".season")) == ["Season 7"]
+  expect season_line(tab) == "Season 7"
 }
 
 test "Slow slows the day, and is remembered" {
@@ -56,19 +56,19 @@ test "Slow slows the day, and is remembered" {
 test "a worse harvest leaves the best score as it was" {
   set_time_limit(120s)
   tab = open_game()
-  tab.store(:local, "frost-sun-footsteps", `{"season":1,"best":[[1,64],[2,80]]}`)
+  tab.store(:local, progress_key, `{"season":1,"best":[[1,64],[2,80]]}`)
   rest_until_the_sorting(tab)
   tab.click("Gather all")
   expect tab.texts(css(".score")) == ["10 out of 100"]
   tab.click("Play this one again")
-  expect tab.texts(css(".season")) == ["Season 1 · best 64"]
+  expect season_line(tab) == "Season 1 · best 64"
 }
 
 test "the game still opens if what was saved can't be read" {
   tab = open_game()
-  tab.store(:local, "frost-sun-footsteps", `{"season":-4}`)
+  tab.store(:local, progress_key, `{"season":-4}`)
   tab.reload()
-  expect tab.texts(css(".season")) == ["Season 1"]
+  expect season_line(tab) == "Season 1"
 }
 
 test "turning the sound off is remembered" {

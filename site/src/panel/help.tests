@@ -1,5 +1,5 @@
 import test_tabs { css }
-import ../helpers { open_game, rest_until_morning }
+import ../helpers { open_game, progress_key, rest_until_morning }
 
 with test_tabs
 
@@ -22,7 +22,7 @@ test "Help gives all five days' weather in words, in view on any screen" {
 
 test "Help's forecast is that of the season being played, with the days that are over" {
   tab = open_game()
-  tab.store(:local, "frost-sun-footsteps", `{"season":7}`)
+  tab.store(:local, progress_key, `{"season":7}`)
   tab.reload()
   tab.set_frame_rate(4)
   tab.click("Begin day 1")

@@ -1,5 +1,5 @@
 import test_tabs { css }
-import ../helpers { open_game, rest_until_morning }
+import ../helpers { open_game, report, rest_until_morning }
 
 with test_tabs
 
@@ -9,10 +9,10 @@ test "each night reports the day just gone, and gives the weather that's next" {
   tab.click("Begin day 1")
   tab.press("space")
   rest_until_morning(tab)
-  expect tab.texts(css(".report")) == ["You trod out 0 ml, with 1 misstep."]
+  expect report(tab) == "You trod out 0 ml, with 1 misstep."
   expect tab.texts(css(".outlook strong")) == ["Hard frost.", "Drifting clouds."]
   tab.click("Begin day 2")
   rest_until_morning(tab)
-  expect tab.texts(css(".report")) == ["You trod out 0 ml, with no missteps."]
+  expect report(tab) == "You trod out 0 ml, with no missteps."
   expect tab.texts(css(".outlook strong")) == ["Hard frost.", "Midday shower."]
 }

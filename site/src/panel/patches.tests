@@ -1,5 +1,5 @@
 import test_tabs { css }
-import ../helpers { open_game, reach_a_soft_patch, rest_until_morning, rows }
+import ../helpers { open_game, reach_a_soft_patch, report, rest_until_morning, rows }
 
 with test_tabs
 
@@ -16,7 +16,7 @@ test "the next night shows what was trodden out, and where it ran" {
   expect tab.count(css(".patches")) == 0
   for key in ["space", "space"] { tab.press(key) }
   rest_until_morning(tab)
-  expect tab.texts(css(".report")) == ["You trod out 55 ml, with no missteps."]
+  expect report(tab) == "You trod out 55 ml, with no missteps."
   expect rows(tab, [7, 8]) == ["7 large 102% 0% 15 Damp", "8 small 72% 0% 15 Damp"]
 }
 

@@ -1,7 +1,7 @@
 import test_tabs { BoundingBox, BrowserTab, css, wait }
 import ../helpers {
-  camera_of, color_at, is_in_view, open_game, report, rest_through, rest_until_morning,
-  rest_until_the_sorting, rows, underfoot,
+  camera_of, color_at, is_in_view, open_game, progress_key, report, rest_through,
+  rest_until_morning, rest_until_the_sorting, rows, season_line, totals, underfoot,
 }
 import ../scene/sacks
 
@@ -56,7 +56,7 @@ fn is_as_tall_as(tab: BrowserTab, grade: Grade, count: Int) -> Bool {
 test "each potato is sorted by how it was treated, and the score is their average worth" {
   set_time_limit(120s)
   tab = open_game()
-  tab.store(:local, "frost-sun-footsteps", `{"season":1,"best":[[1,25],[2,80]]}`)
+  tab.store(:local, progress_key, `{"season":1,"best":[[1,25],[2,80]]}`)
   work_half_of_the_field(tab)
   tab.click("Gather all")
   expect counts(tab) == ["30", "15", "90", "45"]
@@ -64,7 +64,7 @@ test "each potato is sorted by how it was treated, and the score is their averag
   // That's (30 × 100 + 15 × 60 + 90 × 10) / 180.
   expect tab.texts(css(".score")) == ["26 out of 100"]
   expect tab.is_visible("A thin year for soup")
-  expect tab.texts(css(".season")) == ["Season 1 · best 26"]
+  expect season_line(tab) == "Season 1 · best 26"
   expect rows(tab, [1, 7, 10, 11]) == [
     "1 small 91% 0% 15 Damp",
     "7 large 72% 54% 15 Broken",
@@ -101,13 +101,13 @@ test "a patch is gathered only once, and one more press doesn't skip the result"
   expect counts(tab) == ["0", "0", "180", "0"]
   expect tab.texts(css(".score")) == ["10 out of 100"]
 
-  expect tab.texts(css(".season")) == ["Season 1 · best 10"]
+  expect season_line(tab) == "Season 1 · best 10"
   tab.click("Next season")
-  expect tab.is_focused("Begin day 1") and tab.texts(css(".season")) == ["Season 2"]
+  expect tab.is_focused("Begin day 1") and season_line(tab) == "Season 2"
   tab.press("space")
-  expect helpers.totals(tab) == ["100%", "0%"]
+  expect totals(tab) == ["100%", "0%"]
   tab.reload()
-  expect tab.texts(css(".season")) == ["Season 2"]
+  expect season_line(tab) == "Season 2"
 }
 
 // The number of words under the sacks, where a word ends at this many pixels with no ink.
@@ -196,7 +196,7 @@ test "a double tap that gathers the last patch doesn't skip the result" {
   expect tab.texts(css(".score")) == ["10 out of 100"]
   wait(750ms)
   tab.tap("Next season")
-  expect tab.texts(css(".season")) == ["Season 2"]
+  expect season_line(tab) == "Season 2"
 }
 
 // The points on a line through the sacks' names that have the letters' own color.
@@ -256,5 +256,5 @@ test "the sorting has no rest, a pause holds her, and once it's over Restart ask
   expect tab.is_visible("150 to go.")
   for button in ["Gather all", "Restart"] { tab.click(button) }
   expect tab.count(css("dialog")) == 0 and tab.is_visible("Begin day 1")
-  expect tab.texts(css(".season")) == ["Season 1 · best 10"]
+  expect season_line(tab) == "Season 1 · best 10"
 }
