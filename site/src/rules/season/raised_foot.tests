@@ -1,13 +1,6 @@
-// Presses that come a moment early.
-import random
-import ./condition { condition_of }
-import ./daylight { clock }
-import ./field { Field }
-import ./helpers { a_moment_early, after_day, landings_in, run_for }
-import ./potato { Patch }
-import ./season { Number, Season, Tally }
-import ./walker { Walker }
-import ./weather { Sky }
+import ../daylight { clock }
+import ../helpers { a_moment_early, after_day, landings_in, run_for }
+import ../weather { Sky }
 
 // On the day of the shower, patch 5 has a cloth, and the large potatoes of this other patch.
 fn under_a_cloth(origin: Patch) -> Season {
@@ -107,6 +100,35 @@ test "a cloth drops the step, even in the minute that it's due, and she walks on
   expect (season.tallies[2] == Tally {}) == not lands
 }
 
+// No season that was tried has a patch that thaws this late, so the night is brought on by hand.
+test "a patch is nearly soft only by day" {
+  var season = a_moment_early()
+  :nearly_soft(progress) = season.underfoot() else panic("its ring is 90% full")
+  season.stage = :night
+  expect season.underfoot() == :frozen(progress)
+}
+
+// The clock is put on by hand too, to when the evening's shadow has stopped her patch's thaw.
+test "a step that's due at sunset or after is dropped, and one that's due a minute before lands" {
+  (day, minute) = (each(0, 4), each(699, 700, 719))
+  var season = a_moment_early()
+  (season.day, season.minute) = (day, minute)
+  expect season.press() == :forgiven
+  var landed = List<Int>()
+  while season.stage == :day {
+    if season.advance(250) is some(landing) { landed.push(landing.minute) }
+  }
+
+  expect landed == if minute == 699 { [719].list() } else { [] }
+  expect (season.tallies[day].squeezed > 0) == (minute == 699) and not season.has_foot_raised()
+
+  // Nothing is left over for the next day, or for the sorting.
+  was = copy season
+  season.begin_day()
+  expect season.advance(1000) is none and season.walker != was.walker
+  expect season.tallies == was.tallies and season.field.damage_percent() == 0
+}
+
 // A plain model of one day, from the rules' own words. It goes a millisecond at a time, and leaves
 // what the weather and a step do to the field.
 data Model {
@@ -194,4 +216,37 @@ test "any season of early presses, turns and rests agrees with the model" (numbe
       expect season.tallies[day] == model.tally
     }
   }
+}
+
+// Plays a season at random, with missteps, turns, rests and chores, and with frames of any length.
+// It never presses where the ring is 90% full. Returns a checksum of all five sunsets.
+fn play_at_random(number: Number) -> Int {
+  var season = Season(number), rng = random.new(number), checksum = 0
+  for day in 0..5 {
+    season.do_chore(:swap(day, 11 - day))
+    if season.weather().sky == :shower { season.do_chore(:cloth(rng.below(12))) }
+    season.begin_day()
+    while season.stage == :day {
+      is_early = condition_of(season.field, season.walker.patch()) is :frozen(90..=99)
+      match rng.below(20) {
+        0 => season.turn()
+        1 => season.toggle_rest()
+        2..=5 if not is_early => _ = season.press()
+        else => _ = season.advance(rng.below(251))
+      }
+    }
+
+    for byte in json.encode(season.sunset()).bytes {
+      checksum = (31 * checksum + byte) % 1_000_000_007
+    }
+  }
+
+  checksum
+}
+
+// These checksums come from the rules as they were before any press was forgiven.
+test "a season with no press on a nearly soft patch plays as it always has" {
+  (number, checksum) =
+    each((1, 150_118_856), (2, 779_847_664), (3, 813_603_074), (9999, 521_031_154))
+  expect play_at_random(number) == checksum
 }

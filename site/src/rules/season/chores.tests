@@ -1,8 +1,6 @@
-import ./condition { condition_of }
-import ./daylight { clock }
-import ./helpers { after_day, rest_through_the_day, run_for, step_twice }
-import ./season { Number, Season }
-import ./survey { survey_of }
+import ../daylight { clock }
+import ../helpers { after_day, rest_through_the_day, run_for, step_twice }
+import ../survey { survey_of }
 
 test "a ditch takes its own patch's runoff, and changes nothing else" {
   var plain = Season(1), ditched = Season(1), beside = Season(1)
