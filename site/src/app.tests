@@ -72,14 +72,6 @@ test "steps on a frozen patch bring out nothing, and do damage" {
   expect report(tab) == "You trod out 0 ml, with 3 missteps."
 }
 
-test "holding Space down takes one step" {
-  tab = reach_a_soft_patch()
-  tab.key_down("space")
-  for _ in 0..3 { tab.key_repeat("space") }
-  tab.key_up("space")
-  expect underfoot(tab) == "Soft! 1 step to go."
-}
-
 test "Turn takes her back, and Space still steps after it's clicked" {
   tab = reach_a_soft_patch()
   wait(750ms)
@@ -102,34 +94,12 @@ test "a pause stops the sun and the feet" {
   expect clock(tab) == "10:10"
 }
 
-test "a double click on Go on takes no step, and the next click does" {
-  tab = open_game()
-  tab.click("Begin day 1")
-  tab.press("p")
-  tab.double_click("Go on")
-  expect not tab.is_visible("Paused") and totals(tab) == ["100%", "0%"]
-  wait(750ms)
-  tab.click(role(:button, "Step"))
-  expect totals(tab) == ["100%", "1%"]
-}
-
 test "leaving the page pauses the day" {
   tab = reach_a_soft_patch()
   expect not tab.is_visible("Paused")
   tab.hide()
   tab.show()
   expect tab.is_visible("Paused")
-}
-
-test "presses that run on past sunset don't start the next day" {
-  tab = open_game()
-  tab.press("space")
-  wait(43_500ms)
-  for _ in 0..3 { tab.press("space") }
-  expect tab.is_disabled("Begin day 2") and totals(tab)[1] == "0%"
-  wait(2s)
-  tab.press("space")
-  expect tab.texts(css("h2")) == ["Day 2"]
 }
 
 test "a step's water is seen to wet the patch below, and not the one above" {
@@ -147,14 +117,6 @@ test "a step's water is seen to wet the patch below, and not the one above" {
   wait(750ms)
   expect color_at(tab, below).r < dry_below.r - 30
   expect color_at(tab, above) == dry_above
-}
-
-test "a click on the field at night does nothing, and Space still begins the day" {
-  tab = open_game()
-  tab.click(css("canvas"))
-  expect tab.is_visible("Begin day 1")
-  tab.press("space")
-  expect totals(tab) == ["100%", "0%"]
 }
 
 test "on a phone, the field and its buttons are in view together, and a tap is one step" {

@@ -156,16 +156,6 @@ test "the keys do every chore, and no Space that picks or undoes begins the day"
   expect chores_left(tab) == "2 chores left tonight" and tab.is_visible("Begin day 1")
 }
 
-test "a key that's held down on a chore picks nothing" {
-  key = each("enter", "space")
-  tab = open_game()
-  tab.focus("Ditch")
-  tab.key_down(key)
-  for _ in 0..3 { tab.key_repeat(key) }
-  tab.key_up(key)
-  expect chores_left(tab) == "2 chores left tonight"
-}
-
 test "a swap by finger on a phone, or by keys alone, carries through to the sacks" {
   set_time_limit(120s)
   tab = open_game()

@@ -1,4 +1,4 @@
-import test_tabs { BoundingBox, BrowserTab, css, wait }
+import test_tabs { BrowserTab, css, wait }
 import ../helpers {
   camera_of, color_at, is_in_view, open_game, progress_key, report, rest_through,
   rest_until_morning, rest_until_the_sorting, rows, season_line, totals, underfoot,
@@ -167,36 +167,6 @@ test "the whole result shows on any screen, however far the panel had been scrol
   expect is_in_view(tab, css("aside h2"), margin: 8.0)
   expect is_in_view(tab, css(".score")) and is_in_view(tab, "Next season")
   expect not tab.overflows_horizontally(css("aside, .sacks, .sacks div, .patches, .patches div"))
-}
-
-test "a double tap that gathers the last patch doesn't skip the result" {
-  set_time_limit(120s)
-  tab = open_game()
-  tab.resize(360, 640)
-  rest_until_the_sorting(tab)
-  while not tab.is_visible("15 to go.") {
-    tab.press("space")
-    wait(1250ms)
-  }
-
-  // This puts Gather just where Next season will be.
-  tab.scroll_by(css("aside"), 0.0, 70.0)
-  for _ in 0..40 {
-    if not tab.is_visible("15 to go.") { break }
-    wait(500ms)
-    tab.finger_down(css("main"), 290.0, 532.0)
-    tab.finger_up()
-  }
-
-  expect tab.texts(css(".score")) == ["10 out of 100"]
-  expect tab.bounding_box("Next season")
-    .overlaps(BoundingBox { x: 290.0, y: 532.0, width: 1.0, height: 1.0 })
-  tab.finger_down(css("main"), 290.0, 532.0)
-  tab.finger_up()
-  expect tab.texts(css(".score")) == ["10 out of 100"]
-  wait(750ms)
-  tab.tap("Next season")
-  expect season_line(tab) == "Season 2"
 }
 
 // The points on a line through the sacks' names that have the letters' own color.

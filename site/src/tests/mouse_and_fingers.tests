@@ -1,31 +1,11 @@
+// When a mouse or a finger acts, on the field and on the Step button.
 import test_tabs { BrowserTab, css, role, wait }
 import ../helpers {
-  Means, open_game, press_twice, reach_a_soft_patch, report, rest_until_morning,
-  rest_until_the_sorting, totals, underfoot,
+  open_game, reach_a_soft_patch, report, rest_until_morning, rest_until_the_sorting, totals,
+  underfoot,
 }
 
 with test_tabs
-
-test "no double press that starts play takes a step, wherever it lands and on any screen" {
-  set_time_limit(120s)
-  (pointer, width, height) = each(
-    (Means.mouse, 1200, 760),
-    (Means.finger, 820, 1180),
-    (Means.finger, 360, 640),
-    (Means.finger, 740, 360),
-  )
-  tab = open_game()
-  tab.resize(width, height)
-  for day, down in [0.5, 0.02, 0.98] {
-    press_twice(tab, pointer, "Begin day {day + 1}", down)
-    expect totals(tab)[1] == "0%"
-    tab.press("p")
-    wait(750ms)
-    press_twice(tab, pointer, "Go on", down)
-    expect not tab.is_visible("Paused") and totals(tab)[1] == "0%"
-    if day < 2 { rest_until_morning(tab) }
-  }
-}
 
 test "Step acts as the mouse goes down, and quick presses on it each count once" {
   tab = reach_a_soft_patch()
@@ -38,13 +18,6 @@ test "Step acts as the mouse goes down, and quick presses on it each count once"
   // The second of these crushes one patch in twelve by 6.
   tab.double_click(role(:button, "Step"))
   expect underfoot(tab) == "Wrung out. Let it dry." and totals(tab)[1] == "1%"
-}
-
-test "a click on Step counts straight after going on by a key" {
-  tab = reach_a_soft_patch()
-  for key in ["p", "p"] { tab.press(key) }
-  tab.click(role(:button, "Step"))
-  expect underfoot(tab) == "Soft! 1 step to go."
 }
 
 // Two seconds into the day, on a small phone, she's on a frozen patch.

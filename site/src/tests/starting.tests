@@ -1,12 +1,12 @@
 // Every button that begins a day, goes on from a pause or starts a season.
 import test_tabs { BrowserTab, css, role, wait }
-import ./helpers {
-  Means, chores_left, is_in_view, open_game, press_twice, progress_key, take_up_after, totals,
+import ../helpers {
+  chores_left, is_in_view, open_game, progress_key, rest_through, take_up_after, totals,
 }
 
 with test_tabs
 
-type Start =
+pub type Start =
   | begin
   | go_on_treading
   | go_on_sorting
@@ -19,7 +19,7 @@ type Start =
   | choose_by_night
 
 // Plays up to the press, and gives its button. Season 2 has been reached.
-fn lead_up_to(tab: BrowserTab, start: Start) -> Text {
+pub fn lead_up_to(tab: BrowserTab, start: Start) -> Text {
   tab.store(:local, progress_key, `{"season":2}`)
   match start {
     :go_on_sorting | :next_season | :play_again => take_up_after(tab, 5)
@@ -45,36 +45,6 @@ fn lead_up_to(tab: BrowserTab, start: Start) -> Text {
   }
 
   last
-}
-
-// Whether the game is just where one press would have left it.
-fn has_only_started(tab: BrowserTab, start: Start) -> Bool {
-  if tab.is_visible("Paused") or tab.count(css("dialog")) > 0 { return false }
-  match start {
-    :begin | :go_on_treading => totals(tab)[1] == "0%" and tab.is_visible(role(:button, "Step"))
-    :go_on_sorting => tab.is_visible("180 to go.")
-    else => tab.is_visible("Begin day 1") and chores_left(tab) == "2 chores left tonight"
-  }
-}
-
-test "no double press on a start treads, gathers or skips a night, by key, mouse or finger" {
-  set_time_limit(240s)
-  (means, width, height) = each(
-    (Means.enter, 740, 360),
-    (Means.space, 390, 664),
-    (Means.mouse, 1200, 760),
-    (Means.finger, 390, 664),
-    // Here Begin comes up where Restart was.
-    (Means.finger, 400, 401),
-  )
-  tab = open_game()
-  tab.resize(width, height)
-  overshot = Start.all.filter(start => {
-    press_twice(tab, means, lead_up_to(tab, start))
-    not has_only_started(tab, start)
-  })
-
-  expect overshot == []
 }
 
 fn shows_begin(tab: BrowserTab) -> Bool {
@@ -109,4 +79,39 @@ test "Begin is in view at the panel's top in any upright window" {
   })
 
   expect hidden == []
+}
+
+test "Restart asks before it throws work away" {
+  tab = open_game()
+  tab.click("Begin day 1")
+  tab.press("space")
+  tab.click("Restart")
+  tab.click("Cancel")
+  expect totals(tab) == ["100%", "1%"] and tab.is_visible("Paused")
+  tab.click("Restart")
+  tab.click("Start again")
+  expect tab.is_focused("Begin day 1") and not tab.is_visible("Paused")
+  tab.press("space")
+  expect totals(tab) == ["100%", "0%"]
+}
+
+test "Restart by night brings Begin into view on a phone, with the focus" {
+  set_time_limit(120s)
+  (has_played, buttons): (Bool, List<Text>) = each(
+    (true, ["Restart", "Start again"]),
+    (true, ["Choose season", role(:button, "Season 1"), "Start again"]),
+    (false, ["Restart"]),
+  )
+  tab = open_game()
+  tab.resize(390, 664)
+  if has_played { rest_through(tab, 1) }
+  tab.scroll_by(css("aside"), 0.0, 2000.0)
+  for button in buttons { tab.press_in(button, "enter") }
+  wait(120ms)
+  tab.press("enter")
+  expect chores_left(tab) == "2 chores left tonight"
+  expect is_in_view(tab, "Begin day 1") and tab.is_focused("Begin day 1")
+  wait(1s)
+  tab.press("space")
+  expect tab.is_visible(role(:button, "Step"))
 }

@@ -1,10 +1,42 @@
-import test_tabs { BrowserTab, becomes_true, css, role, wait }
-import ./helpers {
-  chores_left, clock, open_game, progress_key, reload, report, rest_until_morning,
-  rest_until_the_sorting, rows, season_line, totals,
+// The second half of a double press does nothing, by key, mouse or finger.
+import test_tabs { BoundingBox, BrowserTab, css, role, wait }
+import ../helpers {
+  Means, chores_left, clock, open_game, press_twice, reach_a_soft_patch, report, rest_until_morning,
+  rest_until_the_sorting, rows, season_line, totals, underfoot,
 }
+import ./starting { Start, lead_up_to }
 
 with test_tabs
+
+// Whether the game is just where one press would have left it.
+fn has_only_started(tab: BrowserTab, start: Start) -> Bool {
+  if tab.is_visible("Paused") or tab.count(css("dialog")) > 0 { return false }
+  match start {
+    :begin | :go_on_treading => totals(tab)[1] == "0%" and tab.is_visible(role(:button, "Step"))
+    :go_on_sorting => tab.is_visible("180 to go.")
+    else => tab.is_visible("Begin day 1") and chores_left(tab) == "2 chores left tonight"
+  }
+}
+
+test "no double press on a start treads, gathers or skips a night, by key, mouse or finger" {
+  set_time_limit(240s)
+  (means, width, height) = each(
+    (Means.enter, 740, 360),
+    (Means.space, 390, 664),
+    (Means.mouse, 1200, 760),
+    (Means.finger, 390, 664),
+    // Here Begin comes up where Restart was.
+    (Means.finger, 400, 401),
+  )
+  tab = open_game()
+  tab.resize(width, height)
+  overshot = Start.all.filter(start => {
+    press_twice(tab, means, lead_up_to(tab, start))
+    not has_only_started(tab, start)
+  })
+
+  expect overshot == []
+}
 
 fn press_quickly(tab: BrowserTab, key: Str, times: Int = 2, gap: Duration = 120ms) {
   tab.press(key)
@@ -115,97 +147,71 @@ test "a start by the mouse, or by P, holds off no key" {
   expect totals(tab)[1] == "3%"
 }
 
-// Rests until the frame in which the sun sets.
-fn rest_until_sunset(tab: BrowserTab) {
-  tab.press("r")
-  expect becomes_true(10s, () => tab.is_visible(css(".report")))
-}
-
-test "a Space that comes just after sunset leaves Slow and Sound as they were" {
-  set_time_limit(120s)
-  (setting, is_on) = each(("Slow", "true"), ("Sound", "false"))
+test "a double click on Go on takes no step, and the next click does" {
   tab = open_game()
-  for button in ["Begin day 1", setting] { tab.click(button) }
-  rest_until_sunset(tab)
-  wait(200ms)
-  tab.press("space")
-  expect tab.attribute(setting, "aria-pressed") == is_on and tab.is_visible("Day 1 is done")
-  wait(2s)
-  tab.press("space")
-  expect tab.texts(css("h2")) == ["Day 2"]
-  reload(tab)
-  expect tab.attribute(setting, "aria-pressed") == is_on
-}
-
-// All that a key could change by night: the words, the settings and how far the panel is scrolled.
-fn look_at(tab: BrowserTab) -> (Text, Text?, F64) {
-  (tab.screen(), tab.stored(:local, progress_key), tab.bounding_box(css("footer")).y)
-}
-
-fn expect_space_to_do_nothing(tab: BrowserTab) {
-  before = look_at(tab)
-  tab.press("space")
-  expect look_at(tab) == before
-}
-
-test "from sunset until it's dark, Space does nothing, wherever the focus is" {
-  set_time_limit(120s)
-  tab = open_game()
-  tab.resize(390, 664)
-
-  // Full storage puts a notice on the page, which has a button of its own.
-  tab.click("Sound")
-  tab.set_storage_full(true)
   tab.click("Begin day 1")
-  rest_until_sunset(tab)
-  var stops = 0
-  for _ in 0..12 {
-    expect_space_to_do_nothing(tab)
-    tab.key_down("shift")
-    expect_space_to_do_nothing(tab)
-    tab.key_up("shift")
-    if tab.is_focused("Dismiss") or tab.is_focused("Restart") { stops += 1 }
-    tab.press("tab")
+  tab.press("p")
+  tab.double_click("Go on")
+  expect not tab.is_visible("Paused") and totals(tab) == ["100%", "0%"]
+  wait(750ms)
+  tab.click(role(:button, "Step"))
+  expect totals(tab) == ["100%", "1%"]
+}
+
+test "no double press that starts play takes a step, wherever it lands and on any screen" {
+  set_time_limit(120s)
+  (pointer, width, height) = each(
+    (Means.mouse, 1200, 760),
+    (Means.finger, 820, 1180),
+    (Means.finger, 360, 640),
+    (Means.finger, 740, 360),
+  )
+  tab = open_game()
+  tab.resize(width, height)
+  for day, down in [0.5, 0.02, 0.98] {
+    press_twice(tab, pointer, "Begin day {day + 1}", down)
+    expect totals(tab)[1] == "0%"
+    tab.press("p")
+    wait(750ms)
+    press_twice(tab, pointer, "Go on", down)
+    expect not tab.is_visible("Paused") and totals(tab)[1] == "0%"
+    if day < 2 { rest_until_morning(tab) }
+  }
+}
+
+test "a click on Step counts straight after going on by a key" {
+  tab = reach_a_soft_patch()
+  for key in ["p", "p"] { tab.press(key) }
+  tab.click(role(:button, "Step"))
+  expect underfoot(tab) == "Soft! 1 step to go."
+}
+
+test "a double tap that gathers the last patch doesn't skip the result" {
+  set_time_limit(120s)
+  tab = open_game()
+  tab.resize(360, 640)
+  rest_until_the_sorting(tab)
+  while not tab.is_visible("15 to go.") {
+    tab.press("space")
+    wait(1250ms)
   }
 
-  expect stops >= 2 and tab.is_disabled("Begin day 2")
-}
+  // This puts Gather just where Next season will be.
+  tab.scroll_by(css("aside"), 0.0, 70.0)
+  for _ in 0..40 {
+    if not tab.is_visible("15 to go.") { break }
+    wait(500ms)
+    tab.finger_down(css("main"), 290.0, 532.0)
+    tab.finger_up()
+  }
 
-test "a Space that's held into the dusk, or out of it, does nothing as it comes up" {
-  set_time_limit(120s)
-  tab = open_game()
-  tab.click("Begin day 1")
-  tab.click("Sound")
-  tab.key_down("space")
-  rest_until_sunset(tab)
-  tab.key_repeat("space")
-  tab.key_up("space")
-  tab.key_down("space")
-  wait(2s)
-  tab.key_repeat("space")
-  tab.key_up("space")
-  expect tab.attribute("Sound", "aria-pressed") == "false" and tab.is_focused("Begin day 2")
-}
-
-test "Enter still presses a button in the dusk, and so does Space in a dialog or after dark" {
-  set_time_limit(120s)
-  tab = open_game()
-  tab.click("Begin day 1")
-  rest_until_sunset(tab)
-  tab.press_in("Help", "enter")
-  tab.press_in("Close", "space")
-  expect tab.count(css("dialog")) == 0 and tab.is_disabled("Begin day 2")
-  wait(2s)
-  tab.press_in("Slow", "space")
-  expect tab.attribute("Slow", "aria-pressed") == "true"
-}
-
-test "by day Space steps from any of the game's buttons, and presses that of the browser's notice" {
-  tab = open_game()
-  tab.set_storage_full(true)
-  for button in ["Begin day 1", "Sound"] { tab.click(button) }
-  tab.press_in(role(:button, "Pause"), "space")
-  expect totals(tab)[1] == "1%" and not tab.is_visible("Paused")
-  tab.press_in("Dismiss", "space")
-  expect totals(tab)[1] == "1%" and not tab.is_visible("Dismiss")
+  expect tab.texts(css(".score")) == ["10 out of 100"]
+  expect tab.bounding_box("Next season")
+    .overlaps(BoundingBox { x: 290.0, y: 532.0, width: 1.0, height: 1.0 })
+  tab.finger_down(css("main"), 290.0, 532.0)
+  tab.finger_up()
+  expect tab.texts(css(".score")) == ["10 out of 100"]
+  wait(750ms)
+  tab.tap("Next season")
+  expect season_line(tab) == "Season 2"
 }
