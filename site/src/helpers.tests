@@ -14,6 +14,9 @@ import ./scene/paint { Point }
 pub const progress_key = "frost-sun-footsteps"
 pub const season_key = "frost-sun-footsteps-sunset"
 
+// Four phones and a laptop.
+pub const screens = [(320, 568), (360, 640), (740, 360), (568, 320), (1200, 760)]
+
 pub fn open_game(address: Str = "/") -> BrowserTab {
   tab = open_tab(address)
   tab.resize(1200, 760)
@@ -101,6 +104,8 @@ pub fn chores_left(tab: BrowserTab) -> Text { tab.texts(css(".chores-left")).joi
 pub fn heading(tab: BrowserTab) -> Text { tab.texts(css("aside h2")).join("|") }
 
 pub fn season_line(tab: BrowserTab) -> Text { tab.texts(css(".season")).join("|") }
+
+pub fn sack_counts(tab: BrowserTab) -> List<Text> { tab.texts(css(".sacks .count")) }
 
 // The rows of Choose season, which has to be open.
 pub fn offered(tab: BrowserTab) -> List<Text> {

@@ -1,8 +1,8 @@
 import random
 import test_tabs { BrowserTab, css, open_blank_tab, wait }
 import ./helpers {
-  offered, open_game, progress_key, reload, rest_through, rest_until_the_sorting, season_line,
-  take_up_after,
+  clock, offered, open_game, progress_key, reload, rest_through, rest_until_the_sorting,
+  season_line, take_up_after,
 }
 
 with test_tabs
@@ -19,6 +19,52 @@ fn summary(progress: Progress) -> Summary {
     earned: (progress.furthest(), List.filled_by(10, i => progress.best_in(i + 1))),
     settings: (progress.has_sound, progress.is_slow),
   }
+}
+
+test "Restart in an older tab doesn't take back the seasons that were played in another" {
+  tab = open_game()
+  tab.store(:local, progress_key, `{"season":7}`)
+  tab.click("Restart")
+  expect season_line(tab) == "Season 1"
+  tab.reload()
+  expect season_line(tab) == "Season 7"
+}
+
+test "a worse harvest leaves the best score as it was" {
+  set_time_limit(120s)
+  tab = open_game()
+  tab.store(:local, progress_key, `{"season":1,"best":[[1,64],[2,80]]}`)
+  rest_until_the_sorting(tab)
+  tab.click("Gather all")
+  expect tab.texts(css(".score")) == ["10 out of 100"]
+  tab.click("Play this one again")
+  expect season_line(tab) == "Season 1 · best 64"
+}
+
+test "the game still opens if what was saved can't be read" {
+  tab = open_game()
+  tab.store(:local, progress_key, `{"season":-4}`)
+  tab.reload()
+  expect season_line(tab) == "Season 1"
+}
+
+test "Slow slows the day, and is remembered" {
+  tab = open_game()
+  tab.click("Slow")
+  tab.reload()
+  tab.set_frame_rate(4)
+  wait(1s)
+  tab.click("Begin day 1")
+  wait(6s)
+  expect clock(tab) == "7:02"
+}
+
+test "turning the sound off is remembered" {
+  tab = open_game()
+  expect tab.attribute("Sound", "aria-pressed") == "true"
+  tab.click("Sound")
+  tab.reload()
+  expect tab.attribute("Sound", "aria-pressed") == "false"
 }
 
 test "nothing that's done in an older tab loses a season or a score from another" {

@@ -1,7 +1,7 @@
 import test_tabs { BrowserTab, css, role, wait }
 import ../helpers {
-  clock, offered, open_game, progress_key, reach_a_soft_patch, reload, rest_through,
-  rest_until_the_sorting, season_line, totals,
+  offered, open_game, progress_key, reload, rest_through, rest_until_the_sorting, season_line,
+  totals,
 }
 
 with test_tabs
@@ -76,17 +76,6 @@ test "agreeing starts the chosen season afresh, and drops the one that was kept"
   expect totals(tab) == ["100%", "0%"] and not tab.is_visible("Paused")
   reload(tab)
   expect season_line(tab) == "Season 7" and tab.is_visible("Begin day 1")
-}
-
-test "opening the choice pauses the day, and keys pressed in it don't reach the field" {
-  tab = reach_a_soft_patch()
-  tab.click("Choose season")
-  for key in ["p", "space"] { tab.press(key) }
-  wait(3s)
-  tab.press("escape")
-  expect clock(tab) == "9:20"
-    and tab.is_visible("Paused")
-    and tab.is_visible("Soft! 2 steps to go.")
 }
 
 test "the keyboard alone chooses a season" {

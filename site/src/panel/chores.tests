@@ -1,8 +1,8 @@
 import test_tabs { BoundingBox, BrowserTab, css, wait }
 import ../helpers {
   angle_to, badge, camera_of, chore, chores_left, clock, color_at, is_in_view, lies_within,
-  middle_of, notice, open_game, reload, report, rest_through, rest_until_morning, rows, totals,
-  underfoot, window_of,
+  middle_of, notice, open_game, reload, report, rest_through, rest_until_morning, rows, sack_counts,
+  totals, underfoot, window_of,
 }
 
 with test_tabs
@@ -187,7 +187,7 @@ test "a swap by finger on a phone, or by keys alone, carries through to the sack
 
   press_all(tab, "tab tab enter")
   expect tab.texts(css(".score")) == ["9 out of 100"]
-  expect tab.texts(css(".sacks .count")) == ["0", "0", "165", "15"]
+  expect sack_counts(tab) == ["0", "0", "165", "15"]
   expect rows(tab, [3, 8]) == ["3 small 93% 0% 15 Damp", "8 large 97% 56% 15 Broken"]
 }
 

@@ -1,7 +1,25 @@
 import test_tabs { css, role, wait }
-import ../helpers { open_game, totals }
+import ../helpers { open_game, rest_until_morning, totals }
 
 with test_tabs
+
+test "the forecast lists each night and day, and marks today" {
+  tab = open_game()
+  expect tab.texts(css(".forecast .sr-only")) == [
+    "Light frost, then clear sky",
+    "Hard frost, then drifting clouds",
+    "Hard frost, then midday shower",
+    "Hard frost, then haze",
+    "Light frost, then dry wind",
+  ]
+  expect tab.count(css(".forecast .frost svg")) == 8
+  tab.hover(css(".forecast li:nth-child(4)"))
+  wait(1s)
+  expect tab.texts(role(:tooltip)) == ["Hard frost, then haze"]
+  tab.click("Begin day 1")
+  rest_until_morning(tab)
+  expect tab.texts(css(".forecast [aria-current] > span:first-child")) == ["Day 2"]
+}
 
 test "the keyboard can bring up a later day's forecast" {
   tab = open_game()

@@ -1,13 +1,11 @@
 import test_tabs { BrowserTab, css, wait }
 import ../helpers {
-  camera_of, color_at, is_in_view, open_game, progress_key, report, rest_through,
-  rest_until_morning, rest_until_the_sorting, rows, season_line, totals, underfoot,
+  color_at, open_game, progress_key, rest_until_morning, rest_until_the_sorting, rows, sack_counts,
+  season_line, totals, underfoot,
 }
 import ../scene/sacks
 
 with test_tabs
-
-fn counts(tab: BrowserTab) -> List<Text> { tab.texts(css(".sacks .count")) }
 
 // Each day she rests until the afternoon, and then wrings out the first three patches, of small,
 // large and medium potatoes. On the last day she goes on to trample the next three.
@@ -59,7 +57,7 @@ test "each potato is sorted by how it was treated, and the score is their averag
   tab.store(:local, progress_key, `{"season":1,"best":[[1,25],[2,80]]}`)
   work_half_of_the_field(tab)
   tab.click("Gather all")
-  expect counts(tab) == ["30", "15", "90", "45"]
+  expect sack_counts(tab) == ["30", "15", "90", "45"]
 
   // That's (30 × 100 + 15 × 60 + 90 × 10) / 180.
   expect tab.texts(css(".score")) == ["26 out of 100"]
@@ -88,17 +86,17 @@ test "a patch is gathered only once, and one more press doesn't skip the result"
   set_time_limit(120s)
   tab = open_game()
   rest_until_the_sorting(tab)
-  expect counts(tab) == ["0", "0", "0", "0"] and tab.is_visible("180 to go.")
+  expect sack_counts(tab) == ["0", "0", "0", "0"] and tab.is_visible("180 to go.")
   tab.press("space")
   tab.press("space")
-  expect counts(tab) == ["0", "0", "15", "0"] and tab.is_visible("165 to go.")
+  expect sack_counts(tab) == ["0", "0", "15", "0"] and tab.is_visible("165 to go.")
 
   for _ in 0..60 {
     wait(500ms)
     tab.press("space")
   }
 
-  expect counts(tab) == ["0", "0", "180", "0"]
+  expect sack_counts(tab) == ["0", "0", "180", "0"]
   expect tab.texts(css(".score")) == ["10 out of 100"]
 
   expect season_line(tab) == "Season 1 · best 10"
@@ -108,105 +106,6 @@ test "a patch is gathered only once, and one more press doesn't skip the result"
   expect totals(tab) == ["100%", "0%"]
   tab.reload()
   expect season_line(tab) == "Season 2"
-}
-
-// The number of words under the sacks, where a word ends at this many pixels with no ink.
-fn names_apart(tab: BrowserTab, zoom: F64, gap: Int) -> Int {
-  camera = camera_of(tab)
-  reach = (480.0 * zoom * camera.scale).to_int_clamped(0, 1000)
-  var inked = List<Int>()
-  for at in -reach..=reach {
-    color = color_at(tab, (F64(at) / camera.scale, 148.0 * zoom))
-    if min(color.r, min(color.g, color.b)) > 135 { inked.push(at) }
-  }
-
-  inked.count(at => not inked.any(other => at - gap <= other < at))
-}
-
-test "on a small phone, the sacks' names stand apart, and the verdict, score and way on show" {
-  set_time_limit(120s)
-  tab = open_game()
-  tab.resize(360, 640)
-  rest_until_the_sorting(tab)
-  tab.click("Gather all")
-  wait(5s)
-  expect names_apart(tab, 1.75, 12) == 4
-  expect is_in_view(tab, css("aside h2"), margin: 8.0)
-  expect is_in_view(tab, css(".score")) and is_in_view(tab, "Next season")
-}
-
-const screens = [(320, 568), (360, 640), (740, 360), (568, 320), (1200, 760)]
-
-test "the sacks' names stand apart on any screen, during the sorting and after it" {
-  set_time_limit(480s)
-  (is_gathered, zoom, gap) = each((false, 1.0, 6), (true, 1.75, 10))
-  tab = open_game()
-  rest_until_the_sorting(tab)
-  if is_gathered { tab.click("Gather all") } else { tab.press("p") }
-  wait(5s)
-  for (width, height) in screens {
-    tab.resize(width, height)
-    wait(500ms)
-
-    // Larger letters have larger holes in them, so the gap grows with the picture.
-    scaled = (36.0 * zoom * camera_of(tab).scale).to_int_clamped()
-    expect names_apart(tab, zoom, max(gap, scaled)) == 4
-  }
-}
-
-test "the whole result shows on any screen, however far the panel had been scrolled" {
-  set_time_limit(120s)
-  (width, height) = screens[each(0..screens.size)]
-  tab = open_game()
-  tab.resize(width, height)
-  rest_until_the_sorting(tab)
-  tab.focus("Gather all")
-  tab.scroll_by(css("aside"), 0.0, 2000.0)
-  tab.press("enter")
-  wait(1s)
-  expect is_in_view(tab, css("aside h2"), margin: 8.0)
-  expect is_in_view(tab, css(".score")) and is_in_view(tab, "Next season")
-  expect not tab.overflows_horizontally(css("aside, .sacks, .sacks div, .patches, .patches div"))
-}
-
-// The points on a line through the sacks' names that have the letters' own color.
-fn ink_of_names(tab: BrowserTab) -> List<Int> {
-  var inked = List<Int>()
-  for x in -440..440 by 8 {
-    color = color_at(tab, (F64(x), 148.0))
-    if (color.r, color.g, color.b) == (0xff, 0xf6, 0xe4) { inked.push(x) }
-  }
-
-  inked
-}
-
-test "she hides none of the sacks' names as she passes in front of them" {
-  set_time_limit(120s)
-  tab = open_game()
-  rest_until_the_sorting(tab)
-  clear = ink_of_names(tab)
-  expect clear.size > 15
-
-  // She's off to the left, and this takes her along the front and past all four.
-  for _ in 0..10 {
-    wait(250ms)
-    inked = ink_of_names(tab)
-    expect clear.all(x => inked.has(x))
-  }
-}
-
-test "five presses on a patch that's still thawing break three of its potatoes" {
-  set_time_limit(120s)
-  tab = open_game()
-  tab.click("Begin day 1")
-  wait(11_250ms)
-  for _ in 0..5 { tab.press("space") }
-  rest_until_morning(tab)
-  expect report(tab) == "You trod out 78 ml, with 5 missteps."
-  expect rows(tab, [9]) == ["9 medium 79% 27% 12 Damp 3 Broken"]
-  for day in 2..=5 { rest_through(tab, day) }
-  tab.click("Gather all")
-  expect counts(tab) == ["0", "0", "177", "3"] and tab.texts(css(".score")) == ["9 out of 100"]
 }
 
 test "the sorting has no rest, a pause holds her, and once it's over Restart asks nothing" {

@@ -5,6 +5,17 @@ import ../helpers {
 }
 import ../rules/season { Season }
 
+test "the badges show the thaw crossing from the west, and the large potatoes left raw"
+    with test_tabs {
+  tab = open_game()
+  expect [2, 3, 8, 11].map(it => badge(tab, it)) == ["frozen", "raw", "frozen", "raw"]
+  tab.click("Begin day 1")
+  wait(12s)
+  expect [2, 3, 8, 11].map(it => badge(tab, it)) == ["frozen", "raw", "soft", "raw"]
+  wait(12s)
+  expect [2, 3, 8, 11].map(it => badge(tab, it)) == ["soft", "raw", "soft", "raw"]
+}
+
 test "a yellow badge counts down the safe steps, and one more than it says does damage"
     with test_tabs {
   set_time_limit(120s)

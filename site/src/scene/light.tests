@@ -1,7 +1,10 @@
-import test_tabs { BrowserTab, wait }
-import ../helpers { camera_of, clock, color_at, open_game, rest_until_morning }
+import test_tabs { BrowserTab, css, wait }
+import ../helpers {
+  angle_to, camera_of, clock, color_at, open_game, patch_of, reach_a_soft_patch, rest_until_morning,
+}
 import ../rules/daylight { sun_at }
 import ../rules/potato { Spot }
+import ../rules/season { Season }
 
 with test_tabs
 
@@ -44,4 +47,28 @@ test "a cloud's shadow and a shower darken the ground only on their own days" {
     expect [350, 400].flat_map(minute => spots.map(spot => Int(sun_at(spot, minute, sky)))) == suns
     rest_until_morning(tab)
   }
+}
+
+test "the sky is dark until the day is begun" {
+  tab = open_game()
+  expect tab.color_at(css("canvas"), 200.0, 3.0).b < 90
+  tab.click("Begin day 1")
+  wait(10s)
+  expect tab.color_at(css("canvas"), 200.0, 3.0).b > 190
+}
+
+test "the shadow and the ice are drawn on the east in the morning, and the evening shades the west" {
+  tab = reach_a_soft_patch()
+  camera = camera_of(tab)
+  ground = [8, 5].map(it => camera.around(angle_to(it) - 0.232, 990.0))
+
+  // These are the first of each patch's fifteen, and the points are on their skins.
+  potatoes = [8, 5].map(it => camera.spot(Season(1).field.patch(patch_of(it))[0].spot))
+  skins = potatoes.map(((x, y)) => (x - 17.0, y))
+  expect ground.map(point => color_at(tab, point).r < 170) == [false, true]
+  expect skins.map(point => color_at(tab, point).b > 190) == [false, true]
+
+  wait(26s)
+  expect ground.map(point => color_at(tab, point).r < 170) == [true, false]
+  expect skins.map(point => color_at(tab, point).b > 190) == [false, false]
 }

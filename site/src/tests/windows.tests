@@ -1,8 +1,9 @@
-// How the page fits small windows, such as a browser has when it's zoomed.
+// How the page fits small windows, such as a phone's, or a browser's when it's zoomed.
 import test_tabs { BrowserTab, css, role, wait }
-import ./helpers {
+import ../helpers {
   badge_place, camera_of, chore, color_at, is_in_view, lies_within, open_game, progress_key,
-  reach_a_soft_patch, report, rest_until_morning, rows, take_up_after, underfoot, window_of,
+  reach_a_soft_patch, report, rest_until_morning, rest_until_the_sorting, rows, screens,
+  take_up_after, totals, underfoot, window_of,
 }
 
 with test_tabs
@@ -129,4 +130,39 @@ test "the field keeps its size on the screens that it already fitted" {
     box = tab.bounding_box(css("canvas"))
     expect (box.width, box.height) == field
   }
+}
+
+test "on a phone, the field and its buttons are in view together, and a tap is one step" {
+  (width, height) = each((360, 640), (740, 360))
+  tab = open_game()
+  tab.resize(width, height)
+  for label in ["Begin day 1", "Step"] {
+    for target in [css("canvas"), css("button.big")] {
+      box = tab.bounding_box(target)
+      expect box.y >= 0.0 and box.y + box.height <= F64(height)
+    }
+
+    expect not tab.overflows_horizontally(css("html"))
+      and not tab.overflows_horizontally(css("aside"))
+    tab.tap(role(:button, label))
+  }
+
+  expect totals(tab) == ["100%", "1%"]
+  tab.tap(css("canvas"))
+  expect totals(tab) == ["100%", "2%"]
+}
+
+test "the whole result shows on any screen, however far the panel had been scrolled" {
+  set_time_limit(120s)
+  (width, height) = screens[each(0..screens.size)]
+  tab = open_game()
+  tab.resize(width, height)
+  rest_until_the_sorting(tab)
+  tab.focus("Gather all")
+  tab.scroll_by(css("aside"), 0.0, 2000.0)
+  tab.press("enter")
+  wait(1s)
+  expect is_in_view(tab, css("aside h2"), margin: 8.0)
+  expect is_in_view(tab, css(".score")) and is_in_view(tab, "Next season")
+  expect not tab.overflows_horizontally(css("aside, .sacks, .sacks div, .patches, .patches div"))
 }

@@ -1,6 +1,6 @@
 // Presses that come a moment early, as the page plays them.
 import test_tabs { BrowserTab, css, role, wait }
-import ./helpers {
+import ../helpers {
   badge, badge_place, camera_of, chore, clock, color_at, number_on_badge, open_game, reload, report,
   rest_through, rest_until_morning, rows, totals, underfoot,
 }
