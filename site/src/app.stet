@@ -51,7 +51,7 @@ view Page() {
         on.pointerup={if event.button == 0 { pick_at(event) }}
         class.picking={picking.job is not none}
       ></canvas>
-      <p class="notice" class.refused={picking.step is :refused(_)} role="status">
+      <p class="notice" class.refused={picking.phase is :refused(_)} role="status">
         {picking.notice}
       </p>
       if game.is_paused { <p class="paused">"Paused"</p> }

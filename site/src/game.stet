@@ -1,11 +1,11 @@
 // The game in progress, and all that the player can do to it. Whether a press counts is decided
 // before it gets here, in presses.stet.
-import ./kept
 import ./picking
 import ./rules/chore { Chore }
 import ./rules/potato { Patch, patch_count }
 import ./rules/season { Landing, Number, Season }
-import ./saved
+import ./saved_progress
+import ./saved_season
 import ./scene/effects { Step }
 import ./scene/sacks { Gathering }
 import ./scene/scene { Animation }
@@ -16,7 +16,7 @@ const longest_frame_ms = 250.0
 
 const slow_pace = 0.625
 
-pub var season = kept.take_up() else Season(saved.furthest)
+pub var season = saved_season.take_up() else Season(saved_progress.furthest)
 pub var animation = Animation { night: if @season.stage == :night { 1.0 } else { 0.0 } }
 pub var is_paused = false
 
@@ -32,7 +32,7 @@ pub live has_work_to_lose = @has_begun or not @season.chores.is_empty()
 pub live next_number: Number = Number.of(@season.number + 1) else 1
 
 pub fn start(number: Number) {
-  kept.drop()
+  saved_season.drop()
   picking.drop()
   @season = Season(number)
   @seasons_started += 1
@@ -45,7 +45,7 @@ pub fn pass_time(frame_ms: F64) {
   @animation.advance(ms / 1000.0, @season.stage)
   if not @is_playing { return }
 
-  @spare_ms += if saved.is_slow { ms * slow_pace } else { ms }
+  @spare_ms += if saved_progress.is_slow { ms * slow_pace } else { ms }
   whole_ms = @spare_ms.floor()
   @spare_ms -= whole_ms
   was_day = @season.stage == :day
@@ -61,8 +61,8 @@ pub fn pass_time(frame_ms: F64) {
     @spare_ms = 0.0
 
     // A score that met full storage gets any room first.
-    saved.catch_up()
-    kept.keep(sunset)
+    saved_progress.catch_up()
+    saved_season.keep(sunset)
     sound.sunset()
   }
 }
@@ -108,8 +108,8 @@ fn note_gathering(patch: Patch, at: F64) {
   sound.gather(at - @animation.seconds)
   if @season.stage is :sorting(harvest) and harvest.is_finished() {
     // Dropping comes first, so that there's room for the score.
-    kept.drop()
-    saved.finish(@season.number, harvest.score())
+    saved_season.drop()
+    saved_progress.finish(@season.number, harvest.score())
     sound.harvest_home(at - @animation.seconds)
   }
 }

@@ -4,21 +4,21 @@ import ./rules/chore { Chore, Job, Refusal }
 import ./rules/potato { Patch }
 import ./words
 
-pub type Step =
+pub type Phase =
   | idle
   | choosing(job: Job, first: Patch?)
   | done(Chore)
   | undone(Chore)
   | refused(Refusal)
 
-pub var step = Step.idle
+pub var phase = Phase.idle
 
-pub live job = if @step is :choosing(job, _) { some(job) } else { none }
+pub live job = if @phase is :choosing(job, _) { some(job) } else { none }
 
 // The patch whose numbered button has the focus.
 var focused: Patch? = none
 
-pub live first = if @step is :choosing(_, first) { first } else { none }
+pub live first = if @phase is :choosing(_, first) { first } else { none }
 
 // The patches to outline on the field.
 pub live marked: List<Patch> = if @job is none {
@@ -27,7 +27,7 @@ pub live marked: List<Patch> = if @job is none {
   [@first, @focused].filter_map(patch => patch)
 }
 
-pub live notice: Text = match @step {
+pub live notice: Text = match @phase {
   :idle => ""
   :choosing(job, first) => words.prompt(job, first)
   :done(chore) => "Done: {words.deed(chore)}."
@@ -38,7 +38,7 @@ pub live notice: Text = match @step {
 // Choosing the same job again drops it.
 pub fn choose(chosen: Job) {
   @focused = none
-  @step = if @job == chosen {
+  @phase = if @job == chosen {
     :idle
   } else if game.season.refusal_of_any(chosen) is some(refusal) {
     :refused(refusal)
@@ -50,8 +50,8 @@ pub fn choose(chosen: Job) {
 pub fn focus(patch: Patch?) { @focused = patch }
 
 pub fn pick(patch: Patch) {
-  match copy @step {
-    :choosing(:swap, none) => @step = :choosing(:swap, patch)
+  match copy @phase {
+    :choosing(:swap, none) => @phase = :choosing(:swap, patch)
     :choosing(:swap, some(first)) => attempt(:swap(first, patch))
     :choosing(:ditch, _) => attempt(:ditch(patch))
     :choosing(:cloth, _) => attempt(:cloth(patch))
@@ -60,12 +60,12 @@ pub fn pick(patch: Patch) {
 }
 
 fn attempt(chore: Chore) {
-  @step = :done(chore)
-  game.do_chore(chore) catch refusal { @step = :refused(refusal) }
+  @phase = :done(chore)
+  game.do_chore(chore) catch refusal { @phase = :refused(refusal) }
 }
 
 pub fn undo() {
-  if game.undo() is some(chore) { @step = :undone(chore) }
+  if game.undo() is some(chore) { @phase = :undone(chore) }
 }
 
-pub fn drop() { @step = :idle }
+pub fn drop() { @phase = :idle }

@@ -2,7 +2,7 @@
 import browser
 import ./rules/potato { Patch }
 import ./rules/season { Outcome }
-import ./saved
+import ./saved_progress
 
 // A minor, in hertz.
 const scale = [293.66, 329.63, 392.0, 440.0, 523.25, 587.33, 659.25, 783.99, 880.0]
@@ -46,7 +46,7 @@ fn drum(pitch: F64, delay: F64 = 0.0) {
 }
 
 fn play(wave: OscillatorType, from: F64, to: F64, volume: F64, seconds: F64, delay: F64 = 0.0) {
-  if not saved.has_sound { return }
+  if not saved_progress.has_sound { return }
   if @audio is none and window.supports("AudioContext") { @audio = AudioContext() }
   context = @audio else return
 

@@ -4,7 +4,7 @@ import extra/data_table
 import widgets/dialog
 import ../game
 import ../rules/season { Number }
-import ../saved
+import ../saved_progress
 
 // With more seasons than this, the list is too long to Tab through, and gets a search box.
 const short_list = 10
@@ -13,8 +13,11 @@ data SeasonRow { number: Int, best: Int? }
 SeasonRow is fields.Fields
 
 pub view Chooser(on.choose: Number, on.close) {
-  live rows =
-    List.filled_by(saved.furthest, i => SeasonRow { number: i + 1, best: saved.best_in(i + 1) })
+  live rows = List.filled_by(saved_progress.furthest, i => SeasonRow {
+    number: i + 1,
+    best: saved_progress.best_in(i + 1),
+  })
+
   live columns = [
     data_table.column("number", "Season"),
     data_table.column("best", "Best score", numeric: true, searchable: false),
@@ -33,7 +36,7 @@ pub view Chooser(on.choose: Number, on.close) {
         <h2 tabindex="-1" autofocus>"Choose a season"</h2>
         <button class="end" on.click={on.close()}>"Close"</button>
       </div>
-      if saved.furthest > short_list {
+      if saved_progress.furthest > short_list {
         <data_table.Search table={@table} label="Find a season by its number" inputmode="numeric"/>
       }
       <data_table.Table table={@table} label="Seasons" cards={false} class="seasons">

@@ -4,7 +4,7 @@ import widgets/dialog
 import ../game
 import ../presses
 import ../rules/season { Number }
-import ../saved
+import ../saved_progress
 import ./chooser { Chooser }
 import ./help { Help }
 
@@ -17,7 +17,7 @@ pub view Footer() {
     <div class="row">
       <p class="season">
         "Season {@number}"
-        if saved.best_in(@number) is some(best) { " · best {best}" }
+        if saved_progress.best_in(@number) is some(best) { " · best {best}" }
       </p>
       <button
         class="ghost small"
@@ -39,10 +39,18 @@ pub view Footer() {
       >
         <Icon name={icons.circle_help}/>"Help"
       </button>
-      <button class="ghost small" aria-pressed={saved.has_sound} on.click={saved.toggle_sound()}>
-        <Icon name={if saved.has_sound { icons.volume_2 } else { icons.volume_x }}/>"Sound"
+      <button
+        class="ghost small"
+        aria-pressed={saved_progress.has_sound}
+        on.click={saved_progress.toggle_sound()}
+      >
+        <Icon name={if saved_progress.has_sound { icons.volume_2 } else { icons.volume_x }}/>"Sound"
       </button>
-      <button class="ghost small" aria-pressed={saved.is_slow} on.click={saved.toggle_slow()}>
+      <button
+        class="ghost small"
+        aria-pressed={saved_progress.is_slow}
+        on.click={saved_progress.toggle_slow()}
+      >
         <Icon name={icons.snail}/>"Slow"
       </button>
       <button class="ghost small" on.click={start_afresh(@number)}>

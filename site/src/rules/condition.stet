@@ -15,16 +15,16 @@ pub type Condition =
   | covered
 
 pub fn condition_of(field: Field, patch: Patch) -> Condition {
-  spec has_raw = any it in field.potatoes { it.patch == patch and not it.has_frozen }
-  spec has_frozen = any it in field.potatoes { it.patch == patch and it.state() == :frozen }
-  spec has_spent = any it in field.potatoes { it.patch == patch and it.loose == 0 }
+  spec is_any_raw = any it in field.potatoes { it.patch == patch and not it.has_frozen }
+  spec is_any_frozen = any it in field.potatoes { it.patch == patch and it.state() == :frozen }
+  spec is_any_spent = any it in field.potatoes { it.patch == patch and it.loose == 0 }
   spec is_bare = every it in field.potatoes { it.patch != patch }
 
   // One potato that a step would harm is enough to warn of, and only such a potato is.
-  claim (result == :raw) == has_raw
-  claim (result is :frozen(_)) == (has_frozen and not has_raw)
-  claim (result == :wrung) == ((has_spent or is_bare) and not has_raw and not has_frozen)
-  claim (result is :soft(_)) == not (has_raw or has_frozen or has_spent or is_bare)
+  claim (result == :raw) == is_any_raw
+  claim (result is :frozen(_)) == (is_any_frozen and not is_any_raw)
+  claim (result == :wrung) == ((is_any_spent or is_bare) and not is_any_raw and not is_any_frozen)
+  claim (result is :soft(_)) == not (is_any_raw or is_any_frozen or is_any_spent or is_bare)
 
   // Every potato in a soft patch has at least that many steps to give, and one has no more.
   claim if result is :soft(steps) {
