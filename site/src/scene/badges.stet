@@ -6,9 +6,8 @@ import ../rules/layout { angle_of }
 import ../rules/potato { Patch, patch_count }
 import ../rules/season { Season }
 import ./camera { Camera }
+import ./color { gold, ink }
 import ./paint { Pen, Point, disc, label, line, stroke }
-
-const ink = "#1d1712"
 
 pub fn place_of(camera: Camera, patch: Patch) -> Point {
   (x, y) = camera.around(angle_of(patch), 1020.0)
@@ -41,7 +40,7 @@ pub table color_of(condition: Condition) -> Str {
   :raw            => "#b5502f"
   :frozen(_)      => "#24508f"
   :nearly_soft(_) => "#c4f5e4"
-  :soft(_)        => "#ffd23f"
+  :soft(_)        => gold
   :wrung          => "#40362f"
   :covered        => "#7b3fb0"
 }

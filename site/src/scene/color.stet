@@ -1,3 +1,11 @@
+// The colors that several parts of the picture share, and a way to blend others.
+
+// In style.css, ink is --earth and gold is --gold. Its --cream is a little darker than this one.
+pub const ink = "#1d1712"
+pub const faint_ink = "rgb(29 23 18 / 0.55)"
+pub const cream = "#fff6e4"
+pub const gold = "#ffd23f"
+
 pub data Color { red: F64, green: F64, blue: F64 }
 
 pub fn hex(code: u32) -> Color {

@@ -7,11 +7,10 @@ import ../rules/layout { angle_of }
 import ../rules/potato { patch_count }
 import ../rules/season { Season }
 import ./camera { Camera }
+import ./color { cream, faint_ink, gold }
 import ./paint { Pen, disc, label, line, stroke }
 
 const radius = 300.0
-const cream = "#fff6e4"
-const halo = "rgb(29 23 18 / 0.55)"
 
 pub fn draw(pen: Pen, camera: Camera, season: Season) {
   // The first of its two lines is the season's own time, or else the number of the night.
@@ -34,12 +33,12 @@ pub fn draw(pen: Pen, camera: Camera, season: Season) {
   angle = -pi * F64(season.minute) / F64(day_length)
   pen.begin_path()
   pen.ellipse(0, 0, radius, tall, 0, 0, -pi, true)
-  stroke(pen, 12.0, halo)
+  stroke(pen, 12.0, faint_ink)
   pen.begin_path()
   pen.ellipse(0, 0, radius, tall, 0, angle, -pi, true)
-  stroke(pen, 12.0, "#ffd23f")
-  disc(pen, (radius * angle.cos(), tall * angle.sin()), 25.0, halo)
-  disc(pen, (radius * angle.cos(), tall * angle.sin()), 20.0, "#ffd23f")
+  stroke(pen, 12.0, gold)
+  disc(pen, (radius * angle.cos(), tall * angle.sin()), 25.0, faint_ink)
+  disc(pen, (radius * angle.cos(), tall * angle.sin()), 20.0, gold)
 
   time = if season.stage == :night {
     "Night {season.day + 1}"
@@ -47,7 +46,7 @@ pub fn draw(pen: Pen, camera: Camera, season: Season) {
     daylight.clock(season.minute)
   }
 
-  label(pen, time, (0.0, -8.0), camera.legible(84.0, 17.0), cream, halo: halo)
+  label(pen, time, (0.0, -8.0), camera.legible(84.0, 17.0), cream, halo: faint_ink)
   note = if season.stage == :night {
     season.weather().frost.label
   } else if season.is_resting {
@@ -56,7 +55,7 @@ pub fn draw(pen: Pen, camera: Camera, season: Season) {
     season.weather().sky.label
   }
 
-  label(pen, note, (0.0, 92.0), camera.legible(44.0, 11.0), cream, halo: halo)
+  label(pen, note, (0.0, 92.0), camera.legible(44.0, 11.0), cream, halo: faint_ink)
 }
 
 // There's an arrow between each patch and the one that it wets.

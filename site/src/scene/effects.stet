@@ -7,7 +7,7 @@ import ../rules/potato { Patch }
 import ../rules/season { Outcome }
 import ../words
 import ./camera { Camera }
-import ./color { hex }
+import ./color { hex, ink }
 import ./crop
 import ./figure { path_radius }
 import ./paint { Pen, disc, label, noise, ramp, stroke }
@@ -96,6 +96,6 @@ pub fn draw_word(pen: Pen, camera: Camera, step: Step, seconds: F64) {
   color = if step.footfall.harmed == 0 { "#bfeeff" } else { "#ff9d80" }
   pen.global_alpha = ramp(age, 1.0, 0.7)
   word = words.outcome(step.outcome, step.footfall)
-  label(pen, word, (x, y - 360.0 - 70.0 * age), camera.legible(58.0, 15.0), color, halo: "#1d1712")
+  label(pen, word, (x, y - 360.0 - 70.0 * age), camera.legible(58.0, 15.0), color, halo: ink)
   pen.global_alpha = 1
 }

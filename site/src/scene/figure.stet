@@ -3,6 +3,7 @@ import browser
 import math { pi }
 import ../rules/walker { Walker, ms_per_step }
 import ./camera { Camera }
+import ./color { cream, gold }
 import ./paint { Pen, Point, disc, line, oval, polygon, ramp }
 
 pub const path_radius = 760.0
@@ -65,7 +66,7 @@ fn draw_raised_leg(pen: Pen) {
 
 fn draw_skirt(pen: Pen, flare: F64, swing: F64) {
   // Each layer is a little shorter than the one under it, which leaves a band at the hem.
-  for (length, color) in [(1.0, "#16a08a"), (0.9, "#ffd23f"), (0.83, "#d81e5b")] {
+  for (length, color) in [(1.0, "#16a08a"), (0.9, gold), (0.83, "#d81e5b")] {
     (half, hem) = (24.0 + (flare - 24.0) * length, -150.0 + 92.0 * length)
     pen.fill_style = color
     pen.begin_path()
@@ -80,7 +81,7 @@ fn draw_skirt(pen: Pen, flare: F64, swing: F64) {
 fn draw_body(pen: Pen, swing: F64) {
   line(pen, [(-24.0, -196.0), (-48.0, -168.0), (-50.0 - 9.0 * swing, -140.0)], 13.0, skin)
   line(pen, [(24.0, -196.0), (48.0, -168.0), (52.0 + 9.0 * swing, -142.0)], 13.0, skin)
-  polygon(pen, [(-24.0, -208.0), (24.0, -208.0), (25.0, -146.0), (-25.0, -146.0)], "#fff6e4")
+  polygon(pen, [(-24.0, -208.0), (24.0, -208.0), (25.0, -146.0), (-25.0, -146.0)], cream)
   for (hang, color) in [(0.0, "#5b2a86"), (9.0, "#ff8c2b"), (16.0, "#16a08a"), (23.0, "#5b2a86")] {
     side = 50.0 - 0.6 * hang
     polygon(
@@ -99,7 +100,7 @@ fn draw_body(pen: Pen, swing: F64) {
 
 fn draw_head(pen: Pen) {
   line(pen, [(-16.0, -228.0), (-30.0, -200.0), (-32.0, -164.0)], 10.0, hair)
-  disc(pen, (-32.0, -158.0), 7.0, "#ffd23f")
+  disc(pen, (-32.0, -158.0), 7.0, gold)
   disc(pen, (-1.0, -234.0), 26.0, hair)
   oval(pen, (7.0, -229.0), 20.0, 21.0, skin)
   disc(pen, (16.0, -233.0), 2.8, hair)

@@ -3,6 +3,7 @@ import browser
 import ../rules/layout { angle_of }
 import ../rules/potato { Patch, patch_count }
 import ./camera { Camera }
+import ./color { cream, ink }
 import ./paint { Pen, Point, label }
 
 pub fn place_of(camera: Camera, patch: Patch) -> Point { camera.around(angle_of(patch), 750.0) }
@@ -15,6 +16,6 @@ pub fn draw(pen: Pen, camera: Camera) {
 
   size = camera.legible(92.0, 17.0)
   for patch in 0..patch_count {
-    label(pen, "{patch + 1}", place_of(camera, patch), size, "#fff6e4", halo: "#1d1712")
+    label(pen, "{patch + 1}", place_of(camera, patch), size, cream, halo: ink)
   }
 }

@@ -3,6 +3,7 @@ import browser
 import ../rules/harvest { Grade, Harvest, grade_of }
 import ../rules/potato { Patch, Potato }
 import ./camera { Camera }
+import ./color { cream, gold, ink }
 import ./crop
 import ./paint { Pen, Point, label, line, noise, oval, ramp }
 
@@ -20,7 +21,7 @@ pub data Gathering { patch: Patch, at: F64 }
 
 // The colors are those of the names in the table of sacks, in style.css.
 table band_of(grade: Grade) -> Str {
-  :fine   => "#ffd23f"
+  :fine   => gold
   :good   => "#3cc9a7"
   :damp   => "#6fd3f5"
   :broken => "#ff7a59"
@@ -83,7 +84,7 @@ pub fn draw_names(pen: Pen, camera: Camera, zoom: F64) {
   pen.scale(zoom, zoom)
   for grade in Grade.all {
     (x, y) = base_of(grade)
-    label(pen, grade.label, (x, y + 56.0), size, "#fff6e4", halo: "#1d1712", room: name_room)
+    label(pen, grade.label, (x, y + 56.0), size, cream, halo: ink, room: name_room)
   }
 
   pen.restore()
@@ -132,6 +133,6 @@ fn draw_sack(pen: Pen, grade: Grade, potatoes: [Potato]) {
   }
 
   line(pen, [(-30.0, -36.0), (30.0, -36.0)], 66.0, band_of(grade))
-  label(pen, "{potatoes.size}", (0.0, -33.0), 50.0, "#1d1712")
+  label(pen, "{potatoes.size}", (0.0, -33.0), 50.0, ink)
   pen.restore()
 }
