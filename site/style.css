@@ -30,6 +30,17 @@ main > header {
   padding: 0 1.4rem;
 }
 
+/* A screen that's held upright has the field above its controls, which scroll beneath it. */
+@media (orientation: portrait) {
+  main { grid-template: "header" auto "stage" min(105vw, 50dvh) "panel" minmax(0, 1fr) / minmax(0, 1fr); }
+  main > header { padding-bottom: 0.6rem; }
+}
+
+/* A phone on its side has a narrower panel, to leave more for the field. */
+@media (max-height: 30rem) and (orientation: landscape) {
+  main { grid-template-columns: minmax(0, 1fr) min(20rem, 57%); }
+}
+
 /* A woven band, like the edge of a carrying cloth. */
 main > header::before {
   content: "";
@@ -78,6 +89,11 @@ aside button { touch-action: manipulation; user-select: none; }
 button.big { width: 100%; min-height: 3.2rem; font-size: 1.15rem; font-weight: 700; }
 button kbd { padding: 0 0.35em; border: 1px solid; background: none; color: inherit; font-size: 0.7rem; opacity: 0.65; }
 
+/* A touch screen has no keys to name. */
+@media (hover: none) {
+  button kbd { display: none; }
+}
+
 /* The weather */
 
 .forecast { display: grid; grid-template-columns: repeat(5, 1fr); gap: 0.35rem; padding: 0; list-style: none; }
@@ -98,6 +114,11 @@ button kbd { padding: 0 0.35em; border: 1px solid; background: none; color: inhe
 .forecast [aria-current] { box-shadow: inset 0 0 0 2px var(--gold); }
 .forecast .past { opacity: 0.5; }
 .forecast .frost { display: flex; color: var(--ice); }
+
+/* A low window has no room for both the forecast and Begin or Step. Help gives it in words. */
+@media (max-height: 25rem), (max-height: 30rem) and (orientation: landscape) {
+  .forecast { display: none; }
+}
 
 .outlook, .legend { display: grid; gap: 0.5rem; padding: 0; list-style: none; font-size: 0.9rem; }
 .outlook li, .legend li { display: flex; align-items: center; gap: 0.7rem; margin: 0; }
@@ -139,6 +160,12 @@ button kbd { padding: 0 0.35em; border: 1px solid; background: none; color: inhe
 .picker { display: grid; grid-template-columns: repeat(6, 1fr); gap: 0.3rem; margin-top: 0.3rem; }
 .picker button { min-width: 0; padding-inline: 0; }
 canvas.picking { cursor: pointer; }
+
+/* Where the panel is small, Begin and the chores come first so that they're always in view. */
+@media (max-width: 40rem), (max-height: 36rem), (max-height: 56rem) and (orientation: portrait) {
+  .begin, .chores { order: -2; }
+  .how { order: -1; }
+}
 
 /* This is on the sky, which stays in view however far the panel is scrolled. */
 .notice {
@@ -204,32 +231,12 @@ dialog.help { width: 36rem; }
   aside footer { position: sticky; bottom: 0; z-index: 5; padding-bottom: 0.5rem; background: var(--earth); }
 }
 
-@media (hover: none) {
-  button kbd { display: none; }
-}
+/* Small windows
 
-/* A screen that's held upright has the field above its controls, which scroll beneath it. */
-@media (orientation: portrait) {
-  main { grid-template: "header" auto "stage" min(105vw, 50dvh) "panel" minmax(0, 1fr) / minmax(0, 1fr); }
-  main > header { padding-bottom: 0.6rem; }
-}
+   A rule that moves or hides one thing is above, with that thing. These two tighten the whole page,
+   and the second goes further than the first, in some of the same windows. */
 
-@media (max-height: 30rem) and (orientation: landscape) {
-  main { grid-template-columns: minmax(0, 1fr) min(20rem, 57%); }
-  .forecast { display: none; }
-}
-
-@media (max-height: 25rem) {
-  .forecast { display: none; }
-}
-
-/* Where the panel is small, the buttons come first so that they're always in view. */
-@media (max-width: 40rem), (max-height: 36rem), (max-height: 56rem) and (orientation: portrait) {
-  .begin, .chores { order: -2; }
-  .how { order: -1; }
-}
-
-/* A phone */
+/* A phone, held either way. */
 @media (max-width: 40rem), (max-height: 30rem) {
   main > header { gap: 0.3rem; }
   h1 { font-size: 1.2rem; }
