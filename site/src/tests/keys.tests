@@ -12,7 +12,7 @@ test "a click on the field at night does nothing, and Space still begins the day
   expect totals(tab) == ["100%", "0%"]
 }
 
-test "by day Space steps from any of the game's buttons, and presses that of the browser's notice" {
+test "by day Space steps from any game button, but dismisses the notice of full storage" {
   tab = open_game()
   tab.set_storage_full(true)
   for button in ["Begin day 1", "Sound"] { tab.click(button) }
