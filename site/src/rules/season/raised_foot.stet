@@ -41,6 +41,7 @@ fn Season.wait_for_thaw(edit self, until: Minute) -> Landing? {
   pressed_at = try @raised_at
   (underfoot, today) = (@walker.patch(), @weather())
   while @minute < until {
+    // So far she has had cause to wait, and the crop has had only the weather.
     invariant (old self).waits_through(@minute)
     invariant has_weathered(old @field, @field, old @minute, @minute, sky, none)
 
